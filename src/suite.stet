@@ -1,0 +1,16 @@
+// A calculator test, and what's expected of it.
+
+// A test's id or a function's name. Both appear in paths, so they have nothing to escape.
+pub type Name = Text
+  where is_name(it), "must be 1 to 64 letters, digits or any of _.-, and can't begin with a dot"
+
+fn is_name(text: Str) -> Bool {
+  1 <= text.size <= 64
+    and not text.starts_with(".")
+    and text.bytes.all(byte => byte is 'a'..='z' | 'A'..='Z' | '0'..='9' | '_' | '.' | '-')
+}
+
+// What the rig keys in. It's only shown to reviewers.
+pub type Input = Text where it.size <= 500, "must be at most 500 bytes"
+
+pub data Test { function: Name, input: Input }
