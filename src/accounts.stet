@@ -1,14 +1,23 @@
-// Logging in and out.
-import server/http { Anyone, NoLimit, Request, Response, SignedIn }
-import server/members
+// Logging in, and the admin's routes for members. Nobody joins by themselves.
+import json { Json }
+import server/account { Password }
+import server/http { Anyone, Created, NoLimit, Reply, Request, Response, SignedIn, Staff }
+import server/members { Member }
 import server/verbs { Verbs }
+import ./access { Role }
 import ./state { database }
 
 pub fn add_routes(edit router: http.Router<Text>) {
   router.write("POST /logout", log_out)
+  router.read("GET /members", list_members)
+  router.write("POST /members/:id/disable", disable_member)
 
   // These hash a password, so they get a longer time limit.
-  router.with(members.slow, group => { group.write("POST /login", log_in) })
+  router.with(members.slow, group => {
+    group.write("POST /login", log_in)
+    group.write("PUT /me/password", change_password)
+    group.write("POST /members", add_member)
+  })
 }
 
 // server/members limits the rate of logins itself.
@@ -18,4 +27,44 @@ fn log_in(_: Anyone<NoLimit>, request: Request) -> Response {
 
 fn log_out(caller: SignedIn<Text>, request: Request) -> Response {
   members.log_out(request, caller, database)
+}
+
+data PasswordChange is Json { password: Password, new_password: Password }
+
+fn change_password(caller: SignedIn<Text>, request: Request, change: PasswordChange) -> Response {
+  members.new_password(request, caller, change.password, change.new_password, database, (_, _) => {
+    http.json(200, "\{}")  // The library adds the new session's token.
+  })
+}
+
+data MemberView is Json { id: Text, name: Text, role: Role, disabled: Bool }
+data MemberList is Json { members: List<MemberView> }
+
+fn member_view(member: Member) -> MemberView {
+  role = access.role_numbered(member.role)
+  MemberView { id: member.id, name: member.name, role, disabled: member.disabled }
+}
+
+fn list_members(_: Staff<Text>) -> MemberList {
+  MemberList { members: database.members().list().items.map(member => member_view(member)) }
+}
+
+data NewMember is Json { name: Text, password: Text, role: Role }
+
+fn add_member(caller: Staff<Text>, request: Request, new: NewMember) -> Response {
+  password = members.hash_password(new.password, database)
+  database.write(request, caller, (_, tx) => {
+    member = members.add_account(edit tx, new.name, password, database)
+    members.set_role(edit tx, member.id, new.role.number, members.as_staff(caller), database)
+    Created(MemberView { id: member.id, name: member.name, role: new.role, disabled: false })
+      .respond()
+  })
+}
+
+// A member is disabled and never deleted, so that the name on a signature stays theirs.
+fn disable_member(caller: Staff<Text>, request: Request, id: Str) -> Response {
+  database.write(request, caller, (_, tx) => {
+    members.disable(edit tx, id, members.as_staff(caller), database)
+    http.empty(204)
+  })
 }
