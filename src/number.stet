@@ -1,0 +1,71 @@
+// Decimal numbers with exact differences. Nothing here rounds.
+import big { Integer, Nat }
+
+// These limits on a number's text are far beyond a calculator's, and bound the work of a
+// difference.
+pub const max_length = 200
+pub const max_written_exponent = 9_999
+
+// No digit of a number is worth less than ten to this power.
+const finest = -max_written_exponent - max_length
+
+type Exponent = Int where finest <= it <= max_written_exponent
+
+// coefficient × 10^exponent. A value has many forms, so use `compare` and not `==`.
+pub type Number { coefficient: Integer, exponent: Exponent }
+
+// Reads a text such as "12", "-0.50", ".5" or "6.02E+23".
+pub fn parse(text: Str) -> Number? {
+  if text.size > max_length { return none }
+
+  (mantissa, exponent_text) = if text.has('E') { text.cut('E') } else { text.cut('e') }
+  written_exponent = try (exponent_text else "0").to_int()
+  if not -max_written_exponent <= written_exponent <= max_written_exponent { return none }
+
+  is_negative = mantissa.starts_with("-")
+  unsigned = if is_negative { mantissa.trim_prefix("-") } else { mantissa.trim_prefix("+") }
+  (whole, after_point) = unsigned.cut('.')
+  fraction = after_point else ""
+  digits = try Nat.parse_decimal("{whole}{fraction}")
+  Number {
+    coefficient: Integer.from_sign_and_magnitude(is_negative, digits),
+    exponent: written_exponent - fraction.size,
+  }
+}
+
+// The number as a count of units of 10^unit.
+fn Number.in_units(self, unit: Exponent) -> Integer {
+  require unit <= @exponent
+
+  @coefficient.mul(Integer.from_int(10).pow(@exponent - unit))
+}
+
+// Returns -1, 0 or 1, as this number is less than, equal to or greater than `other`.
+pub fn Number.compare(self, other: Number) -> Int {
+  unit = min(@exponent, other.exponent)
+  @in_units(unit).compare(other.in_units(unit))
+}
+
+// The absolute difference.
+pub fn Number.distance(self, other: Number) -> Number {
+  unit = min(@exponent, other.exponent)
+  Number { coefficient: @in_units(unit).sub(other.in_units(unit)).abs(), exponent: unit }
+}
+
+// The digits of a number that isn't zero, with no zeros at either end. The first is worth 10^place.
+pub data Digits { text: Text, place: Int }
+
+pub fn Number.digits(self) -> Digits? {
+  if @coefficient.is_zero() { return none }
+
+  written = @coefficient.magnitude.decimal()
+  Digits { text: written.trim_chars("0"), place: @exponent + written.size - 1 }
+}
+
+// Every digit, in scientific notation, as in "0", "1e-10" or "-2.5e3".
+pub fn Number.scientific(self) -> Text {
+  Digits { text, place } = @digits() else return "0"
+  sign = if @coefficient.negative { "-" } else { "" }
+  point = if text.size > 1 { "." } else { "" }
+  "{sign}{text[..1]}{point}{text[1..]}e{place}"
+}

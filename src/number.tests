@@ -1,0 +1,88 @@
+fn number(text: Str) -> Number { parse(text) else panic("not a number") }
+
+fn distance(a: Str, b: Str) -> Text { number(a).distance(number(b)).scientific() }
+
+test "every way to write a number reads as its value" {
+  half = each("0.5", ".5", "+0.50", "00.500", "5e-1", "5E-01", "5.e-1", "0.005e+2", "500E-3")
+  expect number(half).scientific() == "5e-1"
+}
+
+expect number("-1200").scientific() == "-1.2e3"
+expect number("-0.000e7").scientific() == "0"
+expect number("10.01").scientific() == "1.001e1"
+
+test "anything else is refused" {
+  text = each(
+    "",
+    ".",
+    "-",
+    "+",
+    "e5",
+    "1e",
+    "1e+",
+    "1e1.5",
+    "1e2e3",
+    "1E2e3",
+    "1.2.3",
+    "--1",
+    "+-1",
+    "-+1",
+    ".-5",
+    "1.+5",
+    " 1",
+    "1 ",
+    "1e 5",
+    "1,5",
+    "1_000",
+    "1e1_0",
+    "0x10",
+    "inf",
+    "NaN",
+    "−1",
+    "١",
+    "1e10000",
+    "1e-10000",
+    "1e99999999999999999999",
+    "1e-9223372036854775808",
+  )
+  expect parse(text) is none
+}
+
+test "a number may have 200 characters" {
+  expect parse("1".repeat(200)) is not none and parse("1".repeat(201)) is none
+  expect number(".{"0".repeat(192)}1e-9999").scientific() == "1e-10192"
+}
+
+test "differences that floating point would lose are kept" {
+  expect distance("0.3", "0.1") == "2e-1"
+  expect distance("9007199254740993", "9007199254740992") == "1e0"
+  expect distance("1", "0.{"9".repeat(60)}") == "1e-60"
+  expect distance("-1e-400", "1e-400") == "2e-400"
+  expect distance("2.50", "25e-1") == "0"
+}
+
+test "the widest difference keeps all of its digits" {
+  expect distance("1e9999", "1e-9999") == "9.{"9".repeat(19_997)}e9998"
+}
+
+type Places = Int where 0 <= it <= 8
+
+// Writes a number in two ways, with a point and with an exponent, and checks it against whole
+// numbers of hundred-millionths.
+test "differences match those of whole numbers" (
+  a: i32,
+  a_places: Places,
+  b: i32,
+  b_places: Places,
+) {
+  scale = Int(10).pow(a_places)
+  sign = if a < 0 { "-" } else { "" }
+  fraction = if a_places == 0 { "" } else { (Int(a).abs() % scale).zero_pad(a_places) }
+  x = number("{sign}{Int(a).abs() / scale}.{fraction}")
+  y = number("{b}e-{b_places}")
+
+  gap = Int(a) * Int(10).pow(8 - a_places) - Int(b) * Int(10).pow(8 - b_places)
+  expect x.compare(y) == gap.sign()
+  expect x.distance(y).scientific() == number("{gap.abs()}e-8").scientific()
+  expect number(x.scientific()).compare(x) == 0
+}
