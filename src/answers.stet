@@ -1,0 +1,21 @@
+// What a calculator answers, and what a reference says it should.
+import ./number { Number }
+
+// An answer is kept as the text that was sent, since "0.5" and "0.50" are different displays.
+pub type Answer = Text
+  where try_read(it) is not none,
+    "must be a decimal number with an exponent from -9999 to 9999, `error` or `error:NAME`, in at most 200 bytes"
+
+// Two errors are the same only if their texts are.
+pub type Reading = number(Number) | error(Text)
+
+fn try_read(text: Str) -> Reading? {
+  is_error = text == "error" or text.starts_with("error:")
+  if is_error and text.size <= number.max_length {
+    :error(text)
+  } else {
+    :number(try number.parse(text))
+  }
+}
+
+pub fn read(answer: Answer) -> Reading { try_read(answer) else panic("every Answer can be read") }

@@ -1,0 +1,47 @@
+// The kinds of change that an answer can make.
+import json { Json }
+import ./answers { Reading }
+import ./number { Number }
+
+pub type Trend = regression | neutral | improvement
+
+// A run lists its groups in this order, so the ones that need the most care come first.
+pub table Kind    | trend: Trend {
+  newly_error     | :regression  // an error that the reference doesn't have, and there was none
+  missing_error   | :regression  // a new number, where the reference is an error
+  different_error | :regression  // one error became another, which isn't the reference's
+  farther         | :regression
+  no_longer_error | :neutral      // It's a number now, but nothing says that it's a good one.
+  first_answer    | :neutral      // a number, for a test that had no accepted answer
+  equally_far     | :neutral      // It crossed to the other side of the reference.
+  display_only    | :neutral      // the same value in a different text
+  expected_error  | :improvement  // the reference's own error
+  closer          | :improvement
+}
+
+pub Kind is Json
+pub Trend is Json
+
+// The kind of change from the accepted answer, if the test has one, to an answer with another text.
+pub fn classify(accepted: Reading?, answer: Reading, reference: Reading) -> Kind {
+  match answer {
+    :error(_) if answer == reference => :expected_error
+    :error(_) => if accepted is some(:error(_)) { :different_error } else { :newly_error }
+    :number(now) => classify_number(accepted, now, reference)
+  }
+}
+
+fn classify_number(accepted: Reading?, now: Number, reference: Reading) -> Kind {
+  if accepted is some(:number(was)) and was.compare(now) == 0 { return :display_only }
+
+  :number(exact) = reference else return :missing_error
+  match accepted {
+    none => :first_answer
+    some(:error(_)) => :no_longer_error
+    some(:number(was)) => match now.distance(exact).compare(was.distance(exact)) {
+      -1 => :closer
+      0 => :equally_far
+      else => :farther
+    }
+  }
+}
