@@ -58,3 +58,85 @@ test "a member can replace the password that the admin chose" with scenarios {
     expect anonymous().post("/login", "name=sam&password=sam+password", :form).status() == 401
   })
 }
+
+data Team { admin: TestClient, rig: TestClient, developer: TestClient, specialist: TestClient }
+
+// Starts a server whose suite has three tests of `sqrt` and one of `ln`, with no accepted answers.
+fn with_team(scene: fn(Team)) {
+  with_server(() => {
+    admin = log_in("root")
+    team = Team {
+      rig: new_member(admin, "rig", "rig"),
+      developer: new_member(admin, "dev", "developer"),
+      specialist: new_member(admin, "sam", "specialist"),
+      admin,
+    }
+
+    suite = [
+      ("sqrt-2", "1.41421356237309504880"),
+      ("sqrt-3", "1.73205080756887729353"),
+      ("sqrt-5", "2.23606797749978969641"),
+      ("ln-1", "0"),
+    ]
+    expect define(team.specialist, suite).int_at("added") == 4
+    scene(team)
+  })
+}
+
+// Each test is an id, which is its function and its input, and a reference.
+fn define(client: TestClient, tests: [(Str, Str)]) -> Reply {
+  objects = tests.map(((id, reference)) => {
+    (function, input) = id.cut('-')
+    json.object()
+      .put("id", id)
+      .put("function", function)
+      .put("input", input else "")
+      .put("reference", reference)
+      .finish()
+  })
+
+  client.post("/tests", "\{\"tests\":[{objects.join(",")}]}")
+}
+
+fn is_refused(reply: Reply, status: Int, code: Str) -> Bool {
+  reply.status() == status and reply.text_at("error") == code
+}
+
+test "a specialist adds tests and corrects references" with scenarios {
+  with_team(team => {
+    sent = define(team.specialist, [("ln-1", "0"), ("sqrt-2", "1.4142"), ("ln-0", "error:domain")])
+    expect sent.body == `{"added":1,"updated":1,"unchanged":1}`
+    expect team.rig.get("/tests/ln-1").int_at("revision") == 1
+    expect team.rig.get("/tests/sqrt-2").body
+      == `{"id":"sqrt-2","function":"sqrt","input":"2","reference":"1.4142","accepted":null,"accepted_in_run":null,"revision":2}`
+    expect team.rig.get("/tests/sqrt-7").status() == 404
+
+    first = team.rig.get("/tests?limit=3")
+    rest = team.rig.get("/tests?from={first.text_at("next")}")
+    expect first.int_at("tests.size") == 3 and rest.int_at("tests.size") == 2
+
+    for other in [team.admin, team.rig, team.developer] {
+      expect is_refused(define(other, [("ln-1", "1")]), 403, "wrong_role")
+    }
+  })
+}
+
+test "a batch of tests with one mistake saves nothing" with scenarios {
+  with_team(team => {
+    sam = team.specialist
+    expect define(sam, [("ln-2", "0.69"), ("ln-3", "1,09")]).text_at("field")
+      == "tests[1].reference"
+    expect define(sam, [("ln-2", "0.69"), ("ln/3", "1.09")]).text_at("field") == "tests[1].id"
+    expect is_refused(define(sam, [("ln-2", "0.69"), ("ln-2", "0.7")]), 400, "duplicate_test")
+    expect define(sam, []).status() == 400
+
+    // A JSON number may already have been rounded by whatever wrote it.
+    unquoted = `{"tests":[{"id":"ln-2","function":"ln","input":"2","reference":0.69}]}`
+    expect sam.post("/tests", unquoted).status() == 400
+
+    new = `{"id":"ln-2","function":"ln","input":"2","reference":"0.69"}`
+    moved = `{"id":"ln-1","function":"ln","input":"10","reference":"2.3"}`
+    expect is_refused(sam.post("/tests", "\{\"tests\":[{new},{moved}]}"), 409, "test_redefined")
+    expect sam.get("/tests").int_at("tests.size") == 4
+  })
+}

@@ -1,6 +1,7 @@
 // The stored data, and the rules that every change to it has to follow.
 import server/saved_state { Tx }
 import server/store
+import ./access { Role }
 import ./suite { Test }
 
 pub type State { pub tests: store.Table<Text, Test> = store.Table() }  // by id
@@ -15,7 +16,18 @@ pub State is saved_state.Stored {
     // A new table won't compile until it's listed here.
     State { tests } = after
 
-    never_removed = tests.all_changes(before.tests, (_, _, test) => test is not none)
-    tx.guard_rule("a test is never removed", never_removed)
+    revised = tests.all_changes(before.tests, (_, was, now) => is_revision(was, now))
+    tx.guard_rule("a test keeps its question, and each edit raises its revision", revised)
+
+    by_specialist = tests.all_changes(before.tests, (_, _, _) => tx.role == Role.specialist.number)
+    tx.guard_rule("only a specialist changes the baseline", by_specialist)
   }
+}
+
+fn is_revision(was: Test?, now: Test?) -> Bool {
+  test = now else return false
+  earlier = was else return true
+  test.function == earlier.function
+    and test.input == earlier.input
+    and test.revision > earlier.revision
 }

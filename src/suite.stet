@@ -1,4 +1,5 @@
 // A calculator test, and what's expected of it.
+import ./answers { Answer }
 
 // A test's id or a function's name. Both appear in paths, so they have nothing to escape.
 pub type Name = Text
@@ -13,4 +14,15 @@ fn is_name(text: Str) -> Bool {
 // What the rig keys in. It's only shown to reviewers.
 pub type Input = Text where it.size <= 500, "must be at most 500 bytes"
 
-pub data Test { function: Name, input: Input }
+// An answer in the baseline, and the run whose review put it there.
+pub data Accepted { answer: Answer, run: Text }
+
+// `revision` goes up whenever the reference or the accepted answer changes. So a comparison can
+// tell that it's out of date, even if they have since changed back.
+pub data Test {
+  function: Name,
+  input: Input,
+  reference: Answer,
+  accepted: Accepted? = none,
+  revision: Int = 1,
+}

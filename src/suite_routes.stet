@@ -1,17 +1,42 @@
 // The routes for the suite of tests and its baseline.
+import error
 import json { Json }
-import server/http { Request, SignedIn }
+import server/http { Request, Response, SignedIn }
 import server/verbs { Verbs }
+import ./batches
 import ./paging { Paging }
 import ./state { database }
 import ./suite { Test }
+import ./workflow { Definition }
 
-pub fn add_routes(edit router: http.Router<Text>) { router.read("GET /tests", list_tests) }
+pub fn add_routes(edit router: http.Router<Text>) {
+  router.read("GET /tests", list_tests)
+  router.read("GET /tests/:id", show_test)
+  router.with(batches.options, group => group.write("POST /tests", define_tests))
+}
 
-data TestView is Json { id: Text, function: Text, input: Text }
+data TestView {
+  id: Text,
+  function: Text,
+  input: Text,
+  reference: Text,
+  accepted: Text?,
+  accepted_in_run: Text?,
+  revision: Int,
+}
+
+TestView is Json { writes_null = true }
 
 fn test_view(id: Str, test: Test) -> TestView {
-  TestView { id, function: test.function, input: test.input }
+  TestView {
+    id,
+    function: test.function,
+    input: test.input,
+    reference: test.reference,
+    accepted: test.accepted?.answer,
+    accepted_in_run: test.accepted?.run,
+    revision: test.revision,
+  }
 }
 
 data TestPage { tests: List<TestView>, next: Text? }
@@ -21,5 +46,21 @@ fn list_tests(_: SignedIn<Text>, request: Request, paging: Paging) -> TestPage {
   database.read(request, state => {
     page = state.tests.all().page(paging.from, paging.limit, (id, test) => test_view(id, test))
     TestPage { tests: page.items, next: page.next }
+  })
+}
+
+fn show_test(_: SignedIn<Text>, id: Str) -> TestView {
+  test_view(id, error.found(database.state().tests.get(id)))
+}
+
+type Definitions = List<Definition>
+  where 1 <= it.size <= batches.max_size, "must have 1 to 20,000 tests"
+
+data NewTests is Json { tests: Definitions }
+
+fn define_tests(caller: SignedIn<Text>, request: Request, new: NewTests) -> Response {
+  batches.check_distinct("tests", new.tests.map(test => test.id))
+  database.write(request, caller, (state, tx) => {
+    http.json_of(200, workflow.define_tests(edit state, tx, new.tests))
   })
 }
