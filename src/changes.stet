@@ -1,0 +1,67 @@
+// One test's changed answer: what it was compared with, its kind, and how far it moved.
+import server/store
+import ./answers { Answer }
+import ./kinds { Kind }
+import ./number { Number }
+import ./suite { Name, Test }
+
+// Only `compare` makes one, and nothing edits it, so its kind is always that of its answers.
+// `revision`, `accepted` and `reference` are the test's, as they were at the comparison.
+pub type Change {
+  pub readonly function: Name,
+  pub readonly revision: Int,
+  pub readonly accepted: Answer?,
+  pub readonly answer: Answer,
+  pub readonly reference: Answer,
+  pub readonly kind: Kind,
+  pub readonly move: Move?,
+}
+
+pub Change is store.Row
+
+// The size of a difference beside the larger of its two numbers, so that answers of any scale can
+// be sorted together. `digit` is the significant digit where the difference begins, counting from
+// 1, and `lead` is the difference's own first digits. Both are only for sorting.
+pub data Move { digit: Int, lead: Size }
+
+const lead_digits = 16
+
+// Returns none if the answer is the accepted one, letter for letter.
+pub fn compare(test: Test, answer: Answer) -> Change? {
+  accepted: Answer? = test.accepted?.answer
+  if accepted == answer { return none }
+
+  was = accepted.map(text => answers.read(text))
+  (now, reference) = (answers.read(answer), answers.read(test.reference))
+
+  // An answer with no earlier number to move from is measured from its reference.
+  move = match (was, now, reference) {
+    (some(:number(from)), :number(to), _) => measure(from, to)
+    (_, :number(to), :number(from)) => measure(from, to)
+    else => none
+  }
+
+  Change {
+    function: test.function,
+    revision: test.revision,
+    accepted,
+    answer,
+    reference: test.reference,
+    kind: kinds.classify(was, now, reference),
+    move,
+  }
+}
+
+// Returns none if the two are equal.
+fn measure(from: Number, to: Number) -> Move? {
+  gap = try from.distance(to).digits()
+  places = [from.digits(), to.digits()].filter_map(digits => digits?.place)
+  first_place = places.max() else panic("two numbers that differ aren't both zero")
+  lead = gap.text.first_bytes(lead_digits).pad_end(lead_digits, '0').to_int()
+  Move { digit: first_place - gap.place + 1, lead: lead else panic("these are 16 digits") }
+}
+
+// Sorting by this puts the largest moves first, and changes that have no size last.
+pub fn Change.rank(self) -> (Int, Int) {
+  if @move is some(move) { (move.digit, -move.lead) } else { (Int.max_value(), 0) }
+}
