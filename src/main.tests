@@ -140,3 +140,58 @@ test "a batch of tests with one mistake saves nothing" with scenarios {
     expect sam.get("/tests").int_at("tests.size") == 4
   })
 }
+
+// Each result is a test's id and its answer.
+fn send_run(client: TestClient, results: [(Str, Str)]) -> Reply {
+  objects =
+    results.map(((id, answer)) => json.object().put("test", id).put("answer", answer).finish())
+  client.post("/runs", "\{\"firmware\":\"2.1\",\"results\":[{objects.join(",")}]}")
+}
+
+// Returns the new run's path.
+fn upload(team: Team, results: [(Str, Str)]) -> Text {
+  reply = send_run(team.rig, results)
+  expect reply.status() == 201
+  "/runs/{reply.text_at("id")}"
+}
+
+// A run's groups in order, as in "sqrt/closer 2, ln/closer 1".
+fn groups_of(team: Team, run: Str) -> Text {
+  reply = team.rig.get(run)
+  lines = List.filled_by(reply.int_at("groups.size"), i => {
+    group = "groups.{i}"
+    "{reply.text_at("{group}.function")}/{reply.text_at("{group}.kind")} {reply.int_at("{group}.size")}"
+  })
+
+  lines.join(", ")
+}
+
+test "a run's differences are grouped by function and kind, with regressions first" with scenarios {
+  with_team(team => {
+    run = upload(team, [("sqrt-2", "1.414213562"), ("sqrt-3", "1.73"), ("ln-1", "error")])
+    expect groups_of(team, run) == "ln/newly_error 1, sqrt/first_answer 2"
+
+    shown = team.developer.get(run)
+    expect shown.text_at("uploaded_by") == "rig" and shown.text_at("firmware") == "2.1"
+    expect shown.int_at("changed") == 3 and shown.int_at("untested") == 1
+    expect shown.text_at("groups.0.trend") == "regression"
+    expect shown.int_at("groups.1.moved_at_digit") == 4
+
+    later = upload(team, [("ln-1", "0")])
+    expect "/runs/{team.rig.get("/runs").text_at("runs.0.id")}" == later
+    expect team.rig.get("/runs/nothing").status() == 404
+  })
+}
+
+test "a run with one mistake saves nothing" with scenarios {
+  with_team(team => {
+    unknown = send_run(team.rig, [("ln-1", "0"), ("ln-2", "0.69")])
+    expect is_refused(unknown, 422, "unknown_test")
+      and unknown.text_at("field") == "results[1].test"
+    expect is_refused(send_run(team.rig, [("ln-1", "0"), ("ln-1", "1")]), 400, "duplicate_test")
+    expect send_run(team.rig, [("ln-1", "NaN")]).text_at("field") == "results[0].answer"
+    expect send_run(team.rig, []).status() == 400
+    expect is_refused(send_run(team.specialist, [("ln-1", "0")]), 403, "wrong_role")
+    expect team.rig.get("/runs").int_at("runs.size") == 0
+  })
+}

@@ -2,10 +2,37 @@
 import server/saved_state { Tx }
 import server/store
 import ./access { Role }
+import ./changes { Change }
+import ./runs { Group, GroupKey, Run }
 import ./suite { Test }
 
-pub type State { pub tests: store.Table<Text, Test> = store.Table() }  // by id
+// A run's id and a test's id.
+pub type ChangeKey = (Text, Text)
+
+// Finds the changes in a group, with the largest moves first.
+pub data ChangeIndexes { ranked: store.Index<(Text, Text, Text, Int, Int)> }
+
+pub ChangeIndexes is store.Indexes<ChangeKey, Change> {
+  fn add_keys(edit self, key: ChangeKey, change: Change) {
+    (run, function, kind) = runs.group_of(key.0, change)
+    (digit, lead) = change.rank()
+    @ranked.add((run, function, kind, digit, lead))
+  }
+}
+
+pub type State {
+  pub tests: store.Table<Text, Test> = store.Table(),  // by id
+  pub runs: store.Table<Text, Run> = store.Table(),    // by id
+  pub groups: store.Table<GroupKey, Group> = store.Table(),
+  pub changes: store.Table<ChangeKey, Change, store.InMemory, ChangeIndexes> = store.Table(),
+}
+
 pub State is store.Tables
+
+pub fn State.largest_change(self, group: GroupKey) -> Change {
+  first = @changes.all_by(it => it.ranked).under(group).limit(1).values()
+  first.first() else panic("a group is never empty")
+}
 
 pub const database = saved_state.Database<State>.new()
 
@@ -14,13 +41,26 @@ pub State is saved_state.Stored {
 
   fn rules(before: State, after: State, edit tx: Tx) {
     // A new table won't compile until it's listed here.
-    State { tests } = after
+    State { tests, runs: _, groups: _, changes: _ } = after
 
     revised = tests.all_changes(before.tests, (_, was, now) => is_revision(was, now))
     tx.guard_rule("a test keeps its question, and each edit raises its revision", revised)
 
     by_specialist = tests.all_changes(before.tests, (_, _, _) => tx.role == Role.specialist.number)
     tx.guard_rule("only a specialist changes the baseline", by_specialist)
+
+    runs_fixed = after.runs.all_old_rows(before.runs, _ => false)
+    tx.guard_rule("a run never changes", runs_fixed)
+
+    changes_fixed =
+      after.changes.all_changes(before.changes, ((run, _), _, _) => not before.runs.has(run))
+    tx.guard_rule("a run's changes are saved with it, and never change", changes_fixed)
+
+    grouped = after.changes.all_changes(before.changes, ((run, _), _, now) => {
+      now is not some(change) or after.groups.has(runs.group_of(run, change))
+    })
+
+    tx.guard_rule("every change has a group", grouped)
   }
 }
 

@@ -5,6 +5,9 @@ import json { Json }
 import server/saved_state { Tx }
 import ./access
 import ./answers { Answer }
+import ./batches
+import ./changes { Change }
+import ./runs { Firmware, Group, GroupKey, Run, Stamp }
 import ./state { State }
 import ./suite { Input, Name, Test }
 
@@ -36,4 +39,55 @@ pub fn define_tests(edit state: State, tx: Tx, definitions: [Definition]) -> Def
   }
 
   defined
+}
+
+fn stamp(tx: Tx) -> Stamp {
+  member = tx.members.get(tx.user_id) else panic("a signed-in caller is a member")
+  Stamp { member: tx.user_id, name: member.name, at: tx.now }
+}
+
+pub data TestResult is Json { test: Name, answer: Answer }
+
+// `changes` are by test id.
+pub data Comparison { changes: List<(Text, Change)>, unchanged: Size, untested: Size }
+
+pub fn compare_results(state: State, results: [TestResult]) -> Comparison {
+  batches.check_distinct("results", results.map(each => each.test))
+
+  var found = List<(Text, Change)>()
+  for index, TestResult { test: id, answer } in results {
+    test = state.tests.get(id) else {
+      unknown = error.new(422, "isn't in the suite", code: "unknown_test")
+      fail error.with_field(unknown, "results[{index}].test")
+    }
+
+    if changes.compare(test, answer) is some(change) { found.push((id, change)) }
+  }
+
+  unchanged = results.size - found.size
+  Comparison { changes: found, unchanged, untested: state.tests.size() - results.size }
+}
+
+// Returns the new run, and its id.
+pub fn save_run(
+  edit state: State,
+  edit tx: Tx,
+  firmware: Firmware,
+  comparison: Comparison,
+) -> (Text, Run) {
+  access.permit(tx.role, :upload_run)
+
+  id = tx.new_id()
+  Comparison { changes: found, unchanged, untested } = comparison
+  run = Run { firmware, uploaded: stamp(tx), unchanged, changed: found.size, untested }
+  state.runs.insert(id, run)
+
+  var sizes = Map<GroupKey, Int>()
+  for (test, change) in found {
+    state.changes.insert((id, test), change)
+    sizes.increment(runs.group_of(id, change))
+  }
+
+  for key, size in sizes { state.groups.insert(key, Group { size }) }
+  (id, run)
 }

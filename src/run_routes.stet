@@ -1,0 +1,102 @@
+// The routes that upload runs and show them.
+import error
+import format
+import json { Json }
+import server/http { Created, Reply, Request, Response, SignedIn }
+import server/verbs { Verbs }
+import ./access
+import ./batches
+import ./kinds { Kind, Trend }
+import ./paging { Paging }
+import ./runs { Firmware, Run }
+import ./state { database, State }
+import ./workflow { TestResult }
+
+pub fn add_routes(edit router: http.Router<Text>) {
+  router.read("GET /runs", list_runs)
+  router.read("GET /runs/:run", show_run)
+  router.with(batches.options, group => group.write("POST /runs", upload_run))
+}
+
+data RunView is Json {
+  id: Text,
+  firmware: Text,
+  uploaded_by: Text,
+  uploaded_at: Moment,
+  unchanged: Int,
+  changed: Int,
+  untested: Int,
+}
+
+fn run_view(id: Str, run: Run) -> RunView {
+  Run { firmware, uploaded, unchanged, changed, untested } = run
+  RunView {
+    id,
+    firmware,
+    uploaded_by: uploaded.name,
+    uploaded_at: uploaded.at,
+    unchanged,
+    changed,
+    untested,
+  }
+}
+
+type Results = List<TestResult>
+  where 1 <= it.size <= batches.max_size, "must have 1 to 20,000 results"
+
+data NewRun is Json { firmware: Firmware, results: Results }
+
+// The arithmetic is done before the write, so that other writers don't wait for it. If the baseline
+// changes in between, the revisions in the comparison show that, as they do for any later change.
+fn upload_run(caller: SignedIn<Text>, request: Request, new: NewRun) -> Response {
+  access.permit(caller.role, :upload_run)
+  comparison = database.read(request, state => workflow.compare_results(state, new.results))
+  database.write(request, caller, (state, tx) => {
+    (id, run) = workflow.save_run(edit state, edit tx, new.firmware, comparison)
+    Created(run_view(id, run)).respond()
+  })
+}
+
+data RunPage { runs: List<RunView>, next: Text? }
+RunPage is Json { writes_null = true }
+
+fn list_runs(_: SignedIn<Text>, request: Request, paging: Paging) -> RunPage {
+  database.read(request, state => {
+    newest_first = state.runs.all().reversed()
+    page = newest_first.page(paging.from, paging.limit, (id, run) => run_view(id, run))
+    RunPage { runs: page.items, next: page.next }
+  })
+}
+
+data GroupSummary { function: Text, kind: Kind, trend: Trend, size: Int, moved_at_digit: Int? }
+GroupSummary is Json { writes_null = true }
+
+data RunDetail is Json { run: format.Flat<RunView>, groups: List<GroupSummary> }
+
+fn show_run(_: SignedIn<Text>, request: Request, run: Str) -> RunDetail {
+  database.read(request, state => {
+    view = run_view(run, error.found(state.runs.get(run)))
+    RunDetail { run: format.Flat(view), groups: summarize_groups(state, run) }
+  })
+}
+
+// Regressions come first, and within a kind, the function whose answers moved the most.
+fn summarize_groups(state: State, run: Str) -> List<GroupSummary> {
+  var ranked = List<((Int, (Int, Int)), GroupSummary)>()
+  for (key, group) in state.groups.all().under(run).to_list() {
+    kind = runs.kind_of(key)
+    largest = state.largest_change(key)
+    summary = GroupSummary {
+      function: key.1,
+      kind,
+      trend: kind.trend,
+      size: group.size,
+      moved_at_digit: largest.move?.digit,
+    }
+
+    ranked.push(((Int(kind), largest.rank()), summary))
+  }
+
+  ranked.sort_by(((order, _)) => order)
+  ranked.map(((_, summary)) => summary)
+}
