@@ -11,6 +11,7 @@ import server/members
 import server/saved_state
 import ./access { Role }
 import ./accounts
+import ./group_routes
 import ./run_routes
 import ./state { database }
 import ./suite_routes
@@ -19,6 +20,7 @@ fn add_routes(edit router: http.Router<Text>) {
   accounts.add_routes(edit router)
   suite_routes.add_routes(edit router)
   run_routes.add_routes(edit router)
+  group_routes.add_routes(edit router)
   router.health("/healthz", () => true)
 }
 
@@ -33,7 +35,7 @@ fn main() {
   http_config = http.Config {
     max_body: 65_536,
     staff_role: Role.admin.number,
-    logged_params: ["id", "run"],
+    logged_params: ["id", "run", "function", "kind"],
   }
 
   // Check the settings first, since opening the data may upgrade it, and that can't be undone.

@@ -195,3 +195,21 @@ test "a run with one mistake saves nothing" with scenarios {
     expect team.rig.get("/runs").int_at("runs.size") == 0
   })
 }
+
+test "a group lists its changes in pages, with the largest first" with scenarios {
+  with_team(team => {
+    run = upload(team, [("sqrt-2", "1.414213562"), ("sqrt-3", "1.73"), ("sqrt-5", "2.236068")])
+    changes = "{run}/groups/sqrt/first_answer/changes"
+    first = team.developer.get("{changes}?limit=2")
+    expect first.text_at("changes.0.test") == "sqrt-3"
+      and first.text_at("changes.1.test") == "sqrt-5"
+    expect first.text_at("changes.0.is_off_by") == "2.05080756887729353e-3"
+    expect first.json_at("changes.0.moved") == "null"
+
+    rest = team.developer.get("{changes}?limit=2&from={first.text_at("next")}")
+    expect rest.int_at("changes.size") == 1 and rest.text_at("changes.0.test") == "sqrt-2"
+    expect rest.json_at("next") == "null"
+    expect team.developer.get("{run}/groups/sqrt/farther/changes").status() == 404
+    expect team.developer.get("{run}/groups/sqrt/first/changes").status() == 404
+  })
+}
