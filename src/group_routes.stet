@@ -1,15 +1,79 @@
 // The routes for reviewing one group of a run.
 import error
 import json { Json }
-import server/http { Request, SignedIn }
+import server/http { Request, Response, SignedIn }
 import server/verbs { Verbs }
 import ./answers { Answer }
 import ./changes { Change }
+import ./kinds { Kind, Trend }
 import ./paging { Paging }
+import ./review { Explanation, Prose, Status }
+import ./runs { GroupKey }
 import ./state { database, State }
+import ./workflow
 
 pub fn add_routes(edit router: http.Router<Text>) {
+  router.read("GET /runs/:run/groups/:function/:kind", show_group)
   router.read("GET /runs/:run/groups/:function/:kind/changes", list_changes)
+  router.write("PUT /runs/:run/groups/:function/:kind/explanation", explain)
+}
+
+data ExplanationView is Json { text: Text, version: Int, by: Text, at: Moment }
+
+fn explanation_view(explanation: Explanation) -> ExplanationView {
+  Explanation { text, version, by } = explanation
+  ExplanationView { text, version, by: by.name, at: by.at }
+}
+
+data GroupView {
+  function: Text,
+  kind: Kind,
+  trend: Trend,
+  size: Int,
+  status: Status,
+  explanation: ExplanationView?,
+}
+
+GroupView is Json { writes_null = true }
+
+fn group_view(state: State, key: GroupKey) -> GroupView {
+  group = error.found(state.groups.get(key))
+  kind = runs.kind_of(key)
+  GroupView {
+    function: key.1,
+    kind,
+    trend: kind.trend,
+    size: group.size,
+    status: group.status(),
+    explanation: group.explanation.map(explanation => explanation_view(explanation)),
+  }
+}
+
+fn show_group(
+  _: SignedIn<Text>,
+  request: Request,
+  run: Str,
+  function: Str,
+  kind: Str,
+) -> GroupView {
+  database.read(request, state => group_view(state, (run, function, kind)))
+}
+
+data NewExplanation is Json { text: Prose }
+
+fn explain(
+  caller: SignedIn<Text>,
+  request: Request,
+  run: Str,
+  function: Str,
+  kind: Str,
+  new: NewExplanation,
+) -> Response {
+  key: GroupKey = (run, function, kind)
+  database.write(request, caller, (state, tx) => {
+    workflow.explain(edit state, tx, key, new.text)
+    http.json_of(200, group_view(state, key))
+  })
 }
 
 // `moved` is from the accepted answer to the new one, and the other two are from the reference.

@@ -213,3 +213,28 @@ test "a group lists its changes in pages, with the largest first" with scenarios
     expect team.developer.get("{run}/groups/sqrt/first/changes").status() == 404
   })
 }
+
+fn explain(client: TestClient, group: Str, text: Str = "The rounding changed.") -> Reply {
+  client.put("{group}/explanation", json.object().put("text", text).finish())
+}
+
+test "a developer explains a group, and can rewrite the explanation" with scenarios {
+  with_team(team => {
+    run = upload(team, [("ln-1", "0")])
+    group = "{run}/groups/ln/first_answer"
+    expect team.rig.get(group).text_at("status") == "unexplained"
+    for other in [team.admin, team.rig, team.specialist] {
+      expect is_refused(explain(other, group), 403, "wrong_role")
+    }
+
+    expect explain(team.developer, group, " ").status() == 400
+    expect explain(team.developer, "{run}/groups/ln/closer").status() == 404
+    expect explain(team.developer, group).int_at("explanation.version") == 1
+    expect explain(team.developer, group, "It's a new test.").int_at("explanation.version") == 2
+
+    shown = team.rig.get(group)
+    expect shown.text_at("explanation.text") == "It's a new test."
+    expect shown.text_at("explanation.by") == "dev"
+    expect team.rig.get(run).text_at("groups.0.status") == "explained"
+  })
+}

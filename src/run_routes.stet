@@ -8,6 +8,7 @@ import ./access
 import ./batches
 import ./kinds { Kind, Trend }
 import ./paging { Paging }
+import ./review { Status }
 import ./runs { Firmware, Run }
 import ./state { database, State }
 import ./workflow { TestResult }
@@ -68,7 +69,15 @@ fn list_runs(_: SignedIn<Text>, request: Request, paging: Paging) -> RunPage {
   })
 }
 
-data GroupSummary { function: Text, kind: Kind, trend: Trend, size: Int, moved_at_digit: Int? }
+data GroupSummary {
+  function: Text,
+  kind: Kind,
+  trend: Trend,
+  size: Int,
+  moved_at_digit: Int?,
+  status: Status,
+}
+
 GroupSummary is Json { writes_null = true }
 
 data RunDetail is Json { run: format.Flat<RunView>, groups: List<GroupSummary> }
@@ -92,6 +101,7 @@ fn summarize_groups(state: State, run: Str) -> List<GroupSummary> {
       trend: kind.trend,
       size: group.size,
       moved_at_digit: largest.move?.digit,
+      status: group.status(),
     }
 
     ranked.push(((Int(kind), largest.rank()), summary))

@@ -17,5 +17,3 @@ pub type GroupKey = (Text, Text, Text)
 pub fn group_of(run: Str, change: Change) -> GroupKey { (run, change.function, change.kind.name) }
 
 pub fn kind_of(key: GroupKey) -> Kind { Kind.from_name(key.2) else panic("a key names its kind") }
-
-pub data Group { size: Size }

@@ -3,7 +3,8 @@ import server/saved_state { Tx }
 import server/store
 import ./access { Role }
 import ./changes { Change }
-import ./runs { Group, GroupKey, Run }
+import ./review { Explanation, Group }
+import ./runs { GroupKey, Run }
 import ./suite { Test }
 
 // A run's id and a test's id.
@@ -61,6 +62,13 @@ pub State is saved_state.Stored {
     })
 
     tx.guard_rule("every change has a group", grouped)
+
+    explained = after.groups.all_changes(before.groups, (_, was, now) => {
+      was?.explanation == now?.explanation
+        or is_new_explanation(was?.explanation, now?.explanation, tx)
+    })
+
+    tx.guard_rule("an explanation is a developer's own, and each has a new version", explained)
   }
 }
 
@@ -70,4 +78,11 @@ fn is_revision(was: Test?, now: Test?) -> Bool {
   test.function == earlier.function
     and test.input == earlier.input
     and test.revision > earlier.revision
+}
+
+fn is_new_explanation(was: Explanation?, now: Explanation?, tx: Tx) -> Bool {
+  explanation = now else return false
+  tx.role == Role.developer.number
+    and explanation.by.member == tx.user_id
+    and explanation.version > (was?.version else 0)
 }

@@ -7,7 +7,8 @@ import ./access
 import ./answers { Answer }
 import ./batches
 import ./changes { Change }
-import ./runs { Firmware, Group, GroupKey, Run, Stamp }
+import ./review { Group, Prose }
+import ./runs { Firmware, GroupKey, Run, Stamp }
 import ./state { State }
 import ./suite { Input, Name, Test }
 
@@ -90,4 +91,12 @@ pub fn save_run(
 
   for key, size in sizes { state.groups.insert(key, Group { size }) }
   (id, run)
+}
+
+pub fn explain(edit state: State, tx: Tx, key: GroupKey, text: Prose) {
+  access.permit(tx.role, :explain)
+
+  var group = error.found(state.groups.get(key))
+  group.explain(text, stamp(tx))
+  state.groups.put(key, group)
 }
