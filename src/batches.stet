@@ -5,8 +5,11 @@ import server/http
 // Other writers wait while a batch is saved, so a larger suite is sent in several.
 pub const max_size = 20_000
 
-// There's room for a full batch with every field at its longest.
-pub const options = http.Options { max_body: 32 << 20, time_limit: 120s, cpu: 2s }
+// For a route that goes through a batch's rows.
+pub const work_options = http.Options { time_limit: 120s, cpu: 2s }
+
+// For one that's sent a batch. There's room for a full one with every field at its longest.
+pub const upload_options = http.Options { ..work_options, max_body: 32 << 20 }
 
 // Fails if an id comes twice, since one of the two would be ignored. `list` is the list's field.
 pub fn check_distinct(list: Str, ids: [Str]) {

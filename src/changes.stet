@@ -65,3 +65,6 @@ fn measure(from: Number, to: Number) -> Move? {
 pub fn Change.rank(self) -> (Int, Int) {
   if @move is some(move) { (move.digit, -move.lead) } else { (Int.max_value(), 0) }
 }
+
+// Whether the test's accepted answer or its reference has changed since the comparison.
+pub fn Change.is_stale(self, test: Test) -> Bool { test.revision != @revision }

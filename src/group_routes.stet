@@ -4,10 +4,11 @@ import json { Json }
 import server/http { Request, Response, SignedIn }
 import server/verbs { Verbs }
 import ./answers { Answer }
+import ./batches
 import ./changes { Change }
 import ./kinds { Kind, Trend }
 import ./paging { Paging }
-import ./review { Explanation, Prose, Status }
+import ./review { Approval, Decision, Explanation, Prose, Status }
 import ./runs { GroupKey }
 import ./state { database, State }
 import ./workflow
@@ -16,6 +17,11 @@ pub fn add_routes(edit router: http.Router<Text>) {
   router.read("GET /runs/:run/groups/:function/:kind", show_group)
   router.read("GET /runs/:run/groups/:function/:kind/changes", list_changes)
   router.write("PUT /runs/:run/groups/:function/:kind/explanation", explain)
+
+  // A group may be as large as a batch.
+  router.with(batches.work_options, group => {
+    group.write("POST /runs/:run/groups/:function/:kind/approve", approve)
+  })
 }
 
 data ExplanationView is Json { text: Text, version: Int, by: Text, at: Moment }
@@ -25,6 +31,13 @@ fn explanation_view(explanation: Explanation) -> ExplanationView {
   ExplanationView { text, version, by: by.name, at: by.at }
 }
 
+data DecisionView { comment: Text?, by: Text, at: Moment }
+DecisionView is Json { writes_null = true }
+
+fn decision_view(decision: Decision) -> DecisionView {
+  DecisionView { comment: decision.comment, by: decision.by.name, at: decision.by.at }
+}
+
 data GroupView {
   function: Text,
   kind: Kind,
@@ -32,6 +45,7 @@ data GroupView {
   size: Int,
   status: Status,
   explanation: ExplanationView?,
+  decision: DecisionView?,
 }
 
 GroupView is Json { writes_null = true }
@@ -46,6 +60,7 @@ fn group_view(state: State, key: GroupKey) -> GroupView {
     size: group.size,
     status: group.status(),
     explanation: group.explanation.map(explanation => explanation_view(explanation)),
+    decision: group.decision.map(decision => decision_view(decision)),
   }
 }
 
@@ -76,6 +91,21 @@ fn explain(
   })
 }
 
+fn approve(
+  caller: SignedIn<Text>,
+  request: Request,
+  run: Str,
+  function: Str,
+  kind: Str,
+  approval: Approval,
+) -> Response {
+  key: GroupKey = (run, function, kind)
+  database.write(request, caller, (state, tx) => {
+    workflow.approve(edit state, tx, key, approval)
+    http.json_of(200, group_view(state, key))
+  })
+}
+
 // `moved` is from the accepted answer to the new one, and the other two are from the reference.
 data ChangeView {
   test: Text,
@@ -92,7 +122,7 @@ data ChangeView {
 ChangeView is Json { writes_null = true }
 
 fn change_view(state: State, id: Str, change: Change) -> ChangeView {
-  test = state.tests.get(id) else panic("a test is never removed")
+  test = state.test_of(id)
   ChangeView {
     test: id,
     input: test.input,

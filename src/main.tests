@@ -238,3 +238,107 @@ test "a developer explains a group, and can rewrite the explanation" with scenar
     expect team.rig.get(run).text_at("groups.0.status") == "explained"
   })
 }
+
+fn approve(client: TestClient, group: Str, version: Int = 1) -> Reply {
+  client.post("{group}/approve", json.object().put("explanation_version", version).finish())
+}
+
+fn explain_and_approve(team: Team, group: Str) -> Reply {
+  expect explain(team.developer, group).status() == 200
+  approve(team.specialist, group)
+}
+
+// The accepted answers of sqrt-2, sqrt-3 and sqrt-5.
+fn roots(team: Team) -> List<Text> {
+  ["sqrt-2", "sqrt-3", "sqrt-5"].map(id => team.rig.get("/tests/{id}").text_at("accepted"))
+}
+
+// Like `with_team`, once these answers have been accepted.
+fn with_baseline(scene: fn(Team)) {
+  with_team(team => {
+    run = upload(team, [
+      ("sqrt-2", "1.415"),
+      ("sqrt-3", "1.732"),
+      ("sqrt-5", "2.237"),
+      ("ln-1", "0"),
+    ])
+    for function in ["sqrt", "ln"] {
+      expect explain_and_approve(team, "{run}/groups/{function}/first_answer").status() == 200
+    }
+
+    scene(team)
+  })
+}
+
+test "approving the improvements leaves a regression out of the baseline" with scenarios {
+  with_baseline(team => {
+    results = [("sqrt-2", "1.414"), ("sqrt-3", "1.733"), ("sqrt-5", "2.236"), ("ln-1", "0.0")]
+    run = upload(team, results)
+    expect groups_of(team, run) == "sqrt/farther 1, ln/display_only 1, sqrt/closer 2"
+    expect team.rig.get("{run}/groups/sqrt/farther/changes").json_at("changes.0")
+      == `{"test":"sqrt-3","input":"3","accepted":"1.732","answer":"1.733","reference":"1.73205080756887729353","moved":"1e-3","moved_at_digit":4,"was_off_by":"5.080756887729353e-5","is_off_by":"9.4919243112270647e-4"}`
+
+    signed = explain_and_approve(team, "{run}/groups/sqrt/closer")
+    expect signed.text_at("status") == "approved" and signed.text_at("decision.by") == "sam"
+    expect roots(team) == ["1.414", "1.732", "2.236"]
+    expect groups_of(team, upload(team, results)) == "sqrt/farther 1, ln/display_only 1"
+
+    // The regression can still be accepted, under its own name.
+    expect explain_and_approve(team, "{run}/groups/sqrt/farther").status() == 200
+    expect roots(team) == ["1.414", "1.733", "2.236"]
+  })
+}
+
+test "only a specialist signs, once, and only the explanation that they read" with scenarios {
+  with_baseline(team => {
+    group = "{upload(team, [("sqrt-2", "1.414")])}/groups/sqrt/closer"
+    expect is_refused(approve(team.specialist, group), 409, "not_explained")
+    for _ in 0..2 { expect explain(team.developer, group).status() == 200 }
+    expect is_refused(approve(team.specialist, group, version: 1), 409, "explanation_changed")
+    for other in [team.admin, team.rig, team.developer] {
+      expect is_refused(approve(other, group, version: 2), 403, "wrong_role")
+    }
+
+    expect roots(team)[0] == "1.415"
+    expect approve(team.specialist, group, version: 2).status() == 200
+    expect is_refused(approve(team.specialist, group, version: 2), 409, "already_decided")
+    expect is_refused(explain(team.developer, group), 409, "already_decided")
+  })
+}
+
+test "a group is refused whole if one of its tests has a new baseline" with scenarios {
+  with_baseline(team => {
+    slow = upload(team, [("sqrt-2", "1.414"), ("sqrt-5", "2.236"), ("ln-1", "0.0")])
+    quick = upload(team, [("sqrt-5", "2.23607")])
+    expect explain_and_approve(team, "{quick}/groups/sqrt/closer").status() == 200
+
+    // 2.236 was an improvement, and would now be a regression.
+    expect is_refused(
+      explain_and_approve(team, "{slow}/groups/sqrt/closer"),
+      409,
+      "baseline_changed",
+    )
+    expect roots(team) == ["1.415", "1.732", "2.23607"]
+    expect explain_and_approve(team, "{slow}/groups/ln/display_only").status() == 200
+  })
+}
+
+test "a new reference, or a baseline that changed and changed back, also stops an approval"
+    with scenarios {
+  with_baseline(team => {
+    first = upload(team, [("sqrt-2", "1.414"), ("ln-1", "0.0")])
+    expect define(team.specialist, [("sqrt-2", "1.416")]).status() == 200
+    for answer in ["0.00", "0"] {
+      run = upload(team, [("ln-1", answer)])
+      expect explain_and_approve(team, "{run}/groups/ln/display_only").status() == 200
+    }
+
+    for group in ["sqrt/closer", "ln/display_only"] {
+      expect is_refused(
+        explain_and_approve(team, "{first}/groups/{group}"),
+        409,
+        "baseline_changed",
+      )
+    }
+  })
+}

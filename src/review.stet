@@ -1,4 +1,5 @@
 // Where one group's review stands.
+import error
 import json { Json }
 import ./runs { Stamp }
 
@@ -7,16 +8,50 @@ pub type Prose = Text where not it.is_blank() and it.size <= 10_000, "must be 1 
 // `version` goes up with each rewrite.
 pub data Explanation { text: Prose, version: Int, by: Stamp }
 
-// `size` is how many changes it has.
-pub data Group { size: Size, explanation: Explanation? = none }
+pub type Verdict = approved
+pub data Decision { verdict: Verdict, comment: Prose?, by: Stamp }
 
-pub type Status = unexplained | explained
+// `size` is how many changes it has.
+pub data Group { size: Size, explanation: Explanation? = none, decision: Decision? = none }
+
+pub fn Group.is_approved(self) -> Bool { @decision?.verdict == :approved }
+
+pub type Status = unexplained | explained | approved
 pub Status is Json
 
 pub fn Group.status(self) -> Status {
-  if @explanation is none { :unexplained } else { :explained }
+  match @decision?.verdict {
+    some(:approved) => :approved
+    none => if @explanation is none { :unexplained } else { :explained }
+  }
+}
+
+fn Group.check_undecided(self) {
+  if @decision is not none {
+    fail error.conflict("the group has been decided", code: "already_decided")
+  }
 }
 
 pub fn Group.explain(edit self, text: Prose, by: Stamp) {
+  @check_undecided()
   @explanation = Explanation { text, version: (@explanation?.version else 0) + 1, by }
+}
+
+// The signer names the version that they read, so that they can't sign words that they haven't
+// seen.
+pub data Approval is Json { explanation_version: Int, comment: Prose? }
+
+pub fn Group.approve(edit self, approval: Approval, by: Stamp) {
+  @check_undecided()
+  explanation = @explanation
+    else fail error.conflict("a developer has to explain the group first", code: "not_explained")
+
+  if explanation.version != approval.explanation_version {
+    fail error.conflict(
+      "the explanation is at version {explanation.version}",
+      code: "explanation_changed",
+    )
+  }
+
+  @decision = Decision { verdict: :approved, comment: approval.comment, by }
 }

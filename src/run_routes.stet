@@ -16,7 +16,7 @@ import ./workflow { TestResult }
 pub fn add_routes(edit router: http.Router<Text>) {
   router.read("GET /runs", list_runs)
   router.read("GET /runs/:run", show_run)
-  router.with(batches.options, group => group.write("POST /runs", upload_run))
+  router.with(batches.upload_options, group => group.write("POST /runs", upload_run))
 }
 
 data RunView is Json {

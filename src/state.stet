@@ -5,7 +5,7 @@ import ./access { Role }
 import ./changes { Change }
 import ./review { Explanation, Group }
 import ./runs { GroupKey, Run }
-import ./suite { Test }
+import ./suite { Accepted, Test }
 
 // A run's id and a test's id.
 pub type ChangeKey = (Text, Text)
@@ -29,6 +29,13 @@ pub type State {
 }
 
 pub State is store.Tables
+
+// The test that a saved change is about.
+pub fn State.test_of(self, id: Str) -> Test { @tests.get(id) else panic("a test is never removed") }
+
+pub fn State.changes_in(self, group: GroupKey) -> List<(ChangeKey, Change)> {
+  @changes.all_by(it => it.ranked).under(group).to_list()
+}
 
 pub fn State.largest_change(self, group: GroupKey) -> Change {
   first = @changes.all_by(it => it.ranked).under(group).limit(1).values()
@@ -69,6 +76,27 @@ pub State is saved_state.Stored {
     })
 
     tx.guard_rule("an explanation is a developer's own, and each has a new version", explained)
+
+    decided =
+      after.groups.all_changes(before.groups, (_, was, now) => is_fair_decision(was, now, tx))
+    tx.guard_rule("a specialist signs what was explained, and a decision is final", decided)
+
+    reviewed = tests.all_changes(before.tests, (id, was, now) => {
+      was?.accepted == now?.accepted or is_approved_now(before, after, id)
+    })
+
+    tx.guard_rule("an accepted answer changes only by a signature on that very change", reviewed)
+
+    whole = after.groups.all_changes(before.groups, (key, _, now) => {
+      now?.is_approved() != true
+        or after.changes_in(key)
+          .all(((change_key, change)) => is_applied(before, after, change_key, change))
+    })
+
+    tx.guard_rule(
+      "a group is approved whole, and only on the baseline that it was compared with",
+      whole,
+    )
   }
 }
 
@@ -85,4 +113,30 @@ fn is_new_explanation(was: Explanation?, now: Explanation?, tx: Tx) -> Bool {
   tx.role == Role.developer.number
     and explanation.by.member == tx.user_id
     and explanation.version > (was?.version else 0)
+}
+
+fn is_fair_decision(was: Group?, now: Group?, tx: Tx) -> Bool {
+  if was?.decision is not none { return was == now }
+
+  decision = now?.decision else return true
+  is_explained = was?.explanation is not none and was?.explanation == now?.explanation
+  tx.role == Role.specialist.number and decision.by.member == tx.user_id and is_explained
+}
+
+// Whether the test's new accepted answer comes from a group that this very change approves.
+fn is_approved_now(before: State, after: State, id: Str) -> Bool {
+  accepted = after.tests.get(id)?.accepted else return false
+  key: ChangeKey = (accepted.run, id)
+  change = before.changes.get(key) else return false
+  group = runs.group_of(accepted.run, change)
+  is_applied(before, after, key, change)
+    and before.groups.get(group)?.is_approved() == false
+    and after.groups.get(group)?.is_approved() == true
+}
+
+// Whether the test went from the revision that the change was compared with to the change's answer.
+fn is_applied(before: State, after: State, key: ChangeKey, change: Change) -> Bool {
+  (run, id) = key
+  before.tests.get(id)?.revision == change.revision
+    and after.tests.get(id)?.accepted == Accepted { answer: change.answer, run }
 }

@@ -12,7 +12,7 @@ import ./workflow { Definition }
 pub fn add_routes(edit router: http.Router<Text>) {
   router.read("GET /tests", list_tests)
   router.read("GET /tests/:id", show_test)
-  router.with(batches.options, group => group.write("POST /tests", define_tests))
+  router.with(batches.upload_options, group => group.write("POST /tests", define_tests))
 }
 
 data TestView {

@@ -7,10 +7,10 @@ import ./access
 import ./answers { Answer }
 import ./batches
 import ./changes { Change }
-import ./review { Group, Prose }
+import ./review { Approval, Group, Prose }
 import ./runs { Firmware, GroupKey, Run, Stamp }
 import ./state { State }
-import ./suite { Input, Name, Test }
+import ./suite { Accepted, Input, Name, Test }
 
 pub data Definition is Json { id: Name, function: Name, input: Input, reference: Answer }
 pub data Defined is Json { added: Int = 0, updated: Int = 0, unchanged: Int = 0 }
@@ -99,4 +99,26 @@ pub fn explain(edit state: State, tx: Tx, key: GroupKey, text: Prose) {
   var group = error.found(state.groups.get(key))
   group.explain(text, stamp(tx))
   state.groups.put(key, group)
+}
+
+// Signs a group, and makes all of its answers the baseline.
+pub fn approve(edit state: State, tx: Tx, key: GroupKey, approval: Approval) {
+  access.permit(tx.role, :decide)
+
+  var group = error.found(state.groups.get(key))
+  group.approve(approval, stamp(tx))
+  state.groups.put(key, group)
+
+  for ((run, id), change) in state.changes_in(key) {
+    test = state.test_of(id)
+    if change.is_stale(test) {
+      fail error.conflict(
+        "the baseline has changed since this run, so upload it again",
+        code: "baseline_changed",
+      )
+    }
+
+    accepted = Accepted { answer: change.answer, run }
+    state.tests.put(id, Test { ..test, accepted, revision: test.revision + 1 })
+  }
 }
