@@ -17,6 +17,7 @@ pub fn add_routes(edit router: http.Router<Text>) {
   router.read("GET /runs/:run/groups/:function/:kind", show_group)
   router.read("GET /runs/:run/groups/:function/:kind/changes", list_changes)
   router.write("PUT /runs/:run/groups/:function/:kind/explanation", explain)
+  router.write("POST /runs/:run/groups/:function/:kind/reject", reject)
 
   // A group may be as large as a batch.
   router.with(batches.work_options, group => {
@@ -102,6 +103,23 @@ fn approve(
   key: GroupKey = (run, function, kind)
   database.write(request, caller, (state, tx) => {
     workflow.approve(edit state, tx, key, approval)
+    http.json_of(200, group_view(state, key))
+  })
+}
+
+data Rejection is Json { comment: Prose }
+
+fn reject(
+  caller: SignedIn<Text>,
+  request: Request,
+  run: Str,
+  function: Str,
+  kind: Str,
+  rejection: Rejection,
+) -> Response {
+  key: GroupKey = (run, function, kind)
+  database.write(request, caller, (state, tx) => {
+    workflow.reject(edit state, tx, key, rejection.comment)
     http.json_of(200, group_view(state, key))
   })
 }

@@ -342,3 +342,21 @@ test "a new reference, or a baseline that changed and changed back, also stops a
     }
   })
 }
+
+fn reject(client: TestClient, group: Str) -> Reply {
+  client.post("{group}/reject", `{"comment":"Fix the guard digit."}`)
+}
+
+test "a rejected group stays out of the baseline for good" with scenarios {
+  with_baseline(team => {
+    group = "{upload(team, [("sqrt-3", "1.733")])}/groups/sqrt/farther"
+    expect is_refused(reject(team.developer, group), 403, "wrong_role")
+
+    rejected = reject(team.specialist, group)
+    expect rejected.text_at("status") == "rejected"
+    expect rejected.text_at("decision.comment") == "Fix the guard digit."
+    expect is_refused(explain(team.developer, group), 409, "already_decided")
+    expect is_refused(approve(team.specialist, group), 409, "already_decided")
+    expect roots(team)[1] == "1.732"
+  })
+}

@@ -8,7 +8,7 @@ pub type Prose = Text where not it.is_blank() and it.size <= 10_000, "must be 1 
 // `version` goes up with each rewrite.
 pub data Explanation { text: Prose, version: Int, by: Stamp }
 
-pub type Verdict = approved
+pub type Verdict = approved | rejected
 pub data Decision { verdict: Verdict, comment: Prose?, by: Stamp }
 
 // `size` is how many changes it has.
@@ -16,12 +16,13 @@ pub data Group { size: Size, explanation: Explanation? = none, decision: Decisio
 
 pub fn Group.is_approved(self) -> Bool { @decision?.verdict == :approved }
 
-pub type Status = unexplained | explained | approved
+pub type Status = unexplained | explained | approved | rejected
 pub Status is Json
 
 pub fn Group.status(self) -> Status {
   match @decision?.verdict {
     some(:approved) => :approved
+    some(:rejected) => :rejected
     none => if @explanation is none { :unexplained } else { :explained }
   }
 }
@@ -54,4 +55,10 @@ pub fn Group.approve(edit self, approval: Approval, by: Stamp) {
   }
 
   @decision = Decision { verdict: :approved, comment: approval.comment, by }
+}
+
+// A group needs no explanation to be turned down.
+pub fn Group.reject(edit self, comment: Prose, by: Stamp) {
+  @check_undecided()
+  @decision = Decision { verdict: :rejected, comment, by }
 }

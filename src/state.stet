@@ -120,7 +120,9 @@ fn is_fair_decision(was: Group?, now: Group?, tx: Tx) -> Bool {
 
   decision = now?.decision else return true
   is_explained = was?.explanation is not none and was?.explanation == now?.explanation
-  tx.role == Role.specialist.number and decision.by.member == tx.user_id and is_explained
+  tx.role == Role.specialist.number
+    and decision.by.member == tx.user_id
+    and (is_explained or decision.verdict == :rejected)
 }
 
 // Whether the test's new accepted answer comes from a group that this very change approves.

@@ -122,3 +122,11 @@ pub fn approve(edit state: State, tx: Tx, key: GroupKey, approval: Approval) {
     state.tests.put(id, Test { ..test, accepted, revision: test.revision + 1 })
   }
 }
+
+pub fn reject(edit state: State, tx: Tx, key: GroupKey, comment: Prose) {
+  access.permit(tx.role, :decide)
+
+  var group = error.found(state.groups.get(key))
+  group.reject(comment, stamp(tx))
+  state.groups.put(key, group)
+}
