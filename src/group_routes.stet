@@ -8,7 +8,7 @@ import ./batches
 import ./changes { Change }
 import ./kinds { Kind, Trend }
 import ./paging { Paging }
-import ./review { Approval, Decision, Explanation, Prose, Status }
+import ./review { Approval, Decision, Explanation, Group, Prose, Status }
 import ./runs { GroupKey }
 import ./state { database, State }
 import ./workflow
@@ -59,7 +59,7 @@ fn group_view(state: State, key: GroupKey) -> GroupView {
     kind,
     trend: kind.trend,
     size: group.size,
-    status: group.status(),
+    status: state.status_of(key, group),
     explanation: group.explanation.map(explanation => explanation_view(explanation)),
     decision: group.decision.map(decision => decision_view(decision)),
   }
@@ -135,11 +135,12 @@ data ChangeView {
   moved_at_digit: Int?,
   was_off_by: Text?,
   is_off_by: Text?,
+  stale: Bool,  // It keeps an undecided group from being approved.
 }
 
 ChangeView is Json { writes_null = true }
 
-fn change_view(state: State, id: Str, change: Change) -> ChangeView {
+fn change_view(state: State, group: Group, id: Str, change: Change) -> ChangeView {
   test = state.test_of(id)
   ChangeView {
     test: id,
@@ -151,6 +152,7 @@ fn change_view(state: State, id: Str, change: Change) -> ChangeView {
     moved_at_digit: change.move?.digit,
     was_off_by: distance(change.accepted, change.reference),
     is_off_by: distance(change.answer, change.reference),
+    stale: group.decision is none and change.is_stale(test),
   }
 }
 
@@ -172,13 +174,12 @@ fn list_changes(
   paging: Paging,
 ) -> ChangePage {
   database.read(request, state => {
-    if not state.groups.has((run, function, kind)) { fail error.not_found() }
-
+    group = error.found(state.groups.get((run, function, kind)))
     largest_first = state.changes.all_by(it => it.ranked).under((run, function, kind))
     page = largest_first.page(
       paging.from,
       paging.limit,
-      ((_, id), change) => change_view(state, id, change),
+      ((_, id), change) => change_view(state, group, id, change),
     )
     ChangePage { changes: page.items, next: page.next }
   })

@@ -276,7 +276,7 @@ test "approving the improvements leaves a regression out of the baseline" with s
     run = upload(team, results)
     expect groups_of(team, run) == "sqrt/farther 1, ln/display_only 1, sqrt/closer 2"
     expect team.rig.get("{run}/groups/sqrt/farther/changes").json_at("changes.0")
-      == `{"test":"sqrt-3","input":"3","accepted":"1.732","answer":"1.733","reference":"1.73205080756887729353","moved":"1e-3","moved_at_digit":4,"was_off_by":"5.080756887729353e-5","is_off_by":"9.4919243112270647e-4"}`
+      == `{"test":"sqrt-3","input":"3","accepted":"1.732","answer":"1.733","reference":"1.73205080756887729353","moved":"1e-3","moved_at_digit":4,"was_off_by":"5.080756887729353e-5","is_off_by":"9.4919243112270647e-4","stale":false}`
 
     signed = explain_and_approve(team, "{run}/groups/sqrt/closer")
     expect signed.text_at("status") == "approved" and signed.text_at("decision.by") == "sam"
@@ -358,5 +358,22 @@ test "a rejected group stays out of the baseline for good" with scenarios {
     expect is_refused(explain(team.developer, group), 409, "already_decided")
     expect is_refused(approve(team.specialist, group), 409, "already_decided")
     expect roots(team)[1] == "1.732"
+  })
+}
+
+test "a group shows that it's stale, and which of its tests made it so" with scenarios {
+  with_baseline(team => {
+    run = upload(team, [("sqrt-2", "1.414"), ("sqrt-5", "2.236"), ("ln-1", "0.0")])
+    expect explain_and_approve(team, "{run}/groups/ln/display_only").status() == 200
+    expect define(team.specialist, [("sqrt-5", "2.2360679775")]).status() == 200
+
+    shown = team.rig.get(run)
+    expect shown.text_at("groups.0.status") == "approved"
+    expect shown.text_at("groups.1.status") == "stale"
+    changes = team.rig.get("{run}/groups/sqrt/closer/changes")
+    expect changes.json_at("changes.0.stale") == "false"
+    expect changes.json_at("changes.1.stale") == "true"
+    expect team.rig.get("{run}/groups/ln/display_only/changes").json_at("changes.0.stale")
+      == "false"
   })
 }

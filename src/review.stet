@@ -16,13 +16,15 @@ pub data Group { size: Size, explanation: Explanation? = none, decision: Decisio
 
 pub fn Group.is_approved(self) -> Bool { @decision?.verdict == :approved }
 
-pub type Status = unexplained | explained | approved | rejected
+// A `stale` group can never be approved, since the baseline of one of its tests has changed.
+pub type Status = unexplained | explained | stale | approved | rejected
 pub Status is Json
 
-pub fn Group.status(self) -> Status {
+pub fn Group.status(self, has_stale_change: Bool) -> Status {
   match @decision?.verdict {
     some(:approved) => :approved
     some(:rejected) => :rejected
+    none if has_stale_change => :stale
     none => if @explanation is none { :unexplained } else { :explained }
   }
 }

@@ -101,7 +101,7 @@ fn summarize_groups(state: State, run: Str) -> List<GroupSummary> {
       trend: kind.trend,
       size: group.size,
       moved_at_digit: largest.move?.digit,
-      status: group.status(),
+      status: state.status_of(key, group),
     }
 
     ranked.push(((Int(kind), largest.rank()), summary))

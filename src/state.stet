@@ -3,7 +3,7 @@ import server/saved_state { Tx }
 import server/store
 import ./access { Role }
 import ./changes { Change }
-import ./review { Explanation, Group }
+import ./review { Explanation, Group, Status }
 import ./runs { GroupKey, Run }
 import ./suite { Accepted, Test }
 
@@ -35,6 +35,12 @@ pub fn State.test_of(self, id: Str) -> Test { @tests.get(id) else panic("a test 
 
 pub fn State.changes_in(self, group: GroupKey) -> List<(ChangeKey, Change)> {
   @changes.all_by(it => it.ranked).under(group).to_list()
+}
+
+pub fn State.status_of(self, key: GroupKey, group: Group) -> Status {
+  has_stale_change = group.decision is none
+    and @changes_in(key).any((((_, id), change)) => change.is_stale(@test_of(id)))
+  group.status(has_stale_change)
 }
 
 pub fn State.largest_change(self, group: GroupKey) -> Change {
