@@ -377,3 +377,19 @@ test "a group shows that it's stale, and which of its tests made it so" with sce
       == "false"
   })
 }
+
+test "an admin can delete a run until one of its groups is decided" with scenarios {
+  with_baseline(team => {
+    results = [("sqrt-2", "1.414"), ("sqrt-3", "1.733")]
+    (spare, kept) = (upload(team, results), upload(team, results))
+    expect explain(team.developer, "{spare}/groups/sqrt/closer").status() == 200
+    expect reject(team.specialist, "{kept}/groups/sqrt/farther").status() == 200
+
+    expect is_refused(team.developer.delete(spare), 403, "wrong_role")
+    expect is_refused(team.admin.delete(kept), 409, "already_decided")
+    expect team.admin.delete(spare).status() == 204
+    expect team.admin.delete(spare).status() == 404
+    expect approve(team.specialist, "{spare}/groups/sqrt/closer").status() == 404
+    expect groups_of(team, kept) == "sqrt/farther 1, sqrt/closer 1"
+  })
+}

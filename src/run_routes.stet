@@ -17,6 +17,7 @@ pub fn add_routes(edit router: http.Router<Text>) {
   router.read("GET /runs", list_runs)
   router.read("GET /runs/:run", show_run)
   router.with(batches.upload_options, group => group.write("POST /runs", upload_run))
+  router.with(batches.work_options, group => group.write("DELETE /runs/:run", delete_run))
 }
 
 data RunView is Json {
@@ -55,6 +56,13 @@ fn upload_run(caller: SignedIn<Text>, request: Request, new: NewRun) -> Response
   database.write(request, caller, (state, tx) => {
     (id, run) = workflow.save_run(edit state, edit tx, new.firmware, comparison)
     Created(run_view(id, run)).respond()
+  })
+}
+
+fn delete_run(caller: SignedIn<Text>, request: Request, run: Str) -> Response {
+  database.write(request, caller, (state, tx) => {
+    workflow.delete_run(edit state, tx, run)
+    http.empty(204)
   })
 }
 

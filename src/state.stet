@@ -63,12 +63,27 @@ pub State is saved_state.Stored {
     by_specialist = tests.all_changes(before.tests, (_, _, _) => tx.role == Role.specialist.number)
     tx.guard_rule("only a specialist changes the baseline", by_specialist)
 
-    runs_fixed = after.runs.all_old_rows(before.runs, _ => false)
-    tx.guard_rule("a run never changes", runs_fixed)
+    runs_fixed = after.runs.all_changes(before.runs, (id, was, now) => {
+      was is none
+        or (now is none
+          and after.groups.count_under(id) == 0
+          and after.changes.count_under(id) == 0)
+    })
 
-    changes_fixed =
-      after.changes.all_changes(before.changes, ((run, _), _, _) => not before.runs.has(run))
-    tx.guard_rule("a run's changes are saved with it, and never change", changes_fixed)
+    tx.guard_rule("a run never changes, and is only deleted whole", runs_fixed)
+
+    changes_fixed = after.changes.all_changes(
+      before.changes,
+      ((run, _), _, _) => before.runs.has(run) != after.runs.has(run),
+    )
+    groups_fixed = after.groups.all_changes(before.groups, ((run, _, _), was, now) => {
+      was?.size == now?.size or before.runs.has(run) != after.runs.has(run)
+    })
+
+    tx.guard_rule(
+      "groups and their changes come and go only with their run",
+      changes_fixed and groups_fixed,
+    )
 
     grouped = after.changes.all_changes(before.changes, ((run, _), _, now) => {
       now is not some(change) or after.groups.has(runs.group_of(run, change))
@@ -77,7 +92,8 @@ pub State is saved_state.Stored {
     tx.guard_rule("every change has a group", grouped)
 
     explained = after.groups.all_changes(before.groups, (_, was, now) => {
-      was?.explanation == now?.explanation
+      now is none
+        or was?.explanation == now?.explanation
         or is_new_explanation(was?.explanation, now?.explanation, tx)
     })
 

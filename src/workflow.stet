@@ -130,3 +130,17 @@ pub fn reject(edit state: State, tx: Tx, key: GroupKey, comment: Prose) {
   group.reject(comment, stamp(tx))
   state.groups.put(key, group)
 }
+
+// Frees the room that a run takes. One with a specialist's decision in it is kept as the record.
+pub fn delete_run(edit state: State, tx: Tx, id: Str) {
+  access.permit(tx.role, :delete_run)
+
+  if not state.runs.has(id) { fail error.not_found() }
+  if state.groups.all().under(id).values().any(group => group.decision is not none) {
+    fail error.conflict("a group of this run has been decided", code: "already_decided")
+  }
+
+  state.runs.remove(id)
+  _ = state.groups.remove_range(:under(id))
+  _ = state.changes.remove_range(:under(id))
+}
