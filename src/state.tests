@@ -1,0 +1,179 @@
+// These tests break each rule in `State.rules` on purpose. The routes never do, so nothing else
+// would notice if a rule were weakened or removed.
+import ./answers { Answer }
+import ./review { Decision }
+import ./runs { Stamp }
+
+const closer: GroupKey = ("run", "f", "closer")
+
+fn by(role: Role) -> Stamp {
+  Stamp { member: role.name, name: role.name, at: Moment.epoch() }
+}
+
+fn change_to(state: State, id: Str, answer: Answer) -> Change {
+  changes.compare(state.test_of(id), answer) else panic("the answer didn't change")
+}
+
+// Tests a, b and c accept 2, and have the reference 0. In "run", a and b come closer and c goes
+// farther. The closer group has been explained.
+fn under_review() -> State {
+  var state = State {}
+  accepted = Accepted { answer: "2", run: "earlier" }
+  for id in ["a", "b", "c"] {
+    state.tests.insert(id, Test { function: "f", input: id, reference: "0", accepted })
+    state.changes.insert(("run", id), change_to(state, id, if id == "c" { "3" } else { "1" }))
+  }
+
+  state.runs.insert("run", Run {
+    firmware: "2.1",
+    uploaded: by(:rig),
+    unchanged: 0,
+    changed: 3,
+    untested: 0,
+  })
+
+  explanation = Explanation { text: "Rounding.", version: 1, by: by(:developer) }
+  state.groups.insert(closer, Group { size: 2, explanation })
+  state.groups.insert(("run", "f", "farther"), Group { size: 1 })
+  state
+}
+
+fn is_allowed(role: Role, make_edit: fn(edit State), before: State = under_review()) -> Bool {
+  var after = copy before, tx = saved_state.fake_tx(role.name, Moment.epoch(), role.number)
+  make_edit(edit after)
+  saved_state.run_rules(before, after, edit tx)
+  tx.broken_rule is none
+}
+
+fn edit_test(edit state: State, id: Str, make_edit: fn(edit Test)) {
+  expect state.tests.update(id, test => {
+    test.revision += 1
+    make_edit(edit test)
+  })
+}
+
+fn edit_group(edit state: State, make_edit: fn(edit Group)) {
+  expect state.groups.update(closer, make_edit)
+}
+
+// Signs the closer group, and accepts these tests' answers.
+fn approve(
+  edit state: State,
+  answers: [(Str, Answer)] = [("a", "1"), ("b", "1")],
+  signer: Role = :specialist,
+) {
+  edit_group(edit state, group => group.decision = Decision {
+    verdict: :approved,
+    comment: none,
+    by: by(signer),
+  })
+
+  for (id, answer) in answers {
+    edit_test(edit state, id, test => test.accepted = Accepted { answer, run: "run" })
+  }
+}
+
+test "only a specialist edits a test, and never its question or without a new revision" {
+  role = each(Role.all)
+  expect is_allowed(role, state => edit_test(edit state, "a", test => test.reference = "1"))
+    == (role == :specialist)
+  expect not is_allowed(role, state => edit_test(edit state, "a", test => test.input = "7"))
+  expect not is_allowed(role, state => edit_test(edit state, "a", test => test.function = "g"))
+  expect not is_allowed(role, state => _ = state.tests.update("a", test => test.reference = "1"))
+  expect not is_allowed(role, state => state.tests.remove("a"))
+}
+
+test "only a specialist approves, and in their own name" {
+  role = each(Role.all)
+  expect is_allowed(role, state => approve(edit state, signer: role)) == (role == :specialist)
+  expect not is_allowed(:specialist, state => approve(edit state, signer: :admin))
+}
+
+test "an approval takes all of its group's answers, and no others" {
+  expect not is_allowed(:specialist, state => approve(edit state, [("a", "1")]))
+  expect not is_allowed(:specialist, state => approve(edit state, [("a", "1"), ("b", "1.0")]))
+  expect not is_allowed(:specialist, state => approve(edit state, [
+    ("a", "1"),
+    ("b", "1"),
+    ("c", "3"),
+  ]))
+}
+
+test "an accepted answer doesn't change without a signature" {
+  accepted: Accepted? = each(none, some(Accepted { answer: "1", run: "run" }))
+  expect not is_allowed(
+    :specialist,
+    state => edit_test(edit state, "a", test => test.accepted = accepted),
+  )
+}
+
+test "a group that's stale or unexplained isn't approved" {
+  var stale = under_review(), unexplained = under_review()
+  edit_test(edit stale, "b", test => test.reference = "5")
+  edit_group(edit unexplained, group => group.explanation = none)
+  expect not is_allowed(:specialist, state => approve(edit state), stale)
+  expect not is_allowed(:specialist, state => approve(edit state), unexplained)
+}
+
+fn rewrite(edit state: State, version: Int, author: Role) {
+  edit_group(edit state, group => group.explanation = Explanation {
+    text: "New.",
+    version,
+    by: by(author),
+  })
+}
+
+test "only a developer explains, in their own name and with a new version" {
+  role = each(Role.all)
+  expect is_allowed(role, state => rewrite(edit state, 2, role)) == (role == :developer)
+  expect not is_allowed(:developer, state => rewrite(edit state, 1, :developer))
+  expect not is_allowed(:developer, state => rewrite(edit state, 2, :admin))
+}
+
+fn delete_run(edit state: State) {
+  state.runs.clear()
+  state.groups.clear()
+  state.changes.clear()
+}
+
+test "a decision is final" {
+  var signed = under_review()
+  approve(edit signed)
+  expect not is_allowed(
+    :specialist,
+    state => edit_group(edit state, group => group.decision = none),
+    signed,
+  )
+  expect not is_allowed(:developer, state => rewrite(edit state, 2, :developer), signed)
+  expect not is_allowed(:admin, state => delete_run(edit state), signed)
+}
+
+test "a run is only deleted whole, and its changes are never altered" {
+  expect is_allowed(:admin, state => delete_run(edit state))
+  expect not is_allowed(:admin, state => state.runs.clear())
+  expect not is_allowed(:admin, state => state.groups.remove(("run", "f", "farther")))
+  expect not is_allowed(:admin, state => state.changes.remove(("run", "c")))
+  expect not is_allowed(:rig, state => _ = state.runs.update("run", run => run.untested = 9))
+  expect not is_allowed(
+    :rig,
+    state => state.changes.put(("run", "a"), change_to(state, "a", "1.5")),
+  )
+}
+
+test "a new run's change needs its group" {
+  has_group = each(true, false)
+  expect has_group == is_allowed(:rig, state => {
+    state.runs.insert("next", Run {
+      firmware: "2.2",
+      uploaded: by(:rig),
+      unchanged: 0,
+      changed: 1,
+      untested: 2,
+    })
+
+    state.changes.insert(("next", "c"), change_to(state, "c", "3"))
+    state.groups.insert(("next", "f", if has_group { "farther" } else { "closer" }), Group {
+      size: 1,
+    })
+  })
+}
