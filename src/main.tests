@@ -1,6 +1,9 @@
 // These tests run the real server on a simulated network, disk and clock.
 import json
-import server/scenarios { Reply, TestClient, anonymous, as_user }
+import tasks
+import server/access_test { Customer }
+import server/request_search
+import server/scenarios { Reply, TestClient, anonymous, as_user, power_loss, start }
 
 fn with_server(scene: fn()) {
   scenarios.run(main, settings: ["ADMIN_NAME=root", "ADMIN_PASSWORD=root password"], scene)
@@ -392,4 +395,128 @@ test "an admin can delete a run until one of its groups is decided" with scenari
     expect approve(team.specialist, "{spare}/groups/sqrt/closer").status() == 404
     expect groups_of(team, kept) == "sqrt/farther 1, sqrt/closer 1"
   })
+}
+
+// With `only: []` there are no faults, and just the order of the server's tasks varies.
+test "of two groups that share a test and are signed at once, just one is approved" with scenarios {
+  with_baseline(team => {
+    groups = [
+      "{upload(team, [("sqrt-2", "1.414"), ("sqrt-5", "2.236")])}/groups/sqrt/closer",
+      "{upload(team, [("sqrt-3", "1.73205"), ("sqrt-5", "2.23607")])}/groups/sqrt/closer",
+    ]
+    for group in groups { expect explain(team.developer, group).status() == 200 }
+
+    replies = simulate(only: [], () => tasks.map_index(2, i => approve(team.specialist, groups[i])))
+    if replies[0].status() == 200 {
+      expect is_refused(replies[1], 409, "baseline_changed")
+      expect roots(team) == ["1.414", "1.732", "2.236"]
+    } else {
+      expect is_refused(replies[0], 409, "baseline_changed") and replies[1].status() == 200
+      expect roots(team) == ["1.415", "1.73205", "2.23607"]
+    }
+  })
+}
+
+test "a run that's uploaded during an approval can't pass a regression as closer" with scenarios {
+  with_baseline(team => {
+    best = "{upload(team, [("sqrt-5", "2.23607")])}/groups/sqrt/closer"
+    expect explain(team.developer, best).status() == 200
+
+    replies = simulate(only: [], () => tasks.map_index(2, i => {
+      if i == 0 {
+        send_run(team.rig, [("sqrt-5", "2.236")])
+      } else {
+        approve(team.specialist, best)
+      }
+    }))
+
+    expect replies[0].status() == 201 and replies[1].status() == 200
+    shown = team.rig.get("/runs/{replies[0].text_at("id")}")
+    group = "{shown.text_at("groups.0.kind")} {shown.text_at("groups.0.status")}"
+    expect group == "farther unexplained" or group == "closer stale"
+  })
+}
+
+// This runs many times, with a crash, a power loss, a full disk or a failed sync at each write.
+test "whatever fails, an approval is saved whole or not at all, and kept once it's acknowledged"
+    with scenarios {
+  with_baseline(team => {
+    group = "{upload(team, [("sqrt-2", "1.414"), ("sqrt-5", "2.236")])}/groups/sqrt/closer"
+    expect explain(team.developer, group).status() == 200
+
+    reply = simulate(() => approve(team.specialist, group))
+    power_loss()
+    start([])
+
+    if team.rig.get(group).text_at("status") == "approved" {
+      expect roots(team) == ["1.414", "1.732", "2.236"]
+    } else {
+      expect reply.end is not :status(200)
+      expect roots(team) == ["1.415", "1.732", "2.237"]
+      expect approve(team.specialist, group).status() == 200
+    }
+  })
+}
+
+test "whatever fails, a rig that retries with its key uploads one whole run" with scenarios {
+  with_team(team => {
+    rig = team.rig.with_header("idempotency-key", "build-7")
+    results = [("sqrt-2", "1.414"), ("ln-1", "error")]
+    _ = simulate(() => send_run(rig, results))
+
+    retry = send_run(rig, results)
+    expect retry.status() == 201 and team.rig.get("/runs").int_at("runs.size") == 1
+    expect groups_of(team, "/runs/{retry.text_at("id")}") == "ln/newly_error 1, sqrt/first_answer 1"
+  })
+}
+
+// Everyone shares the data, so this only says which routes each role is refused. It sends each
+// route a request that works, for the next two tests to start from.
+fn set_up_people(name: Str) -> Customer {
+  admin = log_in("root")
+  team = Team {
+    rig: new_member(admin, "{name}-rig", "rig"),
+    developer: new_member(admin, "{name}-developer", "developer"),
+    specialist: new_member(admin, "{name}-specialist", "specialist"),
+    admin,
+  }
+
+  passwords =
+    json.object().put("password", "{name}-reader password").put("new_password", "another password")
+  changed = new_member(admin, "{name}-reader", "reader").put("/me/password", passwords.finish())
+  reader = as_user("{name}-reader").with_login(changed)
+
+  test = "{name}-1"
+  expect define(team.specialist, [(test, "1")]).status() == 200
+  expect explain_and_approve(team, "{upload(team, [(test, "3")])}/groups/{name}/first_answer")
+      .status()
+    == 200
+  expect reject(team.specialist, "{upload(team, [(test, "4")])}/groups/{name}/farther").status()
+    == 200
+  expect explain(team.developer, "{upload(team, [(test, "2")])}/groups/{name}/closer").status()
+    == 200
+
+  writes = "POST PUT DELETE /* except /login /logout /me/password"
+  group = "/runs/:run/groups/:function/:kind"
+  Customer {
+    people: [admin, team.specialist, team.developer, team.rig, reader],
+    refused: [
+      (reader, writes),
+      (team.rig, "{writes} /runs"),
+      (team.developer, "{writes} /runs {group}/explanation"),
+      (team.specialist, "{writes} /tests {group}/approve {group}/reject"),
+      (admin, "{writes} /members/* /runs/:run"),
+    ],
+  }
+}
+
+test "each route refuses strangers, and the roles that it isn't for" with scenarios {
+  set_time_limit(5m)
+  access_test.run(with_server, set_up_people, [:shared("/*")])
+}
+
+// This sends thousands of generated requests.
+test "no sequence of requests breaks a rule or panics" (seed: request_search.Seed) with scenarios {
+  set_time_limit(5m)
+  request_search.run(with_server, seed, set_up_people)
 }
