@@ -1,0 +1,81 @@
+"""Runs the built server for a script, which is given PROGRAM, PORT and URL."""
+import json
+import os
+import subprocess
+import urllib.error
+import urllib.request
+
+PASSWORD = "a long password"
+
+
+class Service:
+    """A new server with one member in each role, who is named for it."""
+
+    def __enter__(self):
+        self.tokens = {}
+        self.start()
+        try:
+            self.log_in("admin")
+            for role in ["rig", "developer", "specialist"]:
+                member = {"name": role, "password": PASSWORD, "role": role}
+                self.call("admin", "POST", "/members", member, status=201)
+                self.log_in(role)
+        except BaseException:
+            self.kill()
+            raise
+        return self
+
+    def __exit__(self, *_):
+        self.kill()
+
+    def start(self):
+        settings = dict(os.environ, ADMIN_NAME="admin", ADMIN_PASSWORD=PASSWORD)
+        self.process = subprocess.Popen([os.environ["PROGRAM"]], env=settings, stdout=subprocess.PIPE)
+        assert self.process.stdout.readline(), "the server didn't start"
+
+    def kill(self):
+        self.process.kill()
+        self.process.wait()
+
+    def log_in(self, name):
+        reply = self.call(None, "POST", "/login", {"name": name, "password": PASSWORD})
+        self.tokens[name] = reply["token"]
+
+    def call(self, member, method, path, body=None, status=200):
+        headers = {"Content-Type": "application/json"}
+        if member:
+            headers["Authorization"] = f"Bearer {self.tokens[member]}"
+        data = None if body is None else json.dumps(body).encode()
+        request = urllib.request.Request(os.environ["URL"] + path, data, headers, method=method)
+        try:
+            reply = urllib.request.build_opener(urllib.request.ProxyHandler({})).open(request, timeout=180)
+        except urllib.error.HTTPError as refusal:
+            reply = refusal
+        text = reply.read()
+        assert reply.status == status, f"{method} {path}: {reply.status} {text[:300]}"
+        return json.loads(text) if text else None
+
+    def get(self, path):
+        return self.call("rig", "GET", path)
+
+    def get_all(self, path, field):
+        items, cursor = [], ""
+        while cursor is not None:
+            page = self.get(f"{path}?limit=200&from={cursor}")
+            items += page[field]
+            cursor = page["next"]
+        return items
+
+    def define(self, tests):
+        return self.call("specialist", "POST", "/tests", {"tests": tests})
+
+    def upload(self, answers):
+        """Takes the answers by test id, and returns the new run's path."""
+        results = [{"test": test, "answer": answer} for test, answer in answers.items()]
+        run = self.call("rig", "POST", "/runs", {"firmware": "2.1", "results": results}, status=201)
+        return f"/runs/{run['id']}"
+
+    def explain_and_approve(self, group, status=200):
+        explained = self.call("developer", "PUT", f"{group}/explanation", {"text": "The rounding changed."})
+        approval = {"explanation_version": explained["explanation"]["version"]}
+        return self.call("specialist", "POST", f"{group}/approve", approval, status)
