@@ -22,8 +22,38 @@ pub table Kind    | trend: Trend {
 pub Kind is Json
 pub Trend is Json
 
+spec fn gap(a: Number, b: Number) -> Int { (a.value() - b.value()).abs() }
+
+// The answer is the error that it should be, or a number that's nearer than the one before.
+pub spec fn is_better(accepted: Reading?, answer: Reading, reference: Reading) -> Bool {
+  match (accepted, answer, reference) {
+    (_, :error(shown), :error(wanted)) => shown == wanted
+    (some(:number(was)), :number(now), :number(exact)) => gap(now, exact) < gap(was, exact)
+    else => false
+  }
+}
+
 // The kind of change from the accepted answer, if the test has one, to an answer with another text.
 pub fn classify(accepted: Reading?, answer: Reading, reference: Reading) -> Kind {
+  // Between numbers, the kind says just what happened to the distance from the reference.
+  claim if (accepted, answer, reference) is (some(:number(was)), :number(now), :number(exact)) {
+    (result == :display_only) == (now.value() == was.value())
+      and (result == :closer) == (gap(now, exact) < gap(was, exact))
+      and (result == :farther) == (gap(now, exact) > gap(was, exact))
+      and (result == :equally_far)
+        == (now.value() != was.value() and gap(now, exact) == gap(was, exact))
+  }
+
+  // The harm: nothing passes as an improvement unless it is one, and only the text of an answer
+  // can change in a group that says so.
+  claim if result.trend == :improvement { is_better(accepted, answer, reference) }
+  claim if result == :display_only {
+    (accepted, answer) is (some(:number(was)), :number(now)) and was.value() == now.value()
+  }
+
+  // An error that shouldn't be there is always a regression.
+  claim if answer is :error(_) and answer != reference { result.trend == :regression }
+
   match answer {
     :error(_) if answer == reference => :expected_error
     :error(_) => if accepted is some(:error(_)) { :different_error } else { :newly_error }

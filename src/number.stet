@@ -14,6 +14,9 @@ type Exponent = Int where finest <= it <= max_written_exponent
 // coefficient × 10^exponent. A value has many forms, so use `compare` and not `==`.
 pub type Number { coefficient: Integer, exponent: Exponent }
 
+// The exact value, as a whole number of the finest unit that there is. Claims compare these.
+pub spec fn Number.value(self) -> Int { @coefficient.value() * big.power(10, @exponent - finest) }
+
 // Reads a text such as "12", "-0.50", ".5" or "6.02E+23".
 pub fn parse(text: Str) -> Number? {
   if text.size > max_length { return none }
@@ -36,18 +39,24 @@ pub fn parse(text: Str) -> Number? {
 // The number as a count of units of 10^unit.
 fn Number.in_units(self, unit: Exponent) -> Integer {
   require unit <= @exponent
+  claim result.value() * big.power(10, unit - finest) == @value()
 
+  proof big.exponents_add(10, @exponent - unit, unit - finest)
   @coefficient.mul(Integer.from_int(10).pow(@exponent - unit))
 }
 
 // Returns -1, 0 or 1, as this number is less than, equal to or greater than `other`.
 pub fn Number.compare(self, other: Number) -> Int {
+  claim result == (@value() - other.value()).sign()
+
   unit = min(@exponent, other.exponent)
   @in_units(unit).compare(other.in_units(unit))
 }
 
 // The absolute difference.
 pub fn Number.distance(self, other: Number) -> Number {
+  claim result.value() == (@value() - other.value()).abs()
+
   unit = min(@exponent, other.exponent)
   Number { coefficient: @in_units(unit).sub(other.in_units(unit)).abs(), exponent: unit }
 }
