@@ -26,8 +26,22 @@ pub data Move { digit: Int, lead: Size }
 
 const lead_digits = 16
 
+// The change is this answer's, on the test as it stands, and has the kind that their texts give.
+pub spec fn Change.records(self, test: Test, answer: Answer) -> Bool {
+  was = test.accepted.map(signed => answers.read(signed.answer))
+  @answer == answer
+    and @function == test.function
+    and @revision == test.revision
+    and @accepted == test.accepted?.answer
+    and @reference == test.reference
+    and @kind == kinds.classify(was, answers.read(answer), answers.read(test.reference))
+}
+
 // Returns none if the answer is the accepted one, letter for letter.
 pub fn compare(test: Test, answer: Answer) -> Change? {
+  claim (result is none) == (test.accepted is some(signed) and signed.answer == answer)
+  claim if result is some(change) { change.records(test, answer) }
+
   accepted: Answer? = test.accepted?.answer
   if accepted == answer { return none }
 

@@ -34,13 +34,34 @@ pub State is store.Tables
 pub fn State.test_of(self, id: Str) -> Test { @tests.get(id) else panic("a test is never removed") }
 
 pub fn State.changes_in(self, group: GroupKey) -> List<(ChangeKey, Change)> {
+  // These are all of the group's changes, and no others.
+  claim every (key, change) in result {
+    @changes.row(key) == change and runs.group_of(key.0, change) == group
+  }
+
+  claim every key: ChangeKey {
+    if @changes.row(key) is some(change) and runs.group_of(key.0, change) == group {
+      result.has((key, change))
+    }
+  }
+
   @changes.all_by(it => it.ranked).under(group).to_list()
 }
 
+pub fn State.has_stale_change(self, group: GroupKey) -> Bool {
+  claim if not result {
+    every id: Text {
+      if @changes.row((group.0, id)) is some(change) and runs.group_of(group.0, change) == group {
+        @tests.row(id)?.revision == change.revision
+      }
+    }
+  }
+
+  @changes_in(group).any((((_, id), change)) => change.is_stale(@test_of(id)))
+}
+
 pub fn State.status_of(self, key: GroupKey, group: Group) -> Status {
-  has_stale_change = group.decision is none
-    and @changes_in(key).any((((_, id), change)) => change.is_stale(@test_of(id)))
-  group.status(has_stale_change)
+  group.status(group.decision is none and @has_stale_change(key))
 }
 
 pub fn State.largest_change(self, group: GroupKey) -> Change {
@@ -58,10 +79,13 @@ pub State is saved_state.Stored {
     State { tests, runs: _, groups: _, changes: _ } = after
 
     revised = tests.all_changes(before.tests, (_, was, now) => is_revision(was, now))
-    tx.guard_rule("a test keeps its question, and each edit raises its revision", revised)
+    kept_revised =
+      tx.keeps_rule("a test keeps its question, and each edit raises its revision", revised)
+    proved require kept_revised
 
     by_specialist = tests.all_changes(before.tests, (_, _, _) => tx.role == Role.specialist.number)
-    tx.guard_rule("only a specialist changes the baseline", by_specialist)
+    kept_by_specialist = tx.keeps_rule("only a specialist changes the baseline", by_specialist)
+    proved require kept_by_specialist
 
     runs_fixed = after.runs.all_changes(before.runs, (id, was, now) => {
       was is none
@@ -70,7 +94,8 @@ pub State is saved_state.Stored {
           and after.changes.count_under(id) == 0)
     })
 
-    tx.guard_rule("a run never changes, and is only deleted whole", runs_fixed)
+    kept_runs_fixed = tx.keeps_rule("a run never changes, and is only deleted whole", runs_fixed)
+    proved require kept_runs_fixed
 
     changes_fixed = after.changes.all_changes(
       before.changes,
@@ -80,16 +105,18 @@ pub State is saved_state.Stored {
       was?.size == now?.size or before.runs.has(run) != after.runs.has(run)
     })
 
-    tx.guard_rule(
+    kept_contents_fixed = tx.keeps_rule(
       "groups and their changes come and go only with their run",
       changes_fixed and groups_fixed,
     )
+    proved require kept_contents_fixed
 
     grouped = after.changes.all_changes(before.changes, ((run, _), _, now) => {
       now is not some(change) or after.groups.has(runs.group_of(run, change))
     })
 
-    tx.guard_rule("every change has a group", grouped)
+    kept_grouped = tx.keeps_rule("every change has a group", grouped)
+    proved require kept_grouped
 
     explained = after.groups.all_changes(before.groups, (_, was, now) => {
       now is none
@@ -97,17 +124,23 @@ pub State is saved_state.Stored {
         or is_new_explanation(was?.explanation, now?.explanation, tx)
     })
 
-    tx.guard_rule("an explanation is a developer's own, and each has a new version", explained)
+    kept_explained =
+      tx.keeps_rule("an explanation is a developer's own, and each has a new version", explained)
+    proved require kept_explained
 
     decided =
       after.groups.all_changes(before.groups, (_, was, now) => is_fair_decision(was, now, tx))
-    tx.guard_rule("a specialist signs what was explained, and a decision is final", decided)
+    kept_decided =
+      tx.keeps_rule("a specialist signs what was explained, and a decision is final", decided)
+    proved require kept_decided
 
     reviewed = tests.all_changes(before.tests, (id, was, now) => {
       was?.accepted == now?.accepted or is_approved_now(before, after, id)
     })
 
-    tx.guard_rule("an accepted answer changes only by a signature on that very change", reviewed)
+    kept_reviewed =
+      tx.keeps_rule("an accepted answer changes only by a signature on that very change", reviewed)
+    proved require kept_reviewed
 
     whole = after.groups.all_changes(before.groups, (key, _, now) => {
       now?.is_approved() != true
@@ -115,10 +148,11 @@ pub State is saved_state.Stored {
           .all(((change_key, change)) => is_applied(before, after, change_key, change))
     })
 
-    tx.guard_rule(
+    kept_whole = tx.keeps_rule(
       "a group is approved whole, and only on the baseline that it was compared with",
       whole,
     )
+    proved require kept_whole
   }
 }
 

@@ -26,3 +26,15 @@ pub data Test {
   accepted: Accepted? = none,
   revision: Int = 1,
 }
+
+pub fn Test.accepting(self, answer: Answer, run: Str) -> Test {
+  Test { ..self, accepted: Accepted { answer, run }, revision: @revision + 1 }
+}
+
+pub spec fn Test.is_accepting(self, was: Test, answer: Answer, run: Str) -> Bool {
+  @accepted is some(accepted)
+    and accepted.answer == answer
+    and accepted.run == run
+    and @revision > was.revision
+    and (@function, @input, @reference) == (was.function, was.input, was.reference)
+}

@@ -10,7 +10,7 @@ import ./changes { Change }
 import ./review { Approval, Group, Prose }
 import ./runs { Firmware, GroupKey, Run, Stamp }
 import ./state { State }
-import ./suite { Accepted, Input, Name, Test }
+import ./suite { Input, Name, Test }
 
 pub data Definition is Json { id: Name, function: Name, input: Input, reference: Answer }
 pub data Defined is Json { added: Int = 0, updated: Int = 0, unchanged: Int = 0 }
@@ -53,6 +53,23 @@ pub data TestResult is Json { test: Name, answer: Answer }
 pub data Comparison { changes: List<(Text, Change)>, unchanged: Size, untested: Size }
 
 pub fn compare_results(state: State, results: [TestResult]) -> Comparison {
+  // No changed answer is left out, and nothing else is put in.
+  claim if succeeds {
+    every sent in results {
+      state.tests.row(sent.test) is some(test)
+        and (test.accepted?.answer == sent.answer or any (id, change) in result.changes {
+          id == sent.test and change.records(test, sent.answer)
+        })
+    }
+  }
+
+  claim if succeeds {
+    every (id, change) in result.changes {
+      state.tests.row(id) is some(test)
+        and any sent in results { sent.test == id and change.records(test, sent.answer) }
+    }
+  }
+
   batches.check_distinct("results", results.map(each => each.test))
 
   var found = List<(Text, Change)>()
@@ -76,6 +93,10 @@ pub fn save_run(
   firmware: Firmware,
   comparison: Comparison,
 ) -> (Text, Run) {
+  claim if succeeds {
+    every (test, change) in comparison.changes { state.changes.row((result.0, test)) == change }
+  }
+
   access.permit(tx.role, :upload_run)
 
   id = tx.new_id()
@@ -83,14 +104,19 @@ pub fn save_run(
   run = Run { firmware, uploaded: stamp(tx), unchanged, changed: found.size, untested }
   state.runs.insert(id, run)
 
-  var sizes = Map<GroupKey, Int>()
-  for (test, change) in found {
-    state.changes.insert((id, test), change)
-    sizes.increment(runs.group_of(id, change))
-  }
-
-  for key, size in sizes { state.groups.insert(key, Group { size }) }
+  for key, size in group_sizes(id, found) { state.groups.insert(key, Group { size }) }
+  prove every (_, change) in found { state.groups.has(runs.group_of(id, change)) }
+  for (test, change) in found { state.changes.insert((id, test), change) }
   (id, run)
+}
+
+fn group_sizes(run: Str, found: [(Text, Change)]) -> Map<GroupKey, Int> {
+  claim every (_, change) in found { result.has(runs.group_of(run, change)) }
+  claim every key, _ in result { key.0 == run }
+
+  var sizes = Map<GroupKey, Int>()
+  for (_, change) in found { sizes.increment(runs.group_of(run, change)) }
+  sizes
 }
 
 pub fn explain(edit state: State, tx: Tx, key: GroupKey, text: Prose) {
@@ -109,17 +135,44 @@ pub fn approve(edit state: State, tx: Tx, key: GroupKey, approval: Approval) {
   group.approve(approval, stamp(tx))
   state.groups.put(key, group)
 
-  for ((run, id), change) in state.changes_in(key) {
-    test = state.test_of(id)
-    if change.is_stale(test) {
-      fail error.conflict(
-        "the baseline has changed since this run, so upload it again",
-        code: "baseline_changed",
-      )
+  if state.has_stale_change(key) {
+    fail error.conflict(
+      "the baseline has changed since this run, so upload it again",
+      code: "baseline_changed",
+    )
+  }
+
+  accept_answers(edit state, key)
+}
+
+fn accept_answers(edit state: State, key: GroupKey) {
+  claim identical(state, State { ..old state, tests: state.tests })
+  claim every id: Text {
+    if state.changes.row((key.0, id)) is some(change) and runs.group_of(key.0, change) == key {
+      (old state).tests.row(id) is some(was)
+        and state.tests.row(id) is some(now)
+        and now.is_accepting(was, change.answer, key.0)
+    } else {
+      state.tests.row(id) == (old state).tests.row(id)
+    }
+  }
+
+  before = copy state
+  found = before.changes_in(key)
+  for done, ((run, id), change) in found {
+    invariant identical(state, State { ..before, tests: state.tests })
+    invariant every i in 0..done {
+      before.tests.row(found[i].0.1) is some(was)
+        and state.tests.row(found[i].0.1) is some(now)
+        and now.is_accepting(was, found[i].1.answer, key.0)
     }
 
-    accepted = Accepted { answer: change.answer, run }
-    state.tests.put(id, Test { ..test, accepted, revision: test.revision + 1 })
+    invariant every other: Text {
+      state.tests.row(other) == before.tests.row(other)
+        or any i in 0..done { found[i].0.1 == other }
+    }
+
+    state.tests.put(id, before.test_of(id).accepting(change.answer, run))
   }
 }
 
