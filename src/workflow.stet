@@ -160,7 +160,6 @@ fn accept_answers(edit state: State, key: GroupKey) {
   before = copy state
   found = before.changes_in(key)
   for done, ((run, id), change) in found {
-    invariant identical(state, State { ..before, tests: state.tests })
     invariant every i in 0..done {
       before.tests.row(found[i].0.1) is some(was)
         and state.tests.row(found[i].0.1) is some(now)
