@@ -1,4 +1,5 @@
 // Logging in, and the admin's routes for members. Nobody joins by themselves.
+import error
 import json { Json }
 import server/account { Password }
 import server/http { Anyone, Created, NoLimit, Reply, Request, Response, SignedIn, Staff }
@@ -61,10 +62,16 @@ fn add_member(caller: Staff<Text>, request: Request, new: NewMember) -> Response
   })
 }
 
-// A member is disabled and never deleted, so that the name on a signature stays theirs.
+// A member is disabled and never deleted, so that the name on a signature stays theirs. The
+// library's own permission for staff doesn't cover a peer, and would leave no way to shut out an
+// admin who has left.
 fn disable_member(caller: Staff<Text>, request: Request, id: Str) -> Response {
+  if id == caller.id {
+    fail error.forbidden("you can't disable yourself", code: "own_account")
+  }
+
   database.write(request, caller, (_, tx) => {
-    members.disable(edit tx, id, members.as_staff(caller), database)
+    members.disable(edit tx, id, members.allowed_by_app(), database)
     http.empty(204)
   })
 }

@@ -53,6 +53,20 @@ test "only an admin adds and disables members" with scenarios {
   })
 }
 
+test "admins can disable each other, but one of them is always left" with scenarios {
+  with_server(() => {
+    first = log_in("root")
+    admins = [first, new_member(first, "ada", "admin")]
+    listed = first.get("/members")
+    disable = [0, 1].map(i => "/members/{listed.text_at("members.{i}.id")}/disable")
+    expect is_refused(first.post(disable[0], ""), 403, "own_account")
+    expect first.post("/members/nobody/disable", "").status() == 404
+
+    _ = simulate(only: [], () => tasks.map_index(2, i => admins[i].post(disable[1 - i], "")))
+    expect admins.map(admin => admin.get("/members").status()).sorted() == [200, 401]
+  })
+}
+
 test "a member can replace the password that the admin chose" with scenarios {
   with_server(() => {
     sam = new_member(log_in("root"), "sam", "specialist")
