@@ -14,6 +14,11 @@ pub data Run { firmware: Firmware, uploaded: Stamp, unchanged: Size, changed: Si
 pub type GroupKey = (Text, Text, Text)
 
 // A change is in the group that its own function and kind name, so it can't be filed in another.
-pub fn group_of(run: Str, change: Change) -> GroupKey { (run, change.function, change.kind.name) }
+pub fn group_of(run: Str, change: Change) -> GroupKey {
+  // The rules and the index both call this, so only this claim would notice two kinds being merged.
+  claim result.0 == run and result.1 == change.function and Kind.from_name(result.2) == change.kind
+
+  (run, change.function, change.kind.name)
+}
 
 pub fn kind_of(key: GroupKey) -> Kind { Kind.from_name(key.2) else panic("a key names its kind") }

@@ -1,5 +1,5 @@
-// What members do to the stored data. Each function runs inside one change, so if it fails partway,
-// nothing is saved.
+// What members do to the stored data. Each function that edits it runs inside one change, so if it
+// fails partway, nothing is saved.
 import error
 import json { Json }
 import server/saved_state { Tx }
