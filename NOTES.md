@@ -20,3 +20,23 @@ SPEC.md is a brief, so these were decided without the owner.
 6. A group is approved whole or not at all, and a signature is never lost or altered.
 
 ## Other rules
+- A test's baseline has changed once its accepted answer or its reference's text has, even if it
+  later changed back. A stale group stays stale, and the cure is to upload the run again.
+- Each group is decided by itself. Approving one doesn't wait for the others in its run.
+- A rejection is final for that group and needs no explanation. It doesn't stop the same answer from
+  being reviewed in a later run.
+- A test is never removed, and its function and input never change. Give a new question a new id.
+- A test's id and a function's name are 1 to 64 letters, digits or `_.-`, and don't begin with a
+  dot. Their case matters. An input has up to 500 bytes, a firmware's name 200, and an explanation
+  or a comment 10,000.
+- A batch is refused whole if it has an unreadable answer, a test twice, or a result for an unknown
+  test. A run may leave tests out, and they're counted as `untested`.
+- Two errors are the same only if their texts are.
+- A number with no earlier number to move from is sorted by its distance from the reference.
+- Moves that agree in `moved_at_digit` and their first 16 digits are listed by test id. Changes with
+  no size, such as errors, come last.
+- A page of very long differences may have fewer items than its `limit`.
+- A member's role never changes, and a disabled member stays disabled. Their explanations and
+  signatures still stand. An admin can disable anyone but themselves.
+- An admin chooses each member's first password, and can make a specialist's account, so the
+  signatures are only as trustworthy as the admins.
