@@ -18,4 +18,11 @@ fn try_read(text: Str) -> Reading? {
   }
 }
 
-pub fn read(answer: Answer) -> Reading { try_read(answer) else panic("every Answer can be read") }
+pub fn read(answer: Answer) -> Reading {
+  claim match result {
+    :number(read) => number.value_of(answer) == read.value()
+    :error(text) => text == answer and text.starts_with("error") and number.value_of(answer) is none
+  }
+
+  try_read(answer) else panic("every Answer can be read")
+}

@@ -1,6 +1,8 @@
 // Decimal numbers with exact differences. Nothing here rounds.
 import big { Integer, Nat }
 
+part notation
+
 // These limits on a number's text are far beyond a calculator's, and bound the work of a
 // difference.
 pub const max_length = 200
@@ -19,6 +21,14 @@ pub spec fn Number.value(self) -> Int { @coefficient.value() * big.power(10, @ex
 
 // Reads a text such as "12", "-0.50", ".5" or "6.02E+23".
 pub fn parse(text: Str) -> Number? {
+  // It accepts every numeral that's within the limits, and nothing else.
+  claim (result is not none)
+    == (text.size <= max_length
+      and numeral_of(text) is some(numeral)
+      and numeral.exponent.abs() <= max_written_exponent)
+
+  claim if result is some(number) { value_of(text) == number.value() }
+
   if text.size > max_length { return none }
 
   (mantissa, exponent_text) = if text.has('E') { text.cut('E') } else { text.cut('e') }
