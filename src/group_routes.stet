@@ -12,6 +12,7 @@ import ./review { Approval, Decision, Explanation, Group, Prose, Status }
 import ./runs { GroupKey }
 import ./state { database, State }
 import ./workflow
+import ./number
 
 pub fn add_routes(edit router: http.Router<Text>) {
   router.read("GET /runs/:run/groups/:function/:kind", show_group)
@@ -140,7 +141,27 @@ data ChangeView {
 
 ChangeView is Json { writes_null = true }
 
+// The text is exactly how far apart the two answers are. There's none unless both are numbers.
+spec fn shows_gap(shown: Text?, from: Answer?, to: Answer) -> Bool {
+  if from is some(origin)
+      and number.value_of(origin) is some(a)
+      and number.value_of(to) is some(b) {
+    shown is some(text) and number.value_of(text) == (a - b).abs()
+  } else {
+    shown is none
+  }
+}
+
 fn change_view(state: State, group: Group, id: Str, change: Change) -> ChangeView {
+  claim result.test == id
+    and result.accepted == change.accepted
+    and result.answer == change.answer
+    and result.reference == change.reference
+
+  claim shows_gap(result.moved, change.accepted, change.answer)
+  claim shows_gap(result.was_off_by, change.accepted, change.reference)
+  claim shows_gap(result.is_off_by, change.answer, change.reference)
+
   test = state.test_of(id)
   ChangeView {
     test: id,

@@ -75,6 +75,17 @@ pub fn Number.distance(self, other: Number) -> Number {
 pub data Digits { text: Text, place: Int }
 
 pub fn Number.digits(self) -> Digits? {
+  claim (result is none) == (@value() == 0)
+  claim if result is some(Digits { text, place }) {
+    zeros = place + 1 - text.size - finest
+    text.size > 0
+      and are_digits(text)
+      and text[0] != '0'
+      and text[text.size - 1] != '0'
+      and zeros >= 0
+      and value_of_digits(text, 10) * big.power(10, zeros) == @value().abs()
+  }
+
   if @coefficient.is_zero() { return none }
 
   written = @coefficient.magnitude.decimal()
@@ -83,6 +94,8 @@ pub fn Number.digits(self) -> Digits? {
 
 // Every digit, in scientific notation, as in "0", "1e-10" or "-2.5e3".
 pub fn Number.scientific(self) -> Text {
+  claim value_of(result) == @value()
+
   Digits { text, place } = @digits() else return "0"
   sign = if @coefficient.negative { "-" } else { "" }
   point = if text.size > 1 { "." } else { "" }
