@@ -26,15 +26,17 @@ pub data Move { digit: Int, lead: Size }
 
 const lead_digits = 16
 
+// Its kind is the one that README gives for its texts.
+pub spec fn Change.has_true_kind(self) -> Bool { @kind.describes(@accepted, @answer, @reference) }
+
 // The change is this answer's, on the test as it stands, and has the kind that their texts give.
 pub spec fn Change.records(self, test: Test, answer: Answer) -> Bool {
-  was = test.accepted.map(signed => answers.read(signed.answer))
   @answer == answer
     and @function == test.function
     and @revision == test.revision
     and @accepted == test.accepted?.answer
     and @reference == test.reference
-    and @kind == kinds.classify(was, answers.read(answer), answers.read(test.reference))
+    and @has_true_kind()
 }
 
 // Returns none if the answer is the accepted one, letter for letter.

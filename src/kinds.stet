@@ -1,6 +1,6 @@
 // The kinds of change that an answer can make.
 import json { Json }
-import ./answers { Reading }
+import ./answers { Answer, Reading }
 import ./number { Number }
 
 pub type Trend = regression | neutral | improvement
@@ -21,6 +21,43 @@ pub table Kind    | trend: Trend {
 
 pub Kind is Json
 pub Trend is Json
+
+// README's table of kinds, for the texts as they were sent. An answer that has no value is an
+// error.
+pub spec fn Kind.describes(self, accepted: Answer?, answer: Answer, reference: Answer) -> Bool {
+  was = if accepted is some(text) { number.value_of(text) } else { none }
+  (now, exact) = (number.value_of(answer), number.value_of(reference))
+  was_error = accepted is not none and was is none
+  farther_by = drift(accepted, answer, reference)
+
+  match self {
+    :newly_error => now is none and answer != reference and not was_error
+    :missing_error => now is not none and exact is none and now != was
+    :different_error => now is none and answer != reference and was_error
+    :farther => farther_by is some(amount) and amount > 0
+    :no_longer_error => now is not none and exact is not none and was_error
+    :first_answer => now is not none and exact is not none and accepted is none
+    :equally_far => farther_by == 0 and now != was
+    :display_only => now is not none and now == was
+    :expected_error => now is none and answer == reference
+    :closer => farther_by is some(amount) and amount < 0
+  }
+}
+
+// So to say that a change's kind describes it is to say which kind it has.
+pub proof fn kinds_do_not_overlap(a: Kind, b: Kind, was: Answer?, now: Answer, reference: Answer) {
+  require a.describes(was, now, reference), b.describes(was, now, reference)
+
+  claim a == b
+}
+
+// How much farther from the reference the answer is than the accepted one, if all three are
+// numbers.
+pub spec fn drift(accepted: Answer?, answer: Answer, reference: Answer) -> Int? {
+  was = try number.value_of(try accepted)
+  (now, exact) = (try number.value_of(answer), try number.value_of(reference))
+  (now - exact).abs() - (was - exact).abs()
+}
 
 spec fn gap(a: Number, b: Number) -> Int { (a.value() - b.value()).abs() }
 
