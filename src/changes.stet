@@ -82,5 +82,9 @@ pub fn Change.rank(self) -> (Int, Int) {
   if @move is some(move) { (move.digit, -move.lead) } else { (Int.max_value(), 0) }
 }
 
-// Whether the test's accepted answer or its reference has changed since the comparison.
-pub fn Change.is_stale(self, test: Test) -> Bool { test.revision != @revision }
+// Whether the test's accepted answer or its reference has changed since the comparison. The
+// revision alone would show that. Comparing the texts too means that the change's kind is true of
+// this test, however the change came to be saved.
+pub fn Change.is_stale(self, test: Test) -> Bool {
+  test.revision != @revision or test.accepted?.answer != @accepted or test.reference != @reference
+}

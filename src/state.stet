@@ -52,7 +52,7 @@ pub fn State.has_stale_change(self, group: GroupKey) -> Bool {
   claim if not result {
     every id: Text {
       if @changes.row((group.0, id)) is some(change) and runs.group_of(group.0, change) == group {
-        @tests.row(id)?.revision == change.revision
+        @tests.row(id) is some(test) and not change.is_stale(test)
       }
     }
   }
@@ -118,6 +118,13 @@ pub State is saved_state.Stored {
     kept_grouped = tx.keeps_rule("every change has a group", grouped)
     proved require kept_grouped
 
+    // A run is compared before its write begins, where no proof of this can follow it.
+    compared = after.changes.all_changes(before.changes, ((_, id), _, now) => {
+      now is not some(change) or (tests.get(id) is some(test) and was_compared_with(change, test))
+    })
+
+    tx.guard_rule("a change was compared with its own test, as it is or as it was", compared)
+
     explained = after.groups.all_changes(before.groups, (_, was, now) => {
       now is none
         or was?.explanation == now?.explanation
@@ -164,6 +171,17 @@ fn is_revision(was: Test?, now: Test?) -> Bool {
     and test.revision > earlier.revision
 }
 
+fn was_compared_with(change: Change, test: Test) -> Bool {
+  change.function == test.function and (change.revision < test.revision or is_basis(test, change))
+}
+
+// Whether the test is just as the change says that it was.
+fn is_basis(test: Test, change: Change) -> Bool {
+  test.revision == change.revision
+    and test.accepted?.answer == change.accepted
+    and test.reference == change.reference
+}
+
 fn is_new_explanation(was: Explanation?, now: Explanation?, tx: Tx) -> Bool {
   explanation = now else return false
   tx.role == Role.developer.number
@@ -192,9 +210,12 @@ fn is_approved_now(before: State, after: State, id: Str) -> Bool {
     and after.groups.get(group)?.is_approved() == true
 }
 
-// Whether the test went from the revision that the change was compared with to the change's answer.
+// Whether the test went from what the change was compared with to the change's answer, and kept its
+// reference.
 fn is_applied(before: State, after: State, key: ChangeKey, change: Change) -> Bool {
   (run, id) = key
-  before.tests.get(id)?.revision == change.revision
-    and after.tests.get(id)?.accepted == Accepted { answer: change.answer, run }
+  (some(was), some(now)) = (before.tests.get(id), after.tests.get(id)) else return false
+  is_basis(was, change)
+    and now.accepted == Accepted { answer: change.answer, run }
+    and now.reference == was.reference
 }

@@ -115,6 +115,28 @@ test "a group that's stale or unexplained isn't approved" {
   expect not is_allowed(:specialist, state => approve(edit state), unexplained)
 }
 
+test "a group isn't approved if its texts aren't its tests', even at the same revision" {
+  var before = under_review()
+  edits_reference = each(true, false)
+  expect before.tests.update("b", test => {
+    if edits_reference {
+      test.reference = "2"
+    } else {
+      test.accepted = Accepted { answer: "0", run: "earlier" }
+    }
+  })
+
+  expect before.has_stale_change(closer)
+  expect not is_allowed(:specialist, state => approve(edit state), before)
+}
+
+test "an approval can't move the reference that it was judged by" {
+  expect not is_allowed(:specialist, state => {
+    approve(edit state)
+    edit_test(edit state, "a", test => test.reference = "2")
+  })
+}
+
 fn rewrite(edit state: State, version: Int, author: Role) {
   edit_group(edit state, group => group.explanation = Explanation {
     text: "New.",
@@ -160,20 +182,45 @@ test "a run is only deleted whole, and its changes are never altered" {
   )
 }
 
-test "a new run's change needs its group" {
-  has_group = each(true, false)
-  expect has_group == is_allowed(:rig, state => {
-    state.runs.insert("next", Run {
-      firmware: "2.2",
-      uploaded: by(:rig),
-      unchanged: 0,
-      changed: 1,
-      untested: 2,
-    })
-
-    state.changes.insert(("next", "c"), change_to(state, "c", "3"))
-    state.groups.insert(("next", "f", if has_group { "farther" } else { "closer" }), Group {
-      size: 1,
-    })
+// Saves the run "next", in which test c goes farther. It's compared with `basis`.
+fn upload(edit state: State, basis: Test, id: Str = "c") {
+  state.runs.insert("next", Run {
+    firmware: "2.2",
+    uploaded: by(:rig),
+    unchanged: 0,
+    changed: 1,
+    untested: 2,
   })
+
+  change = changes.compare(basis, "3") else panic("the answer didn't change")
+  state.changes.insert(("next", id), change)
+  state.groups.insert(("next", basis.function, "farther"), Group { size: 1 })
+}
+
+fn test_c() -> Test { under_review().test_of("c") }
+
+test "a new run's change needs its group" {
+  expect is_allowed(:rig, state => upload(edit state, test_c()))
+  expect not is_allowed(:rig, state => {
+    upload(edit state, test_c())
+    state.groups.remove(("next", "f", "farther"))
+    state.groups.insert(("next", "f", "closer"), Group { size: 1 })
+  })
+}
+
+test "a new change was compared with its own test" {
+  other = each(
+    Test { ..test_c(), reference: "1" },
+    Test { ..test_c(), accepted: Accepted { answer: "1", run: "earlier" } },
+    Test { ..test_c(), function: "g" },
+    Test { ..test_c(), revision: 2 },
+  )
+  expect not is_allowed(:rig, state => upload(edit state, other))
+  expect not is_allowed(:rig, state => upload(edit state, test_c(), id: "unknown"))
+}
+
+test "a run is saved even if a test was edited while it was being compared" {
+  var edited = under_review()
+  edit_test(edit edited, "c", test => test.reference = "1")
+  expect is_allowed(:rig, state => upload(edit state, test_c()), edited)
 }
