@@ -6,6 +6,7 @@ import ./changes { Change }
 import ./review { Explanation, Group, Status }
 import ./runs { GroupKey, Run }
 import ./suite { Accepted, Test }
+import ./promises
 
 // A run's id and a test's id.
 pub type ChangeKey = (Text, Text)
@@ -160,6 +161,18 @@ pub State is saved_state.Stored {
       whole,
     )
     proved require kept_whole
+
+    // Only the tests that break a rule on purpose skip these.
+    if not tx.skips_proof {
+      proved require if promises.is_sound(before) { promises.is_sound(after) }
+      proved require if promises.is_sound(before) {
+        promises.improvements_only_improve(before, after)
+      }
+
+      proved require if promises.is_sound(before) {
+        promises.only_farther_goes_farther(before, after)
+      }
+    }
   }
 }
 

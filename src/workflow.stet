@@ -17,6 +17,10 @@ pub data Defined is Json { added: Int = 0, updated: Int = 0, unchanged: Int = 0 
 
 // Adds the tests that are new, and replaces the references of the others.
 pub fn define_tests(edit state: State, tx: Tx, definitions: [Definition]) -> Defined {
+  claim every id: Text {
+    state.tests.row(id)?.accepted == (old state).tests.row(id)?.accepted
+  }
+
   access.permit(tx.role, :define_tests)
 
   var defined = Defined {}
@@ -50,7 +54,8 @@ fn stamp(tx: Tx) -> Stamp {
 pub data TestResult is Json { test: Name, answer: Answer }
 
 // `changes` are by test id.
-pub data Comparison { changes: List<(Text, Change)>, unchanged: Size, untested: Size }
+pub type Comparison { changes: List<(Text, Change)>, unchanged: Size, untested: Size }
+  claim every (_, change) in @changes { change.has_true_kind() }
 
 pub fn compare_results(state: State, results: [TestResult]) -> Comparison {
   // No changed answer is left out, and nothing else is put in.

@@ -1,0 +1,56 @@
+// What's proved about the stored data, beyond the rules that each save tests. Nothing here runs.
+// `State.rules` ends by requiring these of every route.
+import ./changes { Change }
+import ./kinds { Kind }
+import ./runs { GroupKey }
+import ./state { ChangeKey, State }
+import ./number
+
+// This is true of a new server, and every change keeps it true.
+pub spec fn is_sound(state: State) -> Bool {
+  every key: ChangeKey {
+    if state.changes.row(key) is some(change) { change.has_true_kind() }
+  }
+}
+
+pub proof fn new_state_is_sound() { claim is_sound(State {}) }
+
+spec fn signs(before: State, after: State, key: GroupKey) -> Bool {
+  before.groups.row(key)?.is_approved() != true and after.groups.row(key)?.is_approved() == true
+}
+
+// If only improvements are signed, each answer that enters the baseline is strictly closer to its
+// test's reference than the one that it replaces, or is the error that the reference is.
+pub spec fn improvements_only_improve(before: State, after: State) -> Bool {
+  signs_only_improvements = every key: GroupKey {
+    if signs(before, after, key) { Kind.from_name(key.2)?.trend == :improvement }
+  }
+
+  not signs_only_improvements or every id: Text {
+    if before.tests.row(id)?.accepted != after.tests.row(id)?.accepted {
+      before.tests.row(id) is some(was)
+        and after.tests.row(id) is some(now)
+        and now.accepted is some(accepted)
+        and now.reference == was.reference
+        and if kinds.drift(was.accepted?.answer, accepted.answer, was.reference) is some(drift) {
+          drift < 0
+        } else {
+          accepted.answer == was.reference and number.value_of(was.reference) is none
+        }
+    }
+  }
+}
+
+// No regression is hidden, even in a neutral group. An accepted answer moves away from its
+// reference only as a group that's named `farther` is signed, in the run that the answer came from.
+pub spec fn only_farther_goes_farther(before: State, after: State) -> Bool {
+  every id: Text {
+    if before.tests.row(id) is some(was)
+        and after.tests.row(id)?.accepted is some(accepted)
+        and kinds.drift(was.accepted?.answer, accepted.answer, was.reference) is some(drift)
+        and drift > 0 {
+      before.changes.row((accepted.run, id)) is some(change)
+        and signs(before, after, (accepted.run, change.function, "farther"))
+    }
+  }
+}
