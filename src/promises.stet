@@ -7,13 +7,47 @@ import ./state { ChangeKey, State }
 import ./number
 
 // This is true of a new server, and every change keeps it true.
-pub spec fn is_sound(state: State) -> Bool {
+pub spec fn is_sound(state: State) -> Bool { kinds_are_true(state) and counts_are_true(state) }
+
+pub proof fn new_state_is_sound() { claim is_sound(State {}) }
+
+pub spec fn kinds_are_true(state: State) -> Bool {
   every key: ChangeKey {
     if state.changes.row(key) is some(change) { change.has_true_kind() }
   }
 }
 
-pub proof fn new_state_is_sound() { claim is_sound(State {}) }
+// A group's `size` and a run's `changed` are the numbers of changes that they hold. No group is
+// empty, and no change is outside a group or a run.
+pub spec fn counts_are_true(state: State) -> Bool {
+  (every key: GroupKey { (state.groups.row(key)?.size else 0) == held_by(state, key) })
+    and (every key: GroupKey { state.groups.row(key)?.size != 0 })
+    and (every id: Text {
+      (state.runs.row(id)?.changed else 0) == state.changes.count_in(:under(id))
+    })
+    and every key: ChangeKey {
+      if state.changes.row(key) is not none { state.runs.has(key.0) }
+    }
+}
+
+// How many of the saved changes are in the group.
+pub spec fn held_by(state: State, group: GroupKey) -> Int {
+  state.changes.entries().count(((key, change)) => runs.group_of(key.0, change) == group)
+}
+
+// What a group holds depends only on its own run's changes.
+pub proof fn holds_the_same(a: State, b: State, group: GroupKey) {
+  require every id: Text {
+    identical(a.changes.row((group.0, id)), b.changes.row((group.0, id)))
+  }
+
+  claim held_by(a, group) == held_by(b, group)
+
+  in_a = a.changes.entries().filter(((key, change)) => runs.group_of(key.0, change) == group)
+  in_b = b.changes.entries().filter(((key, change)) => runs.group_of(key.0, change) == group)
+  pigeonhole(in_a, row => row.0, in_b.map(row => row.0))
+  pigeonhole(in_b, row => row.0, in_a.map(row => row.0))
+}
 
 spec fn signs(before: State, after: State, key: GroupKey) -> Bool {
   before.groups.row(key)?.is_approved() != true and after.groups.row(key)?.is_approved() == true

@@ -9,8 +9,9 @@ import ./batches
 import ./changes { Change }
 import ./review { Approval, Group, Prose }
 import ./runs { Firmware, GroupKey, Run, Stamp }
-import ./state { State }
+import ./state { ChangeKey, State }
 import ./suite { Input, Name, Test }
+import ./promises
 
 pub data Definition is Json { id: Name, function: Name, input: Input, reference: Answer }
 pub data Defined is Json { added: Int = 0, updated: Int = 0, unchanged: Int = 0 }
@@ -102,6 +103,9 @@ pub fn save_run(
     every (test, change) in comparison.changes { state.changes.row((result.0, test)) == change }
   }
 
+  claim if succeeds and promises.counts_are_true(old state) { promises.counts_are_true(state) }
+  claim if succeeds and promises.kinds_are_true(old state) { promises.kinds_are_true(state) }
+
   access.permit(tx.role, :upload_run)
 
   id = tx.new_id()
@@ -109,15 +113,73 @@ pub fn save_run(
   run = Run { firmware, uploaded: stamp(tx), unchanged, changed: found.size, untested }
   state.runs.insert(id, run)
 
-  for key, size in group_sizes(id, found) { state.groups.insert(key, Group { size }) }
+  save_groups(edit state, id, found)
   prove every (_, change) in found { state.groups.has(runs.group_of(id, change)) }
-  for (test, change) in found { state.changes.insert((id, test), change) }
+  save_changes(edit state, id, found)
   (id, run)
+}
+
+// How many of the changes belong in the group.
+spec fn count_for(group: GroupKey, run: Str, found: [(Text, Change)]) -> Int {
+  found.count(((_, change)) => runs.group_of(run, change) == group)
+}
+
+fn save_groups(edit state: State, run: Str, found: [(Text, Change)]) {
+  claim every key: GroupKey {
+    if count_for(key, run, found) == 0 {
+      identical(state.groups.row(key), (old state).groups.row(key))
+    } else {
+      key.0 == run
+        and (old state).groups.row(key) is none
+        and state.groups.row(key) is some(group)
+        and group.size == count_for(key, run, found)
+        and group.explanation is none
+        and group.decision is none
+    }
+  }
+
+  sizes = group_sizes(run, found)
+  for key, size in sizes { state.groups.insert(key, Group { size }) }
+}
+
+fn save_changes(edit state: State, run: Str, found: [(Text, Change)]) {
+  claim every (test, change) in found { state.changes.row((run, test)) == change }
+  claim every key: ChangeKey {
+    identical(state.changes.row(key), (old state).changes.row(key))
+      or (key.0 == run and any (test, change) in found {
+        key.1 == test and identical(state.changes.row(key), some(change))
+      })
+  }
+
+  claim every group: GroupKey {
+    promises.held_by(state, group)
+      == promises.held_by(old state, group) + count_for(group, run, found)
+  }
+
+  claim every id: Text {
+    state.changes.count_in(:under(id))
+      == (old state).changes.count_in(:under(id)) + if id == run { found.size } else { 0 }
+  }
+
+  for done, (test, change) in found {
+    invariant every group: GroupKey {
+      promises.held_by(state, group)
+        == promises.held_by(old state, group) + count_for(group, run, found[..done])
+    }
+
+    invariant every id: Text {
+      state.changes.count_in(:under(id))
+        == (old state).changes.count_in(:under(id)) + if id == run { done } else { 0 }
+    }
+
+    state.changes.insert((run, test), change)
+  }
 }
 
 fn group_sizes(run: Str, found: [(Text, Change)]) -> Map<GroupKey, Int> {
   claim every (_, change) in found { result.has(runs.group_of(run, change)) }
-  claim every key, _ in result { key.0 == run }
+  claim every key, size in result { key.0 == run and size > 0 }
+  claim every key: GroupKey { (result.get(key) else 0) == count_for(key, run, found) }
 
   var sizes = Map<GroupKey, Int>()
   for (_, change) in found { sizes.increment(runs.group_of(run, change)) }
@@ -190,6 +252,8 @@ pub fn reject(edit state: State, tx: Tx, key: GroupKey, comment: Prose) {
 
 // Frees the room that a run takes. One with a specialist's decision in it is kept as the record.
 pub fn delete_run(edit state: State, tx: Tx, id: Str) {
+  claim if succeeds and promises.counts_are_true(old state) { promises.counts_are_true(state) }
+
   access.permit(tx.role, :delete_run)
 
   if not state.runs.has(id) { fail error.not_found() }
@@ -200,4 +264,19 @@ pub fn delete_run(edit state: State, tx: Tx, id: Str) {
   state.runs.remove(id)
   _ = state.groups.remove_range(:under(id))
   _ = state.changes.remove_range(:under(id))
+  prove every key: GroupKey {
+    if key.0 != id {
+      promises.held_by(state, key) == promises.held_by(old state, key)
+    }
+  } by {
+    promises.holds_the_same(state, old state, key)
+  }
+
+  prove every key: GroupKey {
+    if key.0 == id { promises.held_by(state, key) == 0 }
+  }
+
+  prove every key: GroupKey {
+    state.groups.row(key) == if key.0 == id { none } else { (old state).groups.row(key) }
+  }
 }
