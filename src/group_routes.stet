@@ -7,12 +7,12 @@ import ./answers { Answer }
 import ./batches
 import ./changes { Change }
 import ./kinds { Kind, Trend }
+import ./number
 import ./paging { Paging }
 import ./review { Approval, Decision, Explanation, Group, Prose, Status }
 import ./runs { GroupKey }
 import ./state { database, State }
 import ./workflow
-import ./number
 
 pub fn add_routes(edit router: http.Router<Text>) {
   router.read("GET /runs/:run/groups/:function/:kind", show_group)

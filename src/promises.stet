@@ -2,9 +2,9 @@
 // `State.rules` ends by requiring these of every route.
 import ./changes { Change }
 import ./kinds { Kind }
+import ./number
 import ./runs { GroupKey }
 import ./state { ChangeKey, State }
-import ./number
 
 // This is true of a new server, and every change keeps it true.
 pub spec fn is_sound(state: State) -> Bool { kinds_are_true(state) and counts_are_true(state) }

@@ -11,7 +11,8 @@ import ./paging { Paging }
 import ./review { Status }
 import ./runs { Firmware, Run }
 import ./state { database, State }
-import ./workflow { TestResult }
+import ./uploads { TestResult }
+import ./workflow
 
 pub fn add_routes(edit router: http.Router<Text>) {
   router.read("GET /runs", list_runs)
@@ -52,9 +53,9 @@ data NewRun is Json { firmware: Firmware, results: Results }
 // changes in between, the revisions in the comparison show that, as they do for any later change.
 fn upload_run(caller: SignedIn<Text>, request: Request, new: NewRun) -> Response {
   access.permit(caller.role, :upload_run)
-  comparison = database.read(request, state => workflow.compare_results(state, new.results))
+  comparison = database.read(request, state => uploads.compare_results(state, new.results))
   database.write(request, caller, (state, tx) => {
-    (id, run) = workflow.save_run(edit state, edit tx, new.firmware, comparison)
+    (id, run) = uploads.save_run(edit state, edit tx, new.firmware, comparison)
     Created(run_view(id, run)).respond()
   })
 }

@@ -1,4 +1,5 @@
 // A run of the test rig, and the groups that its changed answers fall into.
+import server/saved_state { Tx }
 import ./changes { Change }
 import ./kinds { Kind }
 
@@ -22,3 +23,8 @@ pub fn group_of(run: Str, change: Change) -> GroupKey {
 }
 
 pub fn kind_of(key: GroupKey) -> Kind { Kind.from_name(key.2) else panic("a key names its kind") }
+
+pub fn stamp(tx: Tx) -> Stamp {
+  member = tx.members.get(tx.user_id) else panic("a signed-in caller is a member")
+  Stamp { member: tx.user_id, name: member.name, at: tx.now }
+}

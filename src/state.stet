@@ -3,10 +3,10 @@ import server/saved_state { Tx }
 import server/store
 import ./access { Role }
 import ./changes { Change }
+import ./promises
 import ./review { Explanation, Group, Status }
 import ./runs { GroupKey, Run }
 import ./suite { Accepted, Test }
-import ./promises
 
 // A run's id and a test's id.
 pub type ChangeKey = (Text, Text)

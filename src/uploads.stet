@@ -1,0 +1,147 @@
+// How a run's results are compared with the baseline, and then saved in groups.
+import error
+import json { Json }
+import server/saved_state { Tx }
+import ./access
+import ./answers { Answer }
+import ./batches
+import ./changes { Change }
+import ./promises
+import ./review { Group }
+import ./runs { Firmware, GroupKey, Run }
+import ./state { ChangeKey, State }
+import ./suite { Name }
+
+pub data TestResult is Json { test: Name, answer: Answer }
+
+// `changes` are by test id.
+pub type Comparison { changes: List<(Text, Change)>, unchanged: Size, untested: Size }
+  claim every (_, change) in @changes { change.has_true_kind() }
+
+pub fn compare_results(state: State, results: [TestResult]) -> Comparison {
+  // No changed answer is left out, and nothing else is put in.
+  claim if succeeds {
+    every sent in results {
+      state.tests.row(sent.test) is some(test)
+        and (test.accepted?.answer == sent.answer or any (id, change) in result.changes {
+          id == sent.test and change.records(test, sent.answer)
+        })
+    }
+  }
+
+  claim if succeeds {
+    every (id, change) in result.changes {
+      state.tests.row(id) is some(test)
+        and any sent in results { sent.test == id and change.records(test, sent.answer) }
+    }
+  }
+
+  batches.check_distinct("results", results.map(each => each.test))
+
+  var found = List<(Text, Change)>()
+  for index, TestResult { test: id, answer } in results {
+    test = state.tests.get(id) else {
+      unknown = error.new(422, "isn't in the suite", code: "unknown_test")
+      fail error.with_field(unknown, "results[{index}].test")
+    }
+
+    if changes.compare(test, answer) is some(change) { found.push((id, change)) }
+  }
+
+  unchanged = results.size - found.size
+  Comparison { changes: found, unchanged, untested: state.tests.size() - results.size }
+}
+
+// Returns the new run, and its id.
+pub fn save_run(
+  edit state: State,
+  edit tx: Tx,
+  firmware: Firmware,
+  comparison: Comparison,
+) -> (Text, Run) {
+  claim if succeeds {
+    every (test, change) in comparison.changes { state.changes.row((result.0, test)) == change }
+  }
+
+  claim if succeeds and promises.counts_are_true(old state) { promises.counts_are_true(state) }
+  claim if succeeds and promises.kinds_are_true(old state) { promises.kinds_are_true(state) }
+
+  access.permit(tx.role, :upload_run)
+
+  id = tx.new_id()
+  Comparison { changes: found, unchanged, untested } = comparison
+  run = Run { firmware, uploaded: runs.stamp(tx), unchanged, changed: found.size, untested }
+  state.runs.insert(id, run)
+
+  save_groups(edit state, id, found)
+  prove every (_, change) in found { state.groups.has(runs.group_of(id, change)) }
+  save_changes(edit state, id, found)
+  (id, run)
+}
+
+// How many of the changes belong in the group.
+spec fn count_for(group: GroupKey, run: Str, found: [(Text, Change)]) -> Int {
+  found.count(((_, change)) => runs.group_of(run, change) == group)
+}
+
+fn save_groups(edit state: State, run: Str, found: [(Text, Change)]) {
+  claim every key: GroupKey {
+    if count_for(key, run, found) == 0 {
+      identical(state.groups.row(key), (old state).groups.row(key))
+    } else {
+      key.0 == run
+        and (old state).groups.row(key) is none
+        and state.groups.row(key) is some(group)
+        and group.size == count_for(key, run, found)
+        and group.explanation is none
+        and group.decision is none
+    }
+  }
+
+  sizes = group_sizes(run, found)
+  for key, size in sizes { state.groups.insert(key, Group { size }) }
+}
+
+fn save_changes(edit state: State, run: Str, found: [(Text, Change)]) {
+  claim every (test, change) in found { state.changes.row((run, test)) == change }
+  claim every key: ChangeKey {
+    identical(state.changes.row(key), (old state).changes.row(key))
+      or (key.0 == run and any (test, change) in found {
+        key.1 == test and identical(state.changes.row(key), some(change))
+      })
+  }
+
+  claim every group: GroupKey {
+    promises.held_by(state, group)
+      == promises.held_by(old state, group) + count_for(group, run, found)
+  }
+
+  claim every id: Text {
+    state.changes.count_in(:under(id))
+      == (old state).changes.count_in(:under(id)) + if id == run { found.size } else { 0 }
+  }
+
+  for done, (test, change) in found {
+    invariant every group: GroupKey {
+      promises.held_by(state, group)
+        == promises.held_by(old state, group) + count_for(group, run, found[..done])
+    }
+
+    invariant every id: Text {
+      state.changes.count_in(:under(id))
+        == (old state).changes.count_in(:under(id)) + if id == run { done } else { 0 }
+    }
+
+    state.changes.insert((run, test), change)
+  }
+}
+
+fn group_sizes(run: Str, found: [(Text, Change)]) -> Map<GroupKey, Int> {
+  claim every (_, change) in found { result.has(runs.group_of(run, change)) }
+  claim every key, size in result { key.0 == run and size > 0 }
+  claim every key: GroupKey { (result.get(key) else 0) == count_for(key, run, found) }
+
+  var sizes = Map<GroupKey, Int>()
+  for (_, change) in found { sizes.increment(runs.group_of(run, change)) }
+  sizes
+}
