@@ -13,8 +13,12 @@ pub const upload_options = http.Options { ..work_options, max_body: 32 << 20 }
 
 // Fails if an id comes twice, since one of the two would be ignored. `list` is the list's field.
 pub fn check_distinct(list: Str, ids: [Str]) {
+  claim succeeds == ids.all_distinct(id => id)
+
   var seen = Set<Text>()
   for index, id in ids {
+    invariant every earlier in seen { ids[..index].has(earlier) }
+
     if seen.has(id) {
       twice = error.bad_request("is listed twice", code: "duplicate_test")
       fail error.with_field(twice, "{list}[{index}]")

@@ -52,6 +52,13 @@ data NewRun is Json { firmware: Firmware, results: Results }
 // The arithmetic is done before the write, so that other writers don't wait for it. If the baseline
 // changes in between, the revisions in the comparison show that, as they do for any later change.
 fn upload_run(caller: SignedIn<Text>, request: Request, new: NewRun) -> Response {
+  // What's saved is the comparison of the very results that were sent.
+  claim before uploads.save_run(_, _, firmware, saved) {
+    firmware == new.firmware and any uploads.compare_results(_, results) returned compared {
+      results == new.results and identical(compared, saved)
+    }
+  }
+
   access.permit(caller.role, :upload_run)
   comparison = database.read(request, state => uploads.compare_results(state, new.results))
   database.write(request, caller, (state, tx) => {

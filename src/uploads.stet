@@ -18,6 +18,10 @@ pub data TestResult is Json { test: Name, answer: Answer }
 pub type Comparison { changes: List<(Text, Change)>, unchanged: Size, untested: Size }
   claim every (_, change) in @changes { change.has_true_kind() }
 
+spec fn is_unchanged(state: State, sent: TestResult) -> Bool {
+  state.tests.row(sent.test)?.accepted?.answer == sent.answer
+}
+
 pub fn compare_results(state: State, results: [TestResult]) -> Comparison {
   // No changed answer is left out, and nothing else is put in.
   claim if succeeds {
@@ -36,6 +40,22 @@ pub fn compare_results(state: State, results: [TestResult]) -> Comparison {
     }
   }
 
+  // A batch is refused only for a test that's unknown or comes twice.
+  claim succeeds
+    == (results.all_distinct(sent => sent.test)
+      and every sent in results { state.tests.row(sent.test) is not none })
+
+  // The counts are of the results that were sent, and of the tests that they leave out.
+  claim if succeeds {
+    result.unchanged == results.count(sent => is_unchanged(state, sent))
+      and result.changes.size == results.count(sent => not is_unchanged(state, sent))
+  }
+
+  claim if succeeds {
+    result.untested
+      == state.tests.entries().count(((id, _)) => not results.any(sent => sent.test == id))
+  }
+
   batches.check_distinct("results", results.map(each => each.test))
 
   var found = List<(Text, Change)>()
@@ -48,8 +68,21 @@ pub fn compare_results(state: State, results: [TestResult]) -> Comparison {
     if changes.compare(test, answer) is some(change) { found.push((id, change)) }
   }
 
+  proof each_result_covers_one_test(state, results)
   unchanged = results.size - found.size
   Comparison { changes: found, unchanged, untested: state.tests.size() - results.size }
+}
+
+proof fn each_result_covers_one_test(state: State, results: [TestResult]) {
+  require results.all_distinct(sent => sent.test)
+  require every sent in results { state.tests.row(sent.test) is not none }
+
+  claim state.tests.entries().count(((id, _)) => results.any(sent => sent.test == id))
+    == results.size
+
+  covered = state.tests.entries().filter(((id, _)) => results.any(sent => sent.test == id))
+  pigeonhole(covered, row => row.0, results.map(sent => sent.test))
+  pigeonhole(results, sent => sent.test, covered.map(row => row.0))
 }
 
 // Returns the new run, and its id.
@@ -59,8 +92,27 @@ pub fn save_run(
   firmware: Firmware,
   comparison: Comparison,
 ) -> (Text, Run) {
+  // The new run holds the comparison's changes and no others, and has its counts.
   claim if succeeds {
     every (test, change) in comparison.changes { state.changes.row((result.0, test)) == change }
+  }
+
+  claim if succeeds and promises.counts_are_true(old state) {
+    every test: Text {
+      if state.changes.row((result.0, test)) is some(change) {
+        comparison.changes.has((test, change))
+      }
+    }
+  }
+
+  claim if succeeds {
+    (id, run) = result
+    (old state).runs.row(id) is none
+      and state.runs.row(id) == run
+      and run.firmware == firmware
+      and run.changed == comparison.changes.size
+      and run.unchanged == comparison.unchanged
+      and run.untested == comparison.untested
   }
 
   claim if succeeds and promises.counts_are_true(old state) { promises.counts_are_true(state) }
