@@ -101,6 +101,11 @@ fn approve(
   kind: Str,
   approval: Approval,
 ) -> Response {
+  // What's signed is the group in the path, at the version in the body.
+  claim before workflow.approve(_, _, signed, named) {
+    signed == (run, function, kind) and named == approval
+  }
+
   key: GroupKey = (run, function, kind)
   database.write(request, caller, (state, tx) => {
     workflow.approve(edit state, tx, key, approval)

@@ -451,6 +451,51 @@ test "a run that's uploaded during an approval can't pass a regression as closer
   })
 }
 
+test "an explanation that's rewritten during an approval is never signed unread" with scenarios {
+  with_baseline(team => {
+    group = "{upload(team, [("sqrt-2", "1.414")])}/groups/sqrt/closer"
+    expect explain(team.developer, group, "As read.").status() == 200
+
+    replies = simulate(only: [], () => tasks.map_index(2, i => {
+      if i == 0 {
+        approve(team.specialist, group)
+      } else {
+        explain(team.developer, group, "Unread.")
+      }
+    }))
+
+    shown = team.rig.get(group)
+    if replies[0].status() == 200 {
+      expect is_refused(replies[1], 409, "already_decided")
+      expect shown.text_at("explanation.text") == "As read." and roots(team)[0] == "1.414"
+    } else {
+      expect is_refused(replies[0], 409, "explanation_changed") and replies[1].status() == 200
+      expect shown.text_at("status") == "explained" and roots(team)[0] == "1.415"
+    }
+  })
+}
+
+test "a run that's deleted during an approval is either gone or kept with its signature"
+    with scenarios {
+  with_baseline(team => {
+    run = upload(team, [("sqrt-2", "1.414")])
+    group = "{run}/groups/sqrt/closer"
+    expect explain(team.developer, group).status() == 200
+
+    replies = simulate(only: [], () => tasks.map_index(2, i => {
+      if i == 0 { approve(team.specialist, group) } else { team.admin.delete(run) }
+    }))
+
+    if replies[0].status() == 200 {
+      expect is_refused(replies[1], 409, "already_decided")
+      expect team.rig.get(group).text_at("status") == "approved" and roots(team)[0] == "1.414"
+    } else {
+      expect replies[0].status() == 404 and replies[1].status() == 204
+      expect team.rig.get(run).status() == 404 and roots(team)[0] == "1.415"
+    }
+  })
+}
+
 // This runs many times, with a crash, a power loss, a full disk or a failed sync at each write.
 test "whatever fails, an approval is saved whole or not at all, and kept once it's acknowledged"
     with scenarios {

@@ -3,7 +3,7 @@
 import error
 import json { Json }
 import server/saved_state { Tx }
-import ./access
+import ./access { Role }
 import ./answers { Answer }
 import ./promises
 import ./review { Approval, Prose }
@@ -46,6 +46,8 @@ pub fn define_tests(edit state: State, tx: Tx, definitions: [Definition]) -> Def
 }
 
 pub fn explain(edit state: State, tx: Tx, key: GroupKey, text: Prose) {
+  claim if succeeds { state.groups.row(key)?.explanation?.text == text }
+
   access.permit(tx.role, :explain)
 
   var group = error.found(state.groups.get(key))
@@ -53,8 +55,44 @@ pub fn explain(edit state: State, tx: Tx, key: GroupKey, text: Prose) {
   state.groups.put(key, group)
 }
 
+// Each of the group's tests is just as it was when the run was compared.
+spec fn has_same_baseline(state: State, key: GroupKey) -> Bool {
+  every id: Text {
+    if state.changes.row((key.0, id)) is some(change) and runs.group_of(key.0, change) == key {
+      state.tests.row(id) is some(test)
+        and test.revision == change.revision
+        and test.accepted?.answer == change.accepted
+        and test.reference == change.reference
+    }
+  }
+}
+
 // Signs a group, and makes all of its answers the baseline.
 pub fn approve(edit state: State, tx: Tx, key: GroupKey, approval: Approval) {
+  // A fair approval goes through, and no other does.
+  claim succeeds
+    == (tx.role == Role.specialist.number
+      and (old state).groups.row(key) is some(group)
+      and group.decision is none
+      and group.explanation?.version == approval.explanation_version
+      and has_same_baseline(old state, key))
+
+  // The signature is the caller's, and is on the very explanation that they named.
+  claim if succeeds {
+    state.groups.row(key) is some(group)
+      and group.explanation == (old state).groups.row(key)?.explanation
+      and group.explanation?.version == approval.explanation_version
+      and group.decision is some(decision)
+      and decision.verdict == :approved
+      and decision.comment == approval.comment
+      and decision.by.member == tx.user_id
+  }
+
+  // It signs no other group.
+  claim every other: GroupKey {
+    other == key or identical(state.groups.row(other), (old state).groups.row(other))
+  }
+
   access.permit(tx.role, :decide)
 
   var group = error.found(state.groups.get(key))
