@@ -9,6 +9,7 @@ import ./changes { Change }
 import ./kinds { Kind, Trend }
 import ./number
 import ./paging { Paging }
+import ./promises
 import ./review { Approval, Decision, Explanation, Group, Prose, Status }
 import ./runs { GroupKey }
 import ./state { database, State }
@@ -53,6 +54,21 @@ data GroupView {
 GroupView is Json { writes_null = true }
 
 fn group_view(state: State, key: GroupKey) -> GroupView {
+  // What a specialist reads before signing is the group's true size, and its words with their
+  // version.
+  claim if succeeds and promises.counts_are_true(state) {
+    result.size == promises.held_by(state, key)
+  }
+
+  claim if succeeds {
+    saved = state.groups.row(key)?.explanation
+    result.function == key.1
+      and Kind.from_name(key.2) == result.kind
+      and result.trend == result.kind.trend
+      and result.explanation?.text == saved?.text
+      and result.explanation?.version == saved?.version
+  }
+
   group = error.found(state.groups.get(key))
   kind = runs.kind_of(key)
   GroupView {

@@ -8,8 +8,8 @@ import ./access
 import ./batches
 import ./kinds { Kind, Trend }
 import ./paging { Paging }
-import ./review { Status }
-import ./runs { Firmware, Run }
+import ./review { Group, Status }
+import ./runs { Firmware, GroupKey, Run }
 import ./state { database, State }
 import ./uploads { TestResult }
 import ./workflow
@@ -32,6 +32,9 @@ data RunView is Json {
 }
 
 fn run_view(id: Str, run: Run) -> RunView {
+  claim (result.unchanged, result.changed, result.untested)
+    == (run.unchanged, run.changed, run.untested)
+
   Run { firmware, uploaded, unchanged, changed, untested } = run
   RunView {
     id,
@@ -105,10 +108,34 @@ fn show_run(_: SignedIn<Text>, request: Request, run: Str) -> RunDetail {
   })
 }
 
+spec fn summarizes(summary: GroupSummary, key: GroupKey, group: Group) -> Bool {
+  summary.function == key.1
+    and Kind.from_name(key.2) == summary.kind
+    and summary.trend == summary.kind.trend
+    and summary.size == group.size
+}
+
 // Regressions come first, and within a kind, the function whose answers moved the most.
 fn summarize_groups(state: State, run: Str) -> List<GroupSummary> {
+  // None of the run's groups is left off the list, and each has its own kind and size.
+  claim every key: GroupKey {
+    if key.0 == run and state.groups.row(key) is some(group) {
+      any summary in result { summarizes(summary, key, group) }
+    }
+  }
+
   var ranked = List<((Int, (Int, Int)), GroupSummary)>()
-  for (key, group) in state.groups.all().under(run).to_list() {
+  groups = state.groups.all().under(run).to_list()
+  prove every key: GroupKey {
+    if key.0 == run and state.groups.row(key) is some(group) {
+      any (listed, row) in groups { listed == key and row.size == group.size }
+    }
+  }
+
+  for done, (key, group) in groups {
+    invariant ranked.size == done
+    invariant every i in 0..done { summarizes(ranked[i].1, groups[i].0, groups[i].1) }
+
     kind = runs.kind_of(key)
     largest = state.largest_change(key)
     summary = GroupSummary {
@@ -123,6 +150,20 @@ fn summarize_groups(state: State, run: Str) -> List<GroupSummary> {
     ranked.push(((Int(kind), largest.rank()), summary))
   }
 
+  prove every (key, group) in groups {
+    any (_, summary) in ranked { summarizes(summary, key, group) }
+  }
+
   ranked.sort_by(((order, _)) => order)
-  ranked.map(((_, summary)) => summary)
+  prove every (key, group) in groups {
+    any (_, summary) in ranked { summarizes(summary, key, group) }
+  }
+
+  summaries = ranked.map(((_, summary)) => summary)
+  prove every (_, summary) in ranked { summaries.has(summary) }
+  prove every (key, group) in groups {
+    any summary in summaries { summarizes(summary, key, group) }
+  }
+
+  summaries
 }
