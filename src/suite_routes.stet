@@ -59,6 +59,10 @@ type Definitions = List<Definition>
 data NewTests is Json { tests: Definitions }
 
 fn define_tests(caller: SignedIn<Text>, request: Request, new: NewTests) -> Response {
+  claim before workflow.define_tests(_, _, definitions) {
+    definitions == new.tests and definitions.all_distinct(sent => sent.id)
+  }
+
   batches.check_distinct("tests", new.tests.map(test => test.id))
   database.write(request, caller, (state, tx) => {
     http.json_of(200, workflow.define_tests(edit state, tx, new.tests))

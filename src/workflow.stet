@@ -14,10 +14,24 @@ import ./suite { Input, Name, Test }
 pub data Definition is Json { id: Name, function: Name, input: Input, reference: Answer }
 pub data Defined is Json { added: Int = 0, updated: Int = 0, unchanged: Int = 0 }
 
+spec fn is_defined(state: State, sent: Definition) -> Bool {
+  state.tests.row(sent.id) is some(test)
+    and (test.function, test.input, test.reference) == (sent.function, sent.input, sent.reference)
+}
+
 // Adds the tests that are new, and replaces the references of the others.
 pub fn define_tests(edit state: State, tx: Tx, definitions: [Definition]) -> Defined {
   claim every id: Text {
     state.tests.row(id)?.accepted == (old state).tests.row(id)?.accepted
+  }
+
+  // Each test gets the reference that was sent, and no other test is touched.
+  claim if succeeds and definitions.all_distinct(sent => sent.id) {
+    every sent in definitions { is_defined(state, sent) }
+  }
+
+  claim every id: Text {
+    state.tests.row(id) == (old state).tests.row(id) or any sent in definitions { sent.id == id }
   }
 
   access.permit(tx.role, :define_tests)
