@@ -98,6 +98,14 @@ pub State is saved_state.Stored {
     kept_runs_fixed = tx.keeps_rule("a run never changes, and is only deleted whole", runs_fixed)
     proved require kept_runs_fixed
 
+    by_its_role = after.runs.all_changes(before.runs, (_, _, now) => {
+      if now is some(run) { is_own_upload(run, tx) } else { tx.role == Role.admin.number }
+    })
+
+    kept_by_its_role =
+      tx.keeps_rule("a rig or a developer uploads a run, and an admin deletes one", by_its_role)
+    proved require kept_by_its_role
+
     changes_fixed = after.changes.all_changes(
       before.changes,
       ((run, _), _, _) => before.runs.has(run) != after.runs.has(run),
@@ -182,6 +190,11 @@ fn is_revision(was: Test?, now: Test?) -> Bool {
   test.function == earlier.function
     and test.input == earlier.input
     and test.revision > earlier.revision
+}
+
+fn is_own_upload(run: Run, tx: Tx) -> Bool {
+  (tx.role == Role.rig.number or tx.role == Role.developer.number)
+    and run.uploaded.member == tx.user_id
 }
 
 fn was_compared_with(change: Change, test: Test) -> Bool {

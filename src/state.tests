@@ -183,10 +183,10 @@ test "a run is only deleted whole, and its changes are never altered" {
 }
 
 // Saves the run "next", in which test c goes farther. It's compared with `basis`.
-fn upload(edit state: State, basis: Test, id: Str = "c") {
+fn upload(edit state: State, basis: Test, id: Str = "c", uploader: Role = :rig) {
   state.runs.insert("next", Run {
     firmware: "2.2",
-    uploaded: by(:rig),
+    uploaded: by(uploader),
     unchanged: 0,
     changed: 1,
     untested: 2,
@@ -198,6 +198,14 @@ fn upload(edit state: State, basis: Test, id: Str = "c") {
 }
 
 fn test_c() -> Test { under_review().test_of("c") }
+
+test "only a rig or a developer uploads, in their own name, and only an admin deletes" {
+  role = each(Role.all)
+  expect is_allowed(role, state => upload(edit state, test_c(), uploader: role))
+    == (role == :rig or role == :developer)
+  expect not is_allowed(:developer, state => upload(edit state, test_c(), uploader: :rig))
+  expect is_allowed(role, state => delete_run(edit state)) == (role == :admin)
+}
 
 test "a new run's change needs its group" {
   expect is_allowed(:rig, state => upload(edit state, test_c()))
