@@ -107,6 +107,17 @@ test "an accepted answer doesn't change without a signature" {
   )
 }
 
+test "an earlier signature doesn't let its answer in again" {
+  var signed = under_review()
+  approve(edit signed, [])
+  accepted = Accepted { answer: "1", run: "run" }
+  expect not is_allowed(
+    :specialist,
+    state => edit_test(edit state, "a", test => test.accepted = accepted),
+    signed,
+  )
+}
+
 test "a group that's stale or unexplained isn't approved" {
   var stale = under_review(), unexplained = under_review()
   edit_test(edit stale, "b", test => test.reference = "5")
@@ -150,6 +161,7 @@ test "only a developer explains, in their own name and with a new version" {
   expect is_allowed(role, state => rewrite(edit state, 2, role)) == (role == :developer)
   expect not is_allowed(:developer, state => rewrite(edit state, 1, :developer))
   expect not is_allowed(:developer, state => rewrite(edit state, 2, :admin))
+  expect not is_allowed(role, state => edit_group(edit state, group => group.explanation = none))
 }
 
 fn delete_run(edit state: State) {
@@ -168,6 +180,33 @@ test "a decision is final" {
   )
   expect not is_allowed(:developer, state => rewrite(edit state, 2, :developer), signed)
   expect not is_allowed(:admin, state => delete_run(edit state), signed)
+}
+
+fn reject(edit state: State, signer: Role) {
+  decision = Decision { verdict: :rejected, comment: "No.", by: by(signer) }
+  edit_group(edit state, group => group.decision = decision)
+}
+
+test "only a specialist rejects, and the group is then as fixed as an approved one" {
+  role = each(Role.all)
+  expect is_allowed(role, state => reject(edit state, role)) == (role == :specialist)
+
+  var rejected = under_review()
+  reject(edit rejected, :specialist)
+  expect not is_allowed(:developer, state => rewrite(edit state, 2, :developer), rejected)
+  expect not is_allowed(:specialist, state => approve(edit state), rejected)
+}
+
+test "a deleted run leaves neither groups nor changes behind" {
+  keeps_groups = each(true, false)
+  expect not is_allowed(:admin, state => {
+    state.runs.clear()
+    if keeps_groups { state.changes.clear() } else { state.groups.clear() }
+  })
+}
+
+test "a group's size is never altered" {
+  expect not is_allowed(each(Role.all), state => edit_group(edit state, group => group.size = 1))
 }
 
 test "a run is only deleted whole, and its changes are never altered" {
