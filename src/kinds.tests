@@ -54,3 +54,18 @@ test "numbers are sorted as whole numbers would be" (was: i8, now: i8, exact: i8
 
   expect kind("{was}e{exponent}", "{now}.00e{exponent}", "{exact}0e{Int(exponent) - 1}") == expected
 }
+
+test "the kinds have README's order and trends" {
+  expect Kind.all.map(kind => "{kind.name} {kind.trend.name}") == [
+    "newly_error regression",
+    "missing_error regression",
+    "different_error regression",
+    "farther regression",
+    "no_longer_error neutral",
+    "first_answer neutral",
+    "equally_far neutral",
+    "display_only neutral",
+    "expected_error improvement",
+    "closer improvement",
+  ]
+}
