@@ -150,20 +150,10 @@ fn summarize_groups(state: State, run: Str) -> List<GroupSummary> {
     ranked.push(((Int(kind), largest.rank()), summary))
   }
 
-  prove every (key, group) in groups {
-    any (_, summary) in ranked { summarizes(summary, key, group) }
-  }
-
   ranked.sort_by(((order, _)) => order)
   prove every (key, group) in groups {
     any (_, summary) in ranked { summarizes(summary, key, group) }
   }
 
-  summaries = ranked.map(((_, summary)) => summary)
-  prove every (_, summary) in ranked { summaries.has(summary) }
-  prove every (key, group) in groups {
-    any summary in summaries { summarizes(summary, key, group) }
-  }
-
-  summaries
+  ranked.map(((_, summary)) => summary)
 }

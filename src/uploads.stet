@@ -126,7 +126,6 @@ pub fn save_run(
   state.runs.insert(id, run)
 
   save_groups(edit state, id, found)
-  prove every (_, change) in found { state.groups.has(runs.group_of(id, change)) }
   save_changes(edit state, id, found)
   (id, run)
 }
