@@ -18,6 +18,9 @@ SPEC.md is a brief, so these were decided without the owner.
    and then it becomes the very answer that was reviewed.
 5. Approval is refused if the baseline of any of the group's tests has changed since the comparison.
 6. A group is approved whole or not at all, and a signature is never lost or altered.
+7. Signing a group of improvements never leaves an accepted answer farther from its reference.
+8. A run holds just the changed answers that were sent, and its counts and its groups' sizes are true.
+9. A signature is on the very explanation that the specialist named, and a fair approval goes through.
 
 ## Other rules
 - A test's baseline has changed once its accepted answer or its reference's text has, even if it

@@ -101,27 +101,52 @@ Log in for a token, and send it as `Authorization: Bearer TOKEN`. Each member ha
 
 ## What's proved, and what's tested
 
-Proved, once the texts have been read as numbers and errors:
-- Differences and comparisons of numbers are exact.
-- When both answers and the reference are numbers, the change is `closer`, `farther`, `equally_far`
-  or `display_only` just as their exact values say.
-- An answer is an improvement only if it's strictly closer, or is the reference's own error. Any
-  other new error is a regression.
-- Comparing a run leaves out no changed answer, and each is saved in the group of its own kind.
+Proved about numbers and kinds, starting from the text:
+- A number is read as its exact value. Every number that's written within the limits is read, and no
+  other text is taken for one. src/notation.stet says what a text means.
+- Differences are exact, and `moved`, `was_off_by` and `is_off_by` are printed with every digit.
+- Each change gets the one kind that the table above gives it, errors included.
 
 Proved for every route, and checked again on every save:
 - An accepted answer changes only as a specialist approves an explained group, and it becomes the
   answer that the group holds.
-- A group is approved whole, and only if none of its tests has been edited since the comparison.
-- Only a developer explains, and only a specialist decides or sets a reference.
-- A run's changes are never altered, and a decided group is never altered or deleted.
+- A group is approved whole, and only if each of its tests still has the revision, the accepted
+  answer and the reference that its change shows.
+- Only a developer explains, only a specialist decides or sets a reference, only a rig or a
+  developer uploads, and only an admin deletes a run.
+- A run and its changes are never altered, and a decided group is never altered or deleted.
 
-The proofs rely on Stet's store and sign-in. These are only tested:
-- Reading and printing decimal text, the order of moves, the counts, and what the replies show. A
-  script checks them in the built server against Python's exact fractions.
-- Which kind a change to or from an error gets, beyond what's said above.
-- That a fair approval goes through, and that a signature names the latest explanation.
-- Who may upload, delete runs and manage members.
+Proved for every route, for data that began empty (src/promises.stet). Nothing checks these as the
+server runs, so they don't cover rows that were put there some other way:
+- When only improvements are signed, each answer that enters the baseline is strictly closer to its
+  test's reference than the one that it replaces, or is the reference's own error.
+- A number that's farther from its reference than the accepted one enters the baseline only as a
+  group that's named `farther` is signed. Correcting a reference can still move it away.
+- A group's `size` and a run's `changed` are the numbers of changes that they hold.
+
+Proved of one route each, so a new route would need claims of its own:
+- An upload saves a change for each answer that was sent and differs from the baseline, and no
+  others. `unchanged` and `untested` are true counts. All of that is as the baseline stood when the
+  run was compared, just before it was saved.
+- A batch of tests that's saved gives each test the reference that was sent, and touches no others.
+- An approval signs only the group in its path, and only if its explanation is at the version that
+  was named. It isn't refused if the caller is a specialist, the version is right, and the group is
+  undecided and not stale.
+- A run's list leaves out none of its groups, and gives each its own kind and size. A group shows
+  its size, and its explanation's text with that text's version.
+
+Checked on every save, but not proved:
+- A new change is filed under its own test's function, and was compared with that test as it is or
+  at an earlier revision. The proofs about the baseline don't rely on this.
+
+The proofs rely on Stet's store, sign-in and big integers. They say nothing of a request that panics
+or reaches a limit, and they stop at the record that a reply is made from. These are only tested:
+- `moved_at_digit`, the order of groups and changes, paging, statuses and `stale`, the names beside
+  signatures, and the JSON that's read and sent. A script checks the built server's changes and
+  their order against Python's exact fractions.
+- The values of the limits, and that requests as large as they allow go through.
+- That a fair upload, explanation, rejection or batch of tests goes through.
+- Who may manage members.
 - Requests at the same time, crashes and disk faults.
 
 A full batch takes about half a second to upload or approve. If every difference in it has the
