@@ -150,4 +150,4 @@ or reaches a limit, and they stop at the record that a reply is made from. These
 - Requests at the same time, crashes and disk faults.
 
 A full batch takes about half a second to upload or approve. If every difference in it has the
-20,000 digits that the limits allow, the upload takes about 10 s. All of the data is kept in memory.
+20,000 digits that the limits allow, the upload takes 10 to 16 s. All of the data is kept in memory.
