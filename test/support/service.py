@@ -6,6 +6,7 @@ import urllib.error
 import urllib.request
 
 PASSWORD = "a long password"
+OPENER = urllib.request.build_opener(urllib.request.ProxyHandler({}))
 
 
 class Service:
@@ -48,7 +49,7 @@ class Service:
         data = None if body is None else json.dumps(body).encode()
         request = urllib.request.Request(os.environ["URL"] + path, data, headers, method=method)
         try:
-            reply = urllib.request.build_opener(urllib.request.ProxyHandler({})).open(request, timeout=180)
+            reply = OPENER.open(request, timeout=180)
         except urllib.error.HTTPError as refusal:
             reply = refusal
         text = reply.read()
