@@ -8,3 +8,8 @@ limits src/main.stet
   may edit ($DATA or data) including $MORE_DATA
   // A change that called this would be left out of the proofs about every route.
   nobody may use saved_state.Tx.skip_proof
+  // These copy every row in a range, and a run's groups can hold more text than a request has
+  // memory, so go through the rows one at a time. src/state only lists changes, which are small,
+  // and src/main is named for what the server library does on its behalf.
+  only src/state may use store.Iter.values, store.Iter.to_list, store.Iter.to_map
+  only src/main may use store.Table.remove_range
