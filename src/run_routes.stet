@@ -125,17 +125,14 @@ fn summarize_groups(state: State, run: Str) -> List<GroupSummary> {
   }
 
   var ranked = List<((Int, (Int, Int)), GroupSummary)>()
-  groups = state.groups.all().under(run).to_list()
-  prove every key: GroupKey {
-    if key.0 == run and state.groups.row(key) is some(group) {
-      any (listed, row) in groups { listed == key and row.size == group.size }
-    }
-  }
-
-  for done, (key, group) in groups {
+  keys = state.groups.keys_in(:under(run))
+  for done, key in keys {
     invariant ranked.size == done
-    invariant every i in 0..done { summarizes(ranked[i].1, groups[i].0, groups[i].1) }
+    invariant every i in 0..done {
+      state.groups.row(keys[i]) is some(earlier) and summarizes(ranked[i].1, keys[i], earlier)
+    }
 
+    group = state.groups.get(key) else panic("a key that was listed has a row")
     kind = runs.kind_of(key)
     largest = state.largest_change(key)
     summary = GroupSummary {
@@ -151,8 +148,9 @@ fn summarize_groups(state: State, run: Str) -> List<GroupSummary> {
   }
 
   ranked.sort_by(((order, _)) => order)
-  prove every (key, group) in groups {
-    any (_, summary) in ranked { summarizes(summary, key, group) }
+  prove every key in keys {
+    state.groups.row(key) is some(group)
+      and any (_, summary) in ranked { summarizes(summary, key, group) }
   }
 
   ranked.map(((_, summary)) => summary)

@@ -8,7 +8,7 @@ import ./answers { Answer }
 import ./promises
 import ./review { Approval, Prose }
 import ./runs { GroupKey }
-import ./state { State }
+import ./state { ChangeKey, State }
 import ./suite { Input, Name, Test }
 
 pub data Definition is Json { id: Name, function: Name, input: Input, reference: Answer }
@@ -168,13 +168,15 @@ pub fn delete_run(edit state: State, tx: Tx, id: Str) {
   access.permit(tx.role, :delete_run)
 
   if not state.runs.has(id) { fail error.not_found() }
-  if state.groups.all().under(id).values().any(group => group.decision is not none) {
+
+  groups = state.groups.keys_in(:under(id))
+  if groups.any(key => state.groups.get(key)?.decision is not none) {
     fail error.conflict("a group of this run has been decided", code: "already_decided")
   }
 
   state.runs.remove(id)
-  _ = state.groups.remove_range(:under(id))
-  _ = state.changes.remove_range(:under(id))
+  remove_groups(edit state, id)
+  remove_changes(edit state, id)
   prove every key: GroupKey {
     if key.0 != id {
       promises.held_by(state, key) == promises.held_by(old state, key)
@@ -189,5 +191,51 @@ pub fn delete_run(edit state: State, tx: Tx, id: Str) {
 
   prove every key: GroupKey {
     state.groups.row(key) == if key.0 == id { none } else { (old state).groups.row(key) }
+  }
+}
+
+fn remove_groups(edit state: State, run: Str) {
+  claim every key: GroupKey {
+    identical(state.groups.row(key), if key.0 == run { none } else { (old state).groups.row(key) })
+  }
+
+  keys = state.groups.keys_in(:under(run))
+  for done, removed in keys {
+    invariant every i in 0..done { state.groups.row(keys[i]) is none }
+    invariant every key: GroupKey {
+      identical(state.groups.row(key), (old state).groups.row(key))
+        or (key.0 == run and state.groups.row(key) is none)
+    }
+
+    state.groups.remove(removed)
+  }
+}
+
+fn remove_changes(edit state: State, run: Str) {
+  claim every key: ChangeKey {
+    identical(
+      state.changes.row(key),
+      if key.0 == run { none } else { (old state).changes.row(key) },
+    )
+  }
+
+  claim every id: Text {
+    state.changes.count_in(:under(id))
+      == if id == run { 0 } else { (old state).changes.count_in(:under(id)) }
+  }
+
+  keys = state.changes.keys_in(:under(run))
+  for done, removed in keys {
+    invariant every i in 0..done { state.changes.row(keys[i]) is none }
+    invariant every key: ChangeKey {
+      identical(state.changes.row(key), (old state).changes.row(key))
+        or (key.0 == run and state.changes.row(key) is none)
+    }
+
+    invariant every id: Text {
+      id == run or state.changes.count_in(:under(id)) == (old state).changes.count_in(:under(id))
+    }
+
+    state.changes.remove(removed)
   }
 }
