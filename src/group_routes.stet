@@ -102,6 +102,10 @@ fn explain(
   kind: Str,
   new: NewExplanation,
 ) -> Response {
+  claim before workflow.explain(_, _, explained, text) {
+    explained == (run, function, kind) and text == new.text
+  }
+
   key: GroupKey = (run, function, kind)
   database.write(request, caller, (state, tx) => {
     workflow.explain(edit state, tx, key, new.text)
@@ -139,6 +143,10 @@ fn reject(
   kind: Str,
   rejection: Rejection,
 ) -> Response {
+  claim before workflow.reject(_, _, rejected, comment) {
+    rejected == (run, function, kind) and comment == rejection.comment
+  }
+
   key: GroupKey = (run, function, kind)
   database.write(request, caller, (state, tx) => {
     workflow.reject(edit state, tx, key, rejection.comment)

@@ -71,6 +71,8 @@ fn upload_run(caller: SignedIn<Text>, request: Request, new: NewRun) -> Response
 }
 
 fn delete_run(caller: SignedIn<Text>, request: Request, run: Str) -> Response {
+  claim before workflow.delete_run(_, _, deleted) { deleted == run }
+
   database.write(request, caller, (state, tx) => {
     workflow.delete_run(edit state, tx, run)
     http.empty(204)

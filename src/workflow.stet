@@ -59,8 +59,14 @@ pub fn define_tests(edit state: State, tx: Tx, definitions: [Definition]) -> Def
   defined
 }
 
+spec fn is_undecided(state: State, key: GroupKey) -> Bool {
+  state.groups.row(key) is some(group) and group.decision is none
+}
+
 pub fn explain(edit state: State, tx: Tx, key: GroupKey, text: Prose) {
+  claim succeeds == (tx.role == Role.developer.number and is_undecided(old state, key))
   claim if succeeds { state.groups.row(key)?.explanation?.text == text }
+  claim state.groups.differs_only_at((old state).groups, key)
 
   access.permit(tx.role, :explain)
 
@@ -154,6 +160,17 @@ fn accept_answers(edit state: State, key: GroupKey) {
 }
 
 pub fn reject(edit state: State, tx: Tx, key: GroupKey, comment: Prose) {
+  claim succeeds == (tx.role == Role.specialist.number and is_undecided(old state, key))
+
+  // The harm: a regression that was turned down is left open to approval.
+  claim if succeeds {
+    state.groups.row(key)?.decision is some(decision)
+      and decision.verdict == :rejected
+      and decision.comment == comment
+  }
+
+  claim state.groups.differs_only_at((old state).groups, key)
+
   access.permit(tx.role, :decide)
 
   var group = error.found(state.groups.get(key))
@@ -163,6 +180,15 @@ pub fn reject(edit state: State, tx: Tx, key: GroupKey, comment: Prose) {
 
 // Frees the room that a run takes. One with a specialist's decision in it is kept as the record.
 pub fn delete_run(edit state: State, tx: Tx, id: Str) {
+  claim succeeds
+    == (tx.role == Role.admin.number
+      and (old state).runs.row(id) is not none
+      and every key: GroupKey { key.0 != id or (old state).groups.row(key)?.decision is none })
+
+  // The run goes, and no other does.
+  claim if succeeds { state.runs.row(id) is none }
+  claim state.runs.differs_only_at((old state).runs, id)
+
   claim if succeeds and promises.counts_are_true(old state) { promises.counts_are_true(state) }
 
   access.permit(tx.role, :delete_run)
