@@ -89,6 +89,11 @@ fn show_group(
   function: Str,
   kind: Str,
 ) -> GroupView {
+  // The reply is about the group in the path.
+  claim if succeeds {
+    any group_view(_, key) returned view { key == (run, function, kind) and result == view }
+  }
+
   database.read(request, state => group_view(state, (run, function, kind)))
 }
 

@@ -104,6 +104,11 @@ GroupSummary is Json { writes_null = true }
 data RunDetail is Json { run: format.Flat<RunView>, groups: List<GroupSummary> }
 
 fn show_run(_: SignedIn<Text>, request: Request, run: Str) -> RunDetail {
+  // The reply has the whole list, of the run in the path.
+  claim if succeeds {
+    any summarize_groups(_, id) returned groups { id == run and result.groups == groups }
+  }
+
   database.read(request, state => {
     view = run_view(run, error.found(state.runs.get(run)))
     RunDetail { run: format.Flat(view), groups: summarize_groups(state, run) }
