@@ -3,7 +3,7 @@ import json
 import tasks
 import server/access_test { Customer }
 import server/request_search
-import server/scenarios { Reply, TestClient, anonymous, as_user, power_loss, start }
+import server/scenarios { Reply, TestClient, anonymous, as_user, power_loss, start, wait }
 
 fn with_server(scene: fn()) {
   scenarios.run(main, settings: ["ADMIN_NAME=root", "ADMIN_PASSWORD=root password"], scene)
@@ -320,6 +320,23 @@ test "only a specialist signs, once, and only the explanation that they read" wi
     expect approve(team.specialist, group, version: 2).status() == 200
     expect is_refused(approve(team.specialist, group, version: 2), 409, "already_decided")
     expect is_refused(explain(team.developer, group), 409, "already_decided")
+  })
+}
+
+test "a signature keeps its comment and its time" with scenarios {
+  with_baseline(team => {
+    group = "{upload(team, [("sqrt-2", "1.414")])}/groups/sqrt/closer"
+    expect explain(team.developer, group).status() == 200
+
+    wait(24h)  // A scene begins on the first of March.
+    approval = `{"explanation_version":1,"comment":"Checked by hand."}`
+    expect team.specialist.post("{group}/approve", approval).status() == 200
+
+    wait(24h)
+    shown = team.rig.get(group)
+    expect shown.text_at("explanation.at").starts_with("2027-03-01T09:")
+    expect shown.text_at("decision.at").starts_with("2027-03-02T09:")
+    expect shown.text_at("decision.comment") == "Checked by hand."
   })
 }
 
