@@ -8,7 +8,14 @@ SPEC.md is a brief, so these were decided without the owner.
 - **How does the baseline begin?** By review too. A test's first answer is a difference like any
   other, so there's no import that skips the signature.
 - **Is `-0` a different answer from `0`?** It has the same value, so the change is display only.
-- **Is a reference exact?** It's taken to be. One with too few digits can misjudge a last digit.
+- **Is a reference exact?** It's taken to be. One with too few digits can pass a regression as an
+  improvement: against the reference `0.333` for 1/3, going from `0.3333333333` to `0.333` is
+  `closer`. The alternative is to mark which references are rounded, and to give a kind of its own
+  to a move that they can't settle.
+- **How long is a run kept?** For good, once any of its groups is decided. Nothing limits what a rig
+  uploads, so memory fills in time, and all reviews then stop. A run is deleted in one save, which a
+  small server that's full has no room for (README.md). The alternatives are a quota, keeping the
+  changes on disk, or dropping old ones a few at a time.
 
 ## Rules that must always hold
 1. Differences are exact. No digit is rounded away, however small it is beside the others.
@@ -34,11 +41,14 @@ SPEC.md is a brief, so these were decided without the owner.
   or a comment 10,000.
 - A batch is refused whole if it has an unreadable answer, a test twice, or a result for an unknown
   test. A run may leave tests out, and they're counted as `untested`.
-- Two errors are the same only if their texts are.
+- An error's name is any text, even an empty one. Two errors are the same only if their texts are.
 - A number with no earlier number to move from is sorted by its distance from the reference.
 - Moves that agree in `moved_at_digit` and their first 16 digits are listed by test id. Changes with
   no size, such as errors, come last.
 - A page of very long differences may have fewer items than its `limit`.
+- A token lasts 30 days, and a member's 21st login ends the one that was used least recently. A
+  password has at least 8 characters, and a forgotten one can't be reset.
+- An `idempotency-key` lasts a day. A repeat gets the first reply, even if its run has been deleted.
 - A member's role never changes, and a disabled member stays disabled. Their explanations and
   signatures still stand. An admin can disable anyone but themselves.
 - An admin chooses each member's first password, and can make a specialist's account, so the

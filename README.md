@@ -92,7 +92,8 @@ Log in for a token, and send it as `Authorization: Bearer TOKEN`. Each member ha
 | `POST /login` | anyone | `{name, password}` |
 | `GET /healthz` | anyone | |
 
-- A batch of tests or results has up to 20,000. Send a larger suite as several.
+- A batch of tests or results has up to 20,000, in up to 32 MiB of JSON. Send a larger suite as
+  several.
 - Tests, runs and changes come in pages. Pass `limit` (up to 200), and a page's `next` as `from`,
   until `next` is null.
 - Send an `idempotency-key` header to make an upload safe to retry.
@@ -130,8 +131,12 @@ Proved of one route each, so a new route would need claims of its own:
   run was compared, just before it was saved.
 - A batch of tests that's saved gives each test the reference that was sent, and touches no others.
 - An approval signs only the group in its path, and only if its explanation is at the version that
-  was named. It isn't refused if the caller is a specialist, the version is right, and the group is
-  undecided and not stale.
+  was named. The signing step doesn't refuse it if the caller is a specialist, the version is right,
+  and the group is undecided and not stale.
+- The step that explains or rejects saves the words that were sent on the group in the path, and
+  edits no other. It refuses only the wrong role, or a group that's missing or decided.
+- The step that deletes removes the run in the path, and no other. It refuses only the wrong role,
+  or a run that's missing or has a decision.
 - A run's list leaves out none of its groups, and gives each its own kind and size. A group shows
   its size, and its explanation's text with that text's version.
 
@@ -141,13 +146,20 @@ Checked on every save, but not proved:
 
 The proofs rely on Stet's store, sign-in and big integers. They say nothing of a request that panics
 or reaches a limit, and they stop at the record that a reply is made from. These are only tested:
-- `moved_at_digit`, the order of groups and changes, paging, statuses and `stale`, the names beside
-  signatures, and the JSON that's read and sent. A script checks the built server's changes and
-  their order against Python's exact fractions.
+- `moved_at_digit`, the order of groups and changes, paging, statuses and `stale`, the names, times
+  and comments that are shown beside signatures, and the JSON that's read and sent. A script checks
+  the built server's changes and their order against Python's exact fractions.
+- That a group's pages list all of its changes, and no others.
 - The values of the limits, and that requests as large as they allow go through.
-- That a fair upload, explanation, rejection or batch of tests goes through.
+- That a route which writes reaches its proved step and reports the outcome, and so that a fair
+  request of any kind goes through.
 - Who may manage members.
 - Requests at the same time, crashes and disk faults.
 
 A full batch takes about half a second to upload or approve. If every difference in it has the
-20,000 digits that the limits allow, the upload takes 10 to 16 s. All of the data is kept in memory.
+20,000 digits that the limits allow, the upload takes 10 to 16 s.
+
+All of the data is kept in memory, up to three quarters of `STET_MEMORY` (by default, the
+machine's). Give it at least 2 GB, which holds about 650 full batches of changed 22-digit answers.
+Once it's full, uploads and reviews are refused, usually with 507, until an admin deletes runs. With
+less than 2 GB, deleting a large run may get 507 too. Restart with 200 MB more, and delete it then.

@@ -8,7 +8,8 @@ pub const max_size = 20_000
 // For a route that goes through a batch's rows.
 pub const work_options = http.Options { time_limit: 120s, cpu: 2s }
 
-// For one that's sent a batch. There's room for a full one with every field at its longest.
+// For one that's sent a batch. There's room for a full one with every field at its longest, unless
+// its JSON is mostly escapes.
 pub const upload_options = http.Options { ..work_options, max_body: 32 << 20 }
 
 // Fails if an id comes twice, since one of the two would be ignored. `list` is the list's field.
