@@ -1,21 +1,7 @@
 # Notes
 
 ## Open questions
-SPEC.md is a brief, so these were decided without the owner.
-- **Is the specialist's signature the approval?** Yes. There's no third sign-off after it.
-- **May a regression ever be accepted?** Yes, since it can be the price of a fix, but only by
-  signing the group that's named for it, such as `farther`.
-- **How does the baseline begin?** By review too. A test's first answer is a difference like any
-  other, so there's no import that skips the signature.
-- **Is `-0` a different answer from `0`?** It has the same value, so the change is display only.
-- **Is a reference exact?** It's taken to be. One with too few digits can pass a regression as an
-  improvement: against the reference `0.333` for 1/3, going from `0.3333333333` to `0.333` is
-  `closer`. The alternative is to mark which references are rounded, and to give a kind of its own
-  to a move that they can't settle.
-- **How long is a run kept?** For good, once any of its groups is decided. Nothing limits what a rig
-  uploads, so memory fills in time, and all reviews then stop. A run is deleted in one save, which a
-  small server that's full has no room for (README.md). The alternatives are a quota, keeping the
-  changes on disk, or dropping old ones a few at a time.
+None.
 
 ## Rules that must always hold
 1. Differences are exact. No digit is rounded away, however small it is beside the others.
@@ -30,6 +16,14 @@ SPEC.md is a brief, so these were decided without the owner.
 9. A signature is on the very explanation that the specialist named, and a fair approval goes through.
 
 ## Other rules
+- The owner has decided these:
+  - The specialist's signature is the approval, and there's no sign-off after it.
+  - A regression may be accepted, but only by signing its own group, such as `farther`.
+  - The baseline begins by review, so no import skips the signature.
+  - `-0` against `0` is display only.
+  - A reference is exact as it's written, and none is marked as rounded.
+  - A run with a decision is kept for good. Nothing expires, and no rig has a quota.
+  - A batch is limited to 32 MiB, even if its JSON's escapes put a full one over that.
 - A test's baseline has changed once its accepted answer or its reference's text has, even if it
   later changed back. A stale group stays stale, and the cure is to upload the run again.
 - Each group is decided by itself. Approving one doesn't wait for the others in its run.

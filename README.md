@@ -67,6 +67,11 @@ with an exponent from -9999 to 9999, or else `error` or `error:NAME`.
 A run lists its groups in that order, and a group lists its largest moves first. `moved_at_digit` is
 the significant digit at which the difference begins, so a smaller one is a larger move.
 
+**A reference is exact as it's written,** and none is marked as rounded. A short one can so pass a
+regression as an improvement: against the reference `0.333` for 1/3, going from `0.3333333333` to
+`0.333` is `closer`. Give references well more digits than the calculator shows, such as twice as
+many.
+
 ## Routes
 
 Log in for a token, and send it as `Authorization: Bearer TOKEN`. Each member has one role: `reader`,

@@ -69,3 +69,6 @@ test "the kinds have README's order and trends" {
     "closer improvement",
   ]
 }
+
+// README's example: a reference is exact as it's written, however short.
+expect kind("0.3333333333", "0.333", "0.333") == :closer
