@@ -34,6 +34,29 @@ fn new_member(admin: TestClient, name: Str, role: Str) -> TestClient {
   log_in(name)
 }
 
+test "logging in gives the role by its name" with scenarios {
+  with_server(() => {
+    admin = log_in("root")
+    for role in ["reader", "rig", "developer", "specialist", "admin"] {
+      id = add_member(admin, role, role).text_at("id")
+      login = json.object().put("name", role).put("password", "{role} password")
+      reply = anonymous().post("/login", login.finish())
+      expected = json.object()
+        .put("id", id)
+        .put("name", role)
+        .put("role", role)
+        .put("disabled", false)
+        .put("invited", false)
+        .put("guest", false)
+        .put("unconfirmed", false)
+        .put("token", reply.text_at("token"))
+
+      expect reply.body == expected.finish()
+      expect as_user(role).with_login(reply).get("/tests").status() == 200
+    }
+  })
+}
+
 test "only an admin adds and disables members" with scenarios {
   with_server(() => {
     admin = log_in("root")
