@@ -13,3 +13,5 @@ limits src/main.stet
   // and src/main is named for what the server library does on its behalf.
   only src/state may use store.Iter.values, store.Iter.to_list, store.Iter.to_map
   only src/main may use store.Table.remove_range
+  // This replies with the library's own form of a member, whose role is its saved number.
+  nobody may use members.Member.to_response
