@@ -94,7 +94,7 @@ Log in for a token, and send it as `Authorization: Bearer TOKEN`. Each member ha
 | `POST /members/:id/disable` | admin | |
 | `PUT /me/password` | members | `{password, new_password}` |
 | `POST /logout` | members | |
-| `POST /login` | anyone | `{name, password}` |
+| `POST /login` | anyone | `{name, password}` gives a `token`, and the member's `id`, `name` and `role` |
 | `GET /healthz` | anyone | |
 
 - A batch of tests or results has up to 20,000, in up to 32 MiB of JSON. Send a larger suite as

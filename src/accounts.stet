@@ -21,9 +21,24 @@ pub fn add_routes(edit router: http.Router<Text>) {
   })
 }
 
+// The library adds the new session's token.
+data LoginView is Json {
+  id: Text,
+  name: Text,
+  role: Role,
+  disabled: Bool,
+  invited: Bool,
+  guest: Bool,
+  unconfirmed: Bool,
+}
+
 // server/members limits the rate of logins itself.
 fn log_in(_: Anyone<NoLimit>, request: Request) -> Response {
-  members.log_in_by_name(request, database)
+  members.log_in(request, members.login_in(request, "name"), database, (_, member) => {
+    Member { id, name, role: number, disabled, invited, guest, unconfirmed } = member
+    role = access.role_numbered(number)
+    http.json_of(200, LoginView { id, name, role, disabled, invited, guest, unconfirmed })
+  })
 }
 
 fn log_out(caller: SignedIn<Text>, request: Request) -> Response {
