@@ -101,6 +101,8 @@ Log in for a token, and send it as `Authorization: Bearer TOKEN`. Each member ha
   several.
 - Tests, runs and changes come in pages. Pass `limit` (up to 200), and a page's `next` as `from`,
   until `next` is null.
+- Names can look alike, so go by ids. An explanation and a decision have `by_id` beside `by`, and a
+  run has `uploaded_by_id` beside `uploaded_by`. Each is the member's `id` in `GET /members`.
 - Send an `idempotency-key` header to make an upload safe to retry.
 - A refusal is `{error, message}`, with `field` if one is at fault. An approval gets 409 with
   `baseline_changed`, `not_explained`, `explanation_changed` or `already_decided`.

@@ -27,18 +27,19 @@ pub fn add_routes(edit router: http.Router<Text>) {
   })
 }
 
-data ExplanationView is Json { text: Text, version: Int, by: Text, at: Moment }
+data ExplanationView is Json { text: Text, version: Int, by: Text, by_id: Text, at: Moment }
 
 fn explanation_view(explanation: Explanation) -> ExplanationView {
   Explanation { text, version, by } = explanation
-  ExplanationView { text, version, by: by.name, at: by.at }
+  ExplanationView { text, version, by: by.name, by_id: by.member, at: by.at }
 }
 
-data DecisionView { comment: Text?, by: Text, at: Moment }
+data DecisionView { comment: Text?, by: Text, by_id: Text, at: Moment }
 DecisionView is Json { writes_null = true }
 
 fn decision_view(decision: Decision) -> DecisionView {
-  DecisionView { comment: decision.comment, by: decision.by.name, at: decision.by.at }
+  by = decision.by
+  DecisionView { comment: decision.comment, by: by.name, by_id: by.member, at: by.at }
 }
 
 data GroupView {
@@ -67,6 +68,12 @@ fn group_view(state: State, key: GroupKey) -> GroupView {
       and result.trend == result.kind.trend
       and result.explanation?.text == saved?.text
       and result.explanation?.version == saved?.version
+  }
+
+  // The harm: one member's words or signature are shown as another's.
+  claim if succeeds {
+    result.explanation?.by_id == state.groups.row(key)?.explanation?.by.member
+      and result.decision?.by_id == state.groups.row(key)?.decision?.by.member
   }
 
   group = error.found(state.groups.get(key))

@@ -10,8 +10,8 @@ fn with_server(scene: fn()) {
 }
 
 fn log_in(name: Str) -> TestClient {
-  as_user(name)
-    .with_login(anonymous().post("/login", "name={name}&password={name}+password", :form))
+  form = "name={name.percent_encode()}&password={name.percent_encode()}+password"
+  as_user(name).with_login(anonymous().post("/login", form, :form))
 }
 
 test "only a member who is logged in sees the tests" with scenarios {
@@ -415,6 +415,42 @@ test "a rejected group stays out of the baseline for good" with scenarios {
     expect is_refused(explain(team.developer, group), 409, "already_decided")
     expect is_refused(approve(team.specialist, group), 409, "already_decided")
     expect roots(team)[1] == "1.732"
+  })
+}
+
+fn id_of(team: Team, name: Str) -> Text {
+  listed = team.admin.get("/members")
+  for i in 0..listed.int_at("members.size") {
+    if listed.text_at("members.{i}.name") == name { return listed.text_at("members.{i}.id") }
+  }
+
+  panic("no member has that name")
+}
+
+test "ids show who uploaded, explained and signed, even if names look alike" with scenarios {
+  with_team(team => {
+    names = ["specialist", "speci\u{430}list"]
+    signers = names.map(name => new_member(team.admin, name, "specialist"))
+    ids = names.map(name => id_of(team, name))
+    expect ids[0] != ids[1]
+
+    uploaded = send_run(team.rig, [("sqrt-2", "1.414"), ("ln-1", "0")])
+    run = "/runs/{uploaded.text_at("id")}"
+    expect uploaded.text_at("uploaded_by_id") == id_of(team, "rig")
+    expect team.developer.get("/runs").text_at("runs.0.uploaded_by_id") == id_of(team, "rig")
+    expect team.developer.get(run).text_at("uploaded_by_id") == id_of(team, "rig")
+
+    groups = ["{run}/groups/sqrt/first_answer", "{run}/groups/ln/first_answer"]
+    expect explain(team.developer, groups[0]).text_at("explanation.by_id") == id_of(team, "dev")
+    expect approve(signers[0], groups[0]).text_at("decision.by_id") == ids[0]
+    expect reject(signers[1], groups[1]).text_at("decision.by_id") == ids[1]
+
+    expect team.admin.post("/members/{ids[0]}/disable", "").status() == 204
+    expect team.rig.get(groups[0]).text_at("explanation.by_id") == id_of(team, "dev")
+    for i, group in groups {
+      shown = team.rig.get(group)
+      expect shown.text_at("decision.by") == names[i] and shown.text_at("decision.by_id") == ids[i]
+    }
   })
 }
 

@@ -25,6 +25,7 @@ data RunView is Json {
   id: Text,
   firmware: Text,
   uploaded_by: Text,
+  uploaded_by_id: Text,
   uploaded_at: Moment,
   unchanged: Int,
   changed: Int,
@@ -34,12 +35,14 @@ data RunView is Json {
 fn run_view(id: Str, run: Run) -> RunView {
   claim (result.unchanged, result.changed, result.untested)
     == (run.unchanged, run.changed, run.untested)
+  claim result.uploaded_by_id == run.uploaded.member
 
   Run { firmware, uploaded, unchanged, changed, untested } = run
   RunView {
     id,
     firmware,
     uploaded_by: uploaded.name,
+    uploaded_by_id: uploaded.member,
     uploaded_at: uploaded.at,
     unchanged,
     changed,

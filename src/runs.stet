@@ -5,7 +5,7 @@ import ./kinds { Kind }
 
 pub type Firmware = Text where not it.is_blank() and it.size <= 200, "must be 1 to 200 bytes"
 
-// Who did something, and when. The name is what's shown.
+// Who did something, and when. `member` is their id, which tells look-alike names apart.
 pub data Stamp { member: Text, name: Text, at: Moment }
 
 // `untested` counts the suite's tests that the run left out, where a regression can't be seen.

@@ -10,7 +10,10 @@ OPENER = urllib.request.build_opener(urllib.request.ProxyHandler({}))
 
 
 class Service:
-    """A new server with one member in each role, who is named for it."""
+    """A server with one member in each role, who is named for it."""
+
+    def __init__(self, has_members=False):
+        self.has_members = has_members
 
     def __enter__(self):
         self.tokens = {}
@@ -18,8 +21,9 @@ class Service:
         try:
             self.log_in("admin")
             for role in ["rig", "developer", "specialist"]:
-                member = {"name": role, "password": PASSWORD, "role": role}
-                self.call("admin", "POST", "/members", member, status=201)
+                if not self.has_members:
+                    member = {"name": role, "password": PASSWORD, "role": role}
+                    self.call("admin", "POST", "/members", member, status=201)
                 self.log_in(role)
         except BaseException:
             self.kill()
