@@ -12,8 +12,9 @@ OPENER = urllib.request.build_opener(urllib.request.ProxyHandler({}))
 class Service:
     """A server with one member in each role, who is named for it."""
 
-    def __init__(self, has_members=False):
+    def __init__(self, has_members=False, **settings):
         self.has_members = has_members
+        self.settings = settings
 
     def __enter__(self):
         self.tokens = {}
@@ -34,7 +35,7 @@ class Service:
         self.kill()
 
     def start(self):
-        settings = dict(os.environ, ADMIN_NAME="admin", ADMIN_PASSWORD=PASSWORD)
+        settings = dict(os.environ, ADMIN_NAME="admin", ADMIN_PASSWORD=PASSWORD, **self.settings)
         self.process = subprocess.Popen([os.environ["PROGRAM"]], env=settings, stdout=subprocess.PIPE)
         assert self.process.stdout.readline(), "the server didn't start"
 
@@ -46,8 +47,11 @@ class Service:
         reply = self.call(None, "POST", "/login", {"name": name, "password": PASSWORD})
         self.tokens[name] = reply["token"]
 
-    def call(self, member, method, path, body=None, status=200):
+    def send(self, member, method, path, body=None, key=None):
+        """Returns the reply's status and its JSON."""
         headers = {"Content-Type": "application/json"}
+        if key:
+            headers["Idempotency-Key"] = key
         if member:
             headers["Authorization"] = f"Bearer {self.tokens[member]}"
         data = None if body is None else json.dumps(body).encode()
@@ -57,8 +61,12 @@ class Service:
         except urllib.error.HTTPError as refusal:
             reply = refusal
         text = reply.read()
-        assert reply.status == status, f"{method} {path}: {reply.status} {text[:300]}"
-        return json.loads(text) if text else None
+        return reply.status, json.loads(text) if text else None
+
+    def call(self, member, method, path, body=None, status=200):
+        got, reply = self.send(member, method, path, body)
+        assert got == status, f"{method} {path}: {got} {str(reply)[:300]}"
+        return reply
 
     def get(self, path):
         return self.call("rig", "GET", path)

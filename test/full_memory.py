@@ -1,0 +1,82 @@
+#!/usr/bin/env python3
+"""A rig fills the smallest server with ordinary runs, and the reviews go on."""
+import sys
+
+sys.dont_write_bytecode = True
+from support.service import Service
+
+BATCH = 20_000
+FUNCTIONS = [f"f{n}" for n in range(12)]
+
+
+def digits(n, threes):
+    return f"1.{n:05}" + "3" * threes
+
+
+def suite(prefix):
+    return [
+        {"id": f"{prefix}{n}", "function": FUNCTIONS[n % 12], "input": str(n), "reference": digits(n, 30)}
+        for n in range(BATCH)
+    ]
+
+
+def run_of(size, threes=16):
+    results = [{"test": f"t{n}", "answer": digits(n, threes)} for n in range(size)]
+    return {"firmware": "2.1", "results": results}
+
+
+def upload_until_refused(size):
+    run, saved = run_of(size), []
+    while True:
+        status, reply = service.send("rig", "POST", "/runs", run)
+        if status != 201:
+            assert (status, reply["error"]) == (507, "memory"), (size, status, reply)
+            print(f"{len(saved)} runs of {size} fit", flush=True)
+            return saved
+        saved.append(f"/runs/{reply['id']}")
+
+
+def listed_runs():
+    return [f"/runs/{run['id']}" for run in reversed(service.get_all("/runs", "runs"))]
+
+
+with Service(STET_MEMORY="512M") as service:
+    service.define(suite("t"))
+    first = service.send("rig", "POST", "/runs", run_of(BATCH), key="first")
+    runs = [f"/runs/{first[1]['id']}"]
+    runs += [run for size in [BATCH, 2_000, 200, 20] for run in upload_until_refused(size)]
+    assert service.send("rig", "POST", "/runs", run_of(BATCH), key="first") == first
+    assert listed_runs() == runs
+    assert service.call("specialist", "POST", "/tests", {"tests": suite("new")}, 507)["error"] == "memory"
+    assert {test["id"] for test in service.get_all("/tests", "tests")} == {f"t{n}" for n in range(BATCH)}
+
+    # One new test is enough to refuse a batch, and one that adds none is still taken.
+    corrected = [dict(test, reference=test["reference"] + "3") for test in suite("t")]
+    mixed = {"tests": corrected[1:] + suite("new")[:1]}
+    assert service.call("specialist", "POST", "/tests", mixed, 507)["error"] == "memory"
+    assert service.get("/tests/t7")["reference"] == digits(7, 30)
+    assert service.define(suite("t"))["unchanged"] == BATCH
+
+    service.log_in("developer")
+    service.log_in("specialist")
+    groups = [f"{runs[0]}/groups/{function}/first_answer" for function in FUNCTIONS]
+    signed = [service.explain_and_approve(group) for group in groups]
+    service.call("specialist", "POST", f"{runs[1]}/groups/f0/first_answer/reject", {"comment": "A copy."})
+    assert service.get("/tests/t7")["accepted"] == digits(7, 16)
+
+    assert service.define([corrected[7]])["updated"] == 1
+
+    service.call("admin", "DELETE", runs[2], status=204)
+    service.call("admin", "GET", runs[2], status=404)
+    assert service.call("admin", "DELETE", runs[0], status=409)["error"] == "already_decided"
+
+    service.kill()
+    service.start()
+    for run in runs[3:]:
+        service.call("admin", "DELETE", run, status=204)
+    assert listed_runs() == runs[:2]
+
+    closer = service.call("rig", "POST", "/runs", run_of(BATCH, threes=17), 201)
+    shown = service.get(f"/runs/{closer['id']}")["groups"]
+    assert closer["changed"] == BATCH == sum(group["size"] for group in shown if group["kind"] == "closer")
+    assert [service.get(group) for group in groups] == signed
