@@ -14,6 +14,10 @@ None.
 7. Signing a group of improvements never leaves an accepted answer farther from its reference.
 8. A run holds just the changed answers that were sent, and its counts and its groups' sizes are true.
 9. A signature is on the very explanation that the specialist named, and a fair approval goes through.
+10. Uploads alone never leave the service unable to review or delete a run.
+11. A refused upload saves nothing, and no lack of memory loses or alters a signature or an accepted
+    answer.
+12. A run is deleted whole or not at all, even across a crash.
 
 ## Other rules
 - The owner has decided these:
@@ -42,7 +46,15 @@ None.
 - A page of very long differences may have fewer items than its `limit`.
 - A token lasts 30 days, and a member's 21st login ends the one that was used least recently. A
   password has at least 8 characters, and a forgotten one can't be reset.
-- An `idempotency-key` lasts a day. A repeat gets the first reply, even if its run has been deleted.
+- An `idempotency-key` lasts a day. A repeat gets the first reply, even if its run has been deleted
+  or uploads have stopped. With memory quite full, a large one may get 507 instead.
+- Whether an upload fits goes by how many results or tests it has, and by the memory in use, which
+  varies by some 10 MB. So a small one may be saved after a large one was refused, and one that was
+  refused may fit a moment later.
+- A batch that adds no test is taken for longer than other uploads, but stops before reviews do,
+  since longer references take room too. From then on batches are refused unread, so one that has a
+  mistake gets 507 as well.
+- Four uploads are worked on at once, and others wait their turn.
 - A member's role never changes, and a disabled member stays disabled. Their explanations and
   signatures still stand. An admin can disable anyone but themselves.
 - An admin chooses each member's first password, and can make a specialist's account, so the

@@ -107,6 +107,38 @@ Log in for a token, and send it as `Authorization: Bearer TOKEN`. Each member ha
 - A refusal is `{error, message}`, with `field` if one is at fault. An approval gets 409 with
   `baseline_changed`, `not_explained`, `explanation_changed` or `already_decided`.
 
+## Memory
+
+All of the data is kept in memory, and `STET_MEMORY` is the limit (by default, the machine's). Give
+it at least 512 MB. Uploads stop first: when memory runs short, a new run or a batch that adds tests
+is refused whole, with 507 and the error `memory`. Members can then still log in, read, explain,
+approve and reject, and an admin can delete a full run.
+
+| `STET_MEMORY` | Full runs that fit | Room for reviews once uploads stop |
+|-|-|-|
+| 512M | about 65 | about 140 MB |
+| 1G | about 195 | about 165 MB |
+| 2G | about 460 | about 215 MB |
+
+A full run here is 20,000 changed answers of 22 digits, with references of 36. The longest ids and
+answers take about six times as much.
+
+An explanation, a comment or a test's first accepted answer takes a little more than its text. So at
+512 MB there's room for some 14,000 explanations of the longest kind, or far more of a usual length.
+As that room is used, these stop in turn:
+1. Correcting references, after about 30 MB.
+2. Approving or deleting very large groups and runs. At 512 MB, those with the longest answers may
+   be refused after 40 MB, and a full run as above can be deleted until about 110 MB.
+3. All other reviews, with 507. Nothing that was saved is lost.
+
+**When uploads get 507,** have an admin delete runs that have no decision. Uploads work again with
+no restart, once about ten full runs have gone. Decided runs are kept for good, so when none is left
+to delete, restart with a larger `STET_MEMORY`. Add at least 256 MB. Do that too if a deletion is
+refused, as it may be on data that filled the memory before uploads had this limit.
+
+Dozens of large uploads at once can still use up the memory while they're being sent. Some requests
+may then get 500 or 503, so send an `idempotency-key`, and retry.
+
 ## What's proved, and what's tested
 
 Proved about numbers and kinds, starting from the text:
@@ -145,7 +177,9 @@ Proved of one route each, so a new route would need claims of its own:
 - The step that deletes removes the run in the path, and no other. It refuses only the wrong role,
   or a run that's missing or has a decision.
 - A run's list leaves out none of its groups, and gives each its own kind and size. A group shows
-  its size, and its explanation's text with that text's version.
+  its size, its explanation's text with that text's version, and the ids that were saved with its
+  explanation and its decision.
+- A run is saved only after the check for room has passed.
 
 Checked on every save, but not proved:
 - A new change is filed under its own test's function, and was compared with that test as it is or
@@ -161,12 +195,9 @@ or reaches a limit, and they stop at the record that a reply is made from. These
 - That a route which writes reaches its proved step and reports the outcome, and so that a fair
   request of any kind goes through.
 - Who may manage members.
+- That uploads stop with room left to review and delete, and how much room. Scripts fill a 512 MB
+  server to try it. The figures for larger ones were measured by hand.
 - Requests at the same time, crashes and disk faults.
 
 A full batch takes about half a second to upload or approve. If every difference in it has the
 20,000 digits that the limits allow, the upload takes 10 to 16 s.
-
-All of the data is kept in memory, up to three quarters of `STET_MEMORY` (by default, the
-machine's). Give it at least 2 GB, which holds about 650 full batches of changed 22-digit answers.
-Once it's full, uploads and reviews are refused, usually with 507, until an admin deletes runs. With
-less than 2 GB, deleting a large run may get 507 too. Restart with 200 MB more, and delete it then.

@@ -12,6 +12,7 @@ import server/saved_state
 import ./access { Role }
 import ./accounts
 import ./group_routes
+import ./room
 import ./run_routes
 import ./state { database }
 import ./suite_routes
@@ -40,7 +41,7 @@ fn main() {
 
   // Check the settings first, since opening the data may upgrade it, and that can't be undone.
   http_config.validate(host)
-  with saved_state.Store = database.open() {
+  with saved_state.Store = database.open(), room.Turns = room.new_turns() {
     members.add_admin_from_env("ADMIN_NAME", "ADMIN_PASSWORD", database, Role.admin.number)
     cores.each(config.core_count(port), _ => {
       http.serve(
@@ -48,7 +49,7 @@ fn main() {
         port,
         http_config,
         sign_in,
-        http.coded_errors,
+        room.errors,
         add_routes,
         store: database.upkeep(),
       )

@@ -1,9 +1,12 @@
 // These tests run the real server on a simulated network, disk and clock.
 import json
+import runtime
 import tasks
 import server/access_test { Customer }
 import server/request_search
-import server/scenarios { Reply, TestClient, anonymous, as_user, power_loss, start, wait }
+import server/scenarios {
+  Reply, TestClient, anonymous, as_user, power_loss, start, stored_rows, wait,
+}
 
 fn with_server(scene: fn()) {
   scenarios.run(main, settings: ["ADMIN_NAME=root", "ADMIN_PASSWORD=root password"], scene)
@@ -602,6 +605,52 @@ test "whatever fails, a rig that retries with its key uploads one whole run" wit
     retry = send_run(rig, results)
     expect retry.status() == 201 and team.rig.get("/runs").int_at("runs.size") == 1
     expect groups_of(team, "/runs/{retry.text_at("id")}") == "ln/newly_error 1, sqrt/first_answer 1"
+  })
+}
+
+test "whatever fails, a run is deleted whole or not at all" with scenarios {
+  with_baseline(team => {
+    run = upload(team, [("sqrt-2", "1.414"), ("sqrt-3", "1.733"), ("sqrt-5", "2.236")])
+    reply = simulate(() => team.admin.delete(run))
+    power_loss()
+    start([])
+
+    if team.rig.get(run).status() == 404 {
+      expect stored_rows("changes").size == 4 and stored_rows("groups").size == 2  // the baseline's
+    } else {
+      expect reply.end is not :status(204)
+      expect groups_of(team, run) == "sqrt/farther 1, sqrt/closer 2"
+      expect stored_rows("changes").size == 7
+    }
+  })
+}
+
+// A scene's memory is either plentiful or full. The scripts in test/ try what lies between.
+test "with memory full, an upload is refused unless it's a repeat" with scenarios {
+  with_team(team => {
+    rig = team.rig.with_header("idempotency-key", "build-7")
+    first = send_run(rig, [("ln-1", "0")])
+
+    runtime.simulate_memory_shortage(true)
+    expect send_run(rig, [("ln-1", "0")]).body == first.body
+    expect is_refused(send_run(team.rig, [("ln-1", "1")]), 507, "memory")
+    expect is_refused(define(team.specialist, [("ln-2", "0.69")]), 507, "memory")
+    expect is_refused(send_run(team.specialist, [("ln-1", "1")]), 403, "wrong_role")
+    expect is_refused(define(team.rig, [("ln-2", "0.69")]), 403, "wrong_role")
+
+    runtime.simulate_memory_shortage(false)
+    expect team.rig.get("/runs").int_at("runs.size") == 1
+    expect team.rig.get("/tests/ln-2").status() == 404
+    expect send_run(team.rig, [("ln-1", "1")]).status() == 201
+  })
+}
+
+test "uploads that have to wait for their turn are all saved" with scenarios {
+  with_team(team => {
+    replies =
+      simulate(only: [], () => tasks.map_index(6, i => send_run(team.rig, [("ln-1", "{i}")])))
+    expect replies.all(reply => reply.status() == 201)
+    expect team.rig.get("/runs").int_at("runs.size") == 6
   })
 }
 

@@ -9,6 +9,7 @@ import ./batches
 import ./kinds { Kind, Trend }
 import ./paging { Paging }
 import ./review { Group, Status }
+import ./room
 import ./runs { Firmware, GroupKey, Run }
 import ./state { database, State }
 import ./uploads { TestResult }
@@ -55,9 +56,18 @@ type Results = List<TestResult>
 
 data NewRun is Json { firmware: Firmware, results: Results }
 
+fn upload_run(
+  caller: SignedIn<Text>,
+  request: Request,
+  body: http.Body,
+  sent: http.Later<NewRun>,
+) -> Response {
+  room.take_turn(caller, request, :upload_run, body, () => add_run(caller, request, sent.read()))
+}
+
 // The arithmetic is done before the write, so that other writers don't wait for it. If the baseline
 // changes in between, the revisions in the comparison show that, as they do for any later change.
-fn upload_run(caller: SignedIn<Text>, request: Request, new: NewRun) -> Response {
+fn add_run(caller: SignedIn<Text>, request: Request, new: NewRun) -> Response {
   // What's saved is the comparison of the very results that were sent.
   claim before uploads.save_run(_, _, firmware, saved) {
     firmware == new.firmware and any uploads.compare_results(_, results) returned compared {
@@ -65,9 +75,14 @@ fn upload_run(caller: SignedIn<Text>, request: Request, new: NewRun) -> Response
     }
   }
 
+  claim before uploads.save_run(_, _, _, _) { room.fits(new.results.size) returned true }
+
   access.permit(caller.role, :upload_run)
   comparison = database.read(request, state => uploads.compare_results(state, new.results))
+  fits = room.fits(new.results.size)
   database.write(request, caller, (state, tx) => {
+    if not fits { fail room.refusal() }
+
     (id, run) = uploads.save_run(edit state, edit tx, new.firmware, comparison)
     Created(run_view(id, run)).respond()
   })

@@ -5,6 +5,7 @@ import server/http { Request, Response, SignedIn }
 import server/verbs { Verbs }
 import ./batches
 import ./paging { Paging }
+import ./room
 import ./state { database }
 import ./suite { Test }
 import ./workflow { Definition }
@@ -58,13 +59,33 @@ type Definitions = List<Definition>
 
 data NewTests is Json { tests: Definitions }
 
-fn define_tests(caller: SignedIn<Text>, request: Request, new: NewTests) -> Response {
+fn define_tests(
+  caller: SignedIn<Text>,
+  request: Request,
+  body: http.Body,
+  sent: http.Later<NewTests>,
+) -> Response {
+  room.take_turn(
+    caller,
+    request,
+    :define_tests,
+    body,
+    () => save_tests(caller, request, sent.read()),
+  )
+}
+
+// A batch that adds no test is part of reviewing, so it's still saved once the others have stopped.
+fn save_tests(caller: SignedIn<Text>, request: Request, new: NewTests) -> Response {
   claim before workflow.define_tests(_, _, definitions) {
     definitions == new.tests and definitions.all_distinct(sent => sent.id)
   }
 
   batches.check_distinct("tests", new.tests.map(test => test.id))
+  fits = room.fits(new.tests.size)
   database.write(request, caller, (state, tx) => {
-    http.json_of(200, workflow.define_tests(edit state, tx, new.tests))
+    defined = workflow.define_tests(edit state, tx, new.tests)
+    if defined.added > 0 and not fits { fail room.refusal() }
+
+    http.json_of(200, defined)
   })
 }
