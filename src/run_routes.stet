@@ -62,6 +62,10 @@ fn upload_run(
   body: http.Body,
   sent: http.Later<NewRun>,
 ) -> Response {
+  claim before add_run(_, _, new) {
+    any http.Later<NewRun>.read(_) returned read { read == new }
+  }
+
   room.take_turn(caller, request, :upload_run, body, () => add_run(caller, request, sent.read()))
 }
 

@@ -65,6 +65,10 @@ fn define_tests(
   body: http.Body,
   sent: http.Later<NewTests>,
 ) -> Response {
+  claim before save_tests(_, _, new) {
+    any http.Later<NewTests>.read(_) returned read { read == new }
+  }
+
   room.take_turn(
     caller,
     request,
