@@ -9,7 +9,8 @@ None.
 3. Every answer that changed is in exactly one group, and a group's answers never change afterward.
 4. An accepted answer changes only when a specialist signs a group that a developer has explained,
    and then it becomes the very answer that was reviewed.
-5. Approval is refused if the baseline of any of the group's tests has changed since the comparison.
+5. Approval is refused if the baseline of any of the group's tests, or its function's limit, has
+   changed since the comparison.
 6. A group is approved whole or not at all, and a signature is never lost or altered.
 7. Signing a group of improvements never leaves an accepted answer farther from its reference.
 8. A run holds just the changed answers that were sent, and its counts and its groups' sizes are true.
@@ -18,6 +19,13 @@ None.
 11. A refused upload saves nothing, and no lack of memory loses or alters a signature or an accepted
     answer.
 12. A run is deleted whole or not at all, even across a crash.
+13. A new value that's over its function's limit, as that stands at the signing, enters the baseline
+    only as a specialist signs `over_limit` or `farther_over_limit` with a comment.
+14. A limit is judged exactly. An answer right on it is within it, and one past it by any amount is
+    over.
+15. A function with no limit has no group of those two kinds, and its approvals need no comment.
+16. Only a specialist sets a limit, each change raises its version, and it's never removed.
+17. The limit that a group was judged by never changes, and so neither do its kind and `ulps_off`.
 
 ## Other rules
 - The owner has decided these:
@@ -30,6 +38,13 @@ None.
   - A batch is limited to 32 MiB, even if its JSON's escapes put a full one over that.
 - A test's baseline has changed once its accepted answer or its reference's text has, even if it
   later changed back. A stale group stays stale, and the cure is to upload the run again.
+- When a function's limit is set or changed, every change in its undecided groups shows `stale`,
+  whether or not the new limit would judge it differently.
+- A run that's uploaded just as a limit changes may be judged by the earlier one, and is then stale.
+- A waiver's comment can't be blank. That gets 400, as any blank comment does, and one that's null
+  or left out gets 422.
+- A limit's `ulps` or `absolute` may be `-0`, which isn't below zero, but not null.
+- Functions are listed in the order of their names' bytes, so capitals come first.
 - Each group is decided by itself. Approving one doesn't wait for the others in its run.
 - A rejection is final for that group and needs no explanation. It doesn't stop the same answer from
   being reviewed in a later run.
