@@ -25,16 +25,29 @@ pub spec fn numeral_of(text: [u8]) -> Numeral? {
 
 // The text's exact value, in the units of `Number.value`. It's none if the text isn't a numeral, or
 // has a digit that's worth less than one of those units.
-pub spec fn value_of(text: [u8]) -> Int? {
+pub spec fn value_of(text: [u8]) -> Int? { value_of_count(text, 0) }
+
+// The same, for a text that says how many times 10^unit something is.
+pub spec fn value_of_count(text: [u8], unit: Int) -> Int? {
   Numeral { is_negative, whole, fraction, exponent } = try numeral_of(text)
-  zeros = exponent - fraction.size - finest
+  zeros = exponent + unit - fraction.size - finest
   if zeros < 0 { return none }
 
   digits = value_of_digits(whole + fraction, 10)
   (if is_negative { -digits } else { digits }) * big.power(10, zeros)
 }
 
-// The same from the writer's side: a text that's put together from these parts has just these
+// The first significant digit of a value is worth ten to this power. Zero has none.
+pub spec fn first_place_of(value: Int) -> Int? {
+  if value == 0 { none } else { finest + decimal(value.abs()).size - 1 }
+}
+
+// Whether value > count × 10^unit. The power goes on the side where it's a whole number.
+pub spec fn is_more_than(value: Int, count: Int, unit: Int) -> Bool {
+  if unit < 0 { value * big.power(10, -unit) > count } else { value > count * big.power(10, unit) }
+}
+
+// `numeral_of` from the writer's side: a text that's put together from these parts has just these
 // parts. `point` and `marker` are empty if they're left out.
 pub proof fn every_spelling_is_read(
   sign: [u8],

@@ -46,13 +46,15 @@ pub fn parse(text: Str) -> Number? {
   }
 }
 
+fn with_zeros(whole: Integer, zeros: Size) -> Integer { whole.mul(Integer.from_int(10).pow(zeros)) }
+
 // The number as a count of units of 10^unit.
 fn Number.in_units(self, unit: Exponent) -> Integer {
   require unit <= @exponent
   claim result.value() * big.power(10, unit - finest) == @value()
 
   proof big.exponents_add(10, @exponent - unit, unit - finest)
-  @coefficient.mul(Integer.from_int(10).pow(@exponent - unit))
+  with_zeros(@coefficient, @exponent - unit)
 }
 
 // Returns -1, 0 or 1, as this number is less than, equal to or greater than `other`.
@@ -63,12 +65,71 @@ pub fn Number.compare(self, other: Number) -> Int {
   @in_units(unit).compare(other.in_units(unit))
 }
 
+pub fn Number.is_negative(self) -> Bool {
+  claim result == (@value() < 0)
+
+  @coefficient.sign() < 0
+}
+
+// Whether this number is more than count × 10^unit, which may be outside a Number's range.
+pub fn Number.exceeds(self, count: Number, unit: Int) -> Bool {
+  claim result == is_more_than(@value(), count.value(), unit)
+
+  spec (left, right) = (@exponent - finest, count.exponent - finest)
+  proof big.exponents_add(10, left, max(-unit, 0))
+  proof big.exponents_add(10, right, max(unit, 0))
+  proof shared_zeros_cancel(
+    @coefficient.value(),
+    left + max(-unit, 0),
+    count.coefficient.value(),
+    right + max(unit, 0),
+  )
+
+  zeros = count.exponent + unit - @exponent
+  if zeros < 0 {
+    with_zeros(@coefficient, -zeros).compare(count.coefficient) > 0
+  } else {
+    @coefficient.compare(with_zeros(count.coefficient, zeros)) > 0
+  }
+}
+
+proof fn shared_zeros_cancel(a: Int, a_zeros: Int, b: Int, b_zeros: Int) {
+  require a_zeros >= 0, b_zeros >= 0
+
+  claim (a * big.power(10, a_zeros) > b * big.power(10, b_zeros))
+    == if b_zeros < a_zeros {
+      a * big.power(10, a_zeros - b_zeros) > b
+    } else {
+      a > b * big.power(10, b_zeros - a_zeros)
+    }
+
+  big.exponents_add(10, (a_zeros - b_zeros).abs(), min(a_zeros, b_zeros))
+}
+
 // The absolute difference.
 pub fn Number.distance(self, other: Number) -> Number {
   claim result.value() == (@value() - other.value()).abs()
 
   unit = min(@exponent, other.exponent)
   Number { coefficient: @in_units(unit).sub(other.in_units(unit)).abs(), exponent: unit }
+}
+
+// The first significant digit is worth ten to this power. Zero has none.
+pub fn Number.first_place(self) -> Int? {
+  claim result == first_place_of(@value())
+
+  if @coefficient.is_zero() { return none }
+
+  proof zeros_add_digits(@coefficient.magnitude.value(), @exponent - finest)
+  @exponent + @coefficient.magnitude.decimal().size - 1
+}
+
+proof fn zeros_add_digits(whole: Int, zeros: Int) {
+  require whole > 0, zeros >= 0
+
+  claim decimal(whole * big.power(10, zeros)).size == decimal(whole).size + zeros
+
+  if zeros > 0 { zeros_add_digits(whole, zeros - 1) }
 }
 
 // The digits of a number that isn't zero, with no zeros at either end. The first is worth 10^place.
@@ -96,8 +157,15 @@ pub fn Number.digits(self) -> Digits? {
 pub fn Number.scientific(self) -> Text {
   claim value_of(result) == @value()
 
+  @scientific_count(0)
+}
+
+// The same, for how many times 10^unit the number is.
+pub fn Number.scientific_count(self, unit: Int) -> Text {
+  claim if @value() == 0 { result == "0" } else { value_of_count(result, unit) == @value() }
+
   Digits { text, place } = @digits() else return "0"
   sign = if @coefficient.negative { "-" } else { "" }
   point = if text.size > 1 { "." } else { "" }
-  "{sign}{text[..1]}{point}{text[1..]}e{place}"
+  "{sign}{text[..1]}{point}{text[1..]}e{place - unit}"
 }
