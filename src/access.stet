@@ -18,15 +18,15 @@ pub fn role_numbered(number: Int) -> Role {
   Role.all.first_where(role => role.number == number) else panic("only a Role's number is saved")
 }
 
-pub type Action = define_tests | upload_run | explain | decide | delete_run
+pub type Action = define_tests | set_limit | upload_run | explain | decide | delete_run
 
 // The roles aren't ranks. A reference decides what counts as closer, so only a specialist sets one.
 table may(role: Role, action: Action) -> Bool {
-  :rig        | :upload_run              => true
-  :developer  | :upload_run or :explain  => true
-  :specialist | :define_tests or :decide => true
-  :admin      | :delete_run              => true
-  _           | _                        => false
+  :rig        | :upload_run                            => true
+  :developer  | :upload_run or :explain                => true
+  :specialist | :define_tests or :set_limit or :decide => true
+  :admin      | :delete_run                            => true
+  _           | _                                      => false
 }
 
 pub fn allows(role_number: Int, action: Action) -> Bool { may(role_numbered(role_number), action) }

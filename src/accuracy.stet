@@ -2,6 +2,7 @@
 import json { Json }
 import ./answers { Answer }
 import ./number { Number }
+import ./runs { Stamp }
 
 pub type DigitCount = Int where 1 <= it <= 100
 
@@ -19,6 +20,21 @@ fn read(amount: Amount) -> Number {
 // An answer may be off by `ulps` units in its reference's significant digit number `digits`, or
 // else by `absolute`.
 pub data Tolerance is Json { digits: DigitCount, ulps: Amount, absolute: Amount = "0" }
+
+// A function's tolerance, as a specialist set it. `version` goes up with each change.
+pub data Limit { tolerance: Tolerance, version: Int, by: Stamp }
+
+// Whether the two have the same values, however they're written.
+pub fn Tolerance.is_same_as(self, other: Tolerance) -> Bool {
+  claim result
+    == (@digits == other.digits
+      and number.value_of(@ulps) == number.value_of(other.ulps)
+      and number.value_of(@absolute) == number.value_of(other.absolute))
+
+  @digits == other.digits
+    and read(@ulps).compare(read(other.ulps)) == 0
+    and read(@absolute).compare(read(other.absolute)) == 0
+}
 
 // A test's unit is ten to this power. A reference of zero has no unit.
 spec fn Tolerance.unit_of(self, reference: Int) -> Int? {

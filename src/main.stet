@@ -11,6 +11,7 @@ import server/members
 import server/saved_state
 import ./access { Role }
 import ./accounts
+import ./function_routes
 import ./group_routes
 import ./room
 import ./run_routes
@@ -20,6 +21,7 @@ import ./suite_routes
 fn add_routes(edit router: http.Router<Text>) {
   accounts.add_routes(edit router)
   suite_routes.add_routes(edit router)
+  function_routes.add_routes(edit router)
   run_routes.add_routes(edit router)
   group_routes.add_routes(edit router)
   router.health("/healthz", () => true)

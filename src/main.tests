@@ -654,6 +654,114 @@ test "uploads that have to wait for their turn are all saved" with scenarios {
   })
 }
 
+fn set_limit(client: TestClient, function: Str, body: Str = `{"digits":10,"ulps":"1"}`) -> Reply {
+  client.put("/functions/{function}/limit", body)
+}
+
+test "a limit is shown as it was sent, and gets a new version only for new values" with scenarios {
+  with_team(team => {
+    expect team.rig.get("/functions").body
+      == `{"functions":[{"function":"ln","limit":null},{"function":"sqrt","limit":null}],"next":null}`
+
+    first = set_limit(team.specialist, "sqrt")
+    limit = json.object()
+      .put("digits", 10)
+      .put("ulps", "1")
+      .put("absolute", "0")
+      .put("version", 1)
+      .put("by", "sam")
+      .put("by_id", id_of(team, "sam"))
+      .put("at", first.text_at("limit.at"))
+
+    expect first.status() == 200 and first.text_at("limit.at").starts_with("2027-03-01T09:")
+    expect first.body == json.object().put("function", "sqrt").object("limit", limit).finish()
+    expect team.rig.get("/functions").json_at("functions.1") == first.body
+    expect team.rig.get("/functions").json_at("functions.0.limit") == "null"
+
+    wait(1h)
+    sue = new_member(team.admin, "sue", "specialist")
+    expect set_limit(sue, "sqrt", `{"digits":10,"ulps":"1.0","absolute":"-0e5"}`).body == first.body
+
+    for i, body in [
+      `{"digits":11,"ulps":"1"}`,
+      `{"digits":11,"ulps":"+2.0"}`,
+      `{"digits":11,"ulps":"+2.0","absolute":"1E-9999"}`,
+    ] {
+      expect set_limit(sue, "sqrt", body).int_at("limit.version") == i + 2
+    }
+
+    shown = team.rig.get("/functions")
+    expect shown.text_at("functions.1.limit.ulps") == "+2.0"
+    expect shown.text_at("functions.1.limit.absolute") == "1E-9999"
+    expect shown.text_at("functions.1.limit.by_id") == id_of(team, "sue")
+  })
+}
+
+test "a bad limit, an unknown function or another role changes nothing" with scenarios {
+  with_team(team => {
+    sam = team.specialist
+    first = set_limit(sam, "sqrt")
+    for (field, body) in [
+      ("digits", `{"digits":0,"ulps":"1"}`),
+      ("digits", `{"digits":101,"ulps":"1"}`),
+      ("digits", `{"digits":1.5,"ulps":"1"}`),
+      ("digits", `{"ulps":"1"}`),
+      ("ulps", `{"digits":10,"ulps":"-1"}`),
+      ("ulps", `{"digits":10,"ulps":"error"}`),
+      ("ulps", `{"digits":10,"ulps":1}`),
+      ("ulps", `{"digits":10}`),
+      ("absolute", `{"digits":10,"ulps":"1","absolute":"-1e-9"}`),
+      ("absolute", `{"digits":10,"ulps":"1","absolute":null}`),
+    ] {
+      refused = set_limit(sam, "sqrt", body)
+      expect refused.status() == 400 and refused.text_at("field") == field
+    }
+
+    for unknown in ["nope", "sqr", "SQRT", "x".repeat(4_000)] {
+      expect set_limit(sam, unknown).status() == 404
+    }
+
+    exact = `{"digits":100,"ulps":"0"}`
+    for other in [new_member(team.admin, "rae", "reader"), team.rig, team.developer, team.admin] {
+      expect is_refused(set_limit(other, "sqrt", exact), 403, "wrong_role")
+      expect other.get("/functions").json_at("functions.1") == first.body
+    }
+
+    expect set_limit(sam, "sqrt", exact).int_at("limit.version") == 2
+  })
+}
+
+// The text at `field` in each item of a reply's list.
+fn column(reply: Reply, list: Str, field: Str) -> List<Text> {
+  List.filled_by(reply.int_at("{list}.size"), i => reply.text_at("{list}.{i}.{field}"))
+}
+
+test "the functions come in pages, by name, and each comes once" with scenarios {
+  with_team(team => {
+    more = [("ln1p-0", "0"), ("ln1p-1", "0.69"), ("Gamma-1", "1"), ("l-1", "1")]
+    expect define(team.specialist, more).status() == 200
+
+    first = team.rig.get("/functions?limit=2")
+    expect column(first, "functions", "function") == ["Gamma", "l"]
+    rest = team.rig.get("/functions?limit=3&from={first.text_at("next")}")
+    expect column(rest, "functions", "function") == ["ln", "ln1p", "sqrt"]
+    expect rest.json_at("next") == "null"
+    expect team.rig.get("/functions?from={"z".repeat(4_000)}").int_at("functions.size") == 0
+  })
+}
+
+test "limits that are set at once get a version each" with scenarios {
+  with_team(team => {
+    replies = simulate(only: [], () => tasks.map_index(3, i => {
+      set_limit(team.specialist, "ln", "\{\"digits\":10,\"ulps\":\"{i}\"}")
+    }))
+
+    expect replies.map(reply => reply.int_at("limit.version")).sorted() == [1, 2, 3]
+    expect team.rig.get("/functions").json_at("functions.0")
+      == replies.first_where(reply => reply.int_at("limit.version") == 3)?.body
+  })
+}
+
 // Everyone shares the data, so this only says which routes each role is refused. It sends each
 // route a request that works, for the next two tests to start from.
 fn set_up_people(name: Str) -> Customer {
@@ -677,6 +785,7 @@ fn set_up_people(name: Str) -> Customer {
     == 200
   expect reject(team.specialist, "{upload(team, [(test, "4")])}/groups/{name}/farther").status()
     == 200
+  expect set_limit(team.specialist, name, `{"digits":1,"ulps":"1"}`).status() == 200
   expect explain(team.developer, "{upload(team, [(test, "2")])}/groups/{name}/closer").status()
     == 200
 
@@ -688,7 +797,10 @@ fn set_up_people(name: Str) -> Customer {
       (reader, writes),
       (team.rig, "{writes} /runs"),
       (team.developer, "{writes} /runs {group}/explanation"),
-      (team.specialist, "{writes} /tests {group}/approve {group}/reject"),
+      (
+        team.specialist,
+        "{writes} /tests /functions/:function/limit {group}/approve {group}/reject",
+      ),
       (admin, "{writes} /members/* /runs/:run"),
     ],
   }

@@ -2,11 +2,18 @@
 import server/saved_state { Tx }
 import server/store
 import ./access { Role }
+import ./accuracy { Limit }
 import ./changes { Change }
 import ./promises
 import ./review { Explanation, Group, Status }
 import ./runs { GroupKey, Run }
 import ./suite { Accepted, Test }
+
+pub data TestIndexes { function: store.Index<Text> }
+
+pub TestIndexes is store.Indexes<Text, Test> {
+  fn add_keys(edit self, _id: Text, test: Test) { @function.add(test.function) }
+}
 
 // A run's id and a test's id.
 pub type ChangeKey = (Text, Text)
@@ -23,8 +30,9 @@ pub ChangeIndexes is store.Indexes<ChangeKey, Change> {
 }
 
 pub type State {
-  pub tests: store.Table<Text, Test> = store.Table(),  // by id
-  pub runs: store.Table<Text, Run> = store.Table(),    // by id
+  pub tests: store.Table<Text, Test, store.InMemory, TestIndexes> = store.Table(),  // by id
+  pub limits: store.Table<Text, Limit> = store.Table(),                             // by function
+  pub runs: store.Table<Text, Run> = store.Table(),                                 // by id
   pub groups: store.Table<GroupKey, Group> = store.Table(),
   pub changes: store.Table<ChangeKey, Change, store.InMemory, ChangeIndexes> = store.Table(),
 }
@@ -33,6 +41,14 @@ pub State is store.Tables
 
 // The test that a saved change is about.
 pub fn State.test_of(self, id: Str) -> Test { @tests.get(id) else panic("a test is never removed") }
+
+// A function exists once it has a test.
+pub fn State.has_function(self, name: Str) -> Bool { @tests.count_by(it => it.function, name) > 0 }
+
+// The next function by name, however many tests lie between.
+pub fn State.function_after(self, name: Str) -> Text? {
+  @tests.all_by(it => it.function).after(name).limit(1).map(row => row.walk_key()).first()
+}
 
 pub fn State.changes_in(self, group: GroupKey) -> List<(ChangeKey, Change)> {
   // These are all of the group's changes, and no others.
@@ -77,7 +93,7 @@ pub State is saved_state.Stored {
 
   fn rules(before: State, after: State, edit tx: Tx) {
     // A new table won't compile until it's listed here.
-    State { tests, runs: _, groups: _, changes: _ } = after
+    State { tests, limits, runs: _, groups: _, changes: _ } = after
 
     revised = tests.all_changes(before.tests, (_, was, now) => is_revision(was, now))
     kept_revised =
@@ -87,6 +103,13 @@ pub State is saved_state.Stored {
     by_specialist = tests.all_changes(before.tests, (_, _, _) => tx.role == Role.specialist.number)
     kept_by_specialist = tx.keeps_rule("only a specialist changes the baseline", by_specialist)
     proved require kept_by_specialist
+
+    limits_signed = limits.all_changes(before.limits, (_, was, now) => is_new_limit(was, now, tx))
+    kept_limits_signed = tx.keeps_rule(
+      "a limit is a specialist's own, each has a new version, and none is removed",
+      limits_signed,
+    )
+    proved require kept_limits_signed
 
     runs_fixed = after.runs.all_changes(before.runs, (id, was, now) => {
       was is none
@@ -190,6 +213,13 @@ fn is_revision(was: Test?, now: Test?) -> Bool {
   test.function == earlier.function
     and test.input == earlier.input
     and test.revision > earlier.revision
+}
+
+fn is_new_limit(was: Limit?, now: Limit?, tx: Tx) -> Bool {
+  limit = now else return false
+  tx.role == Role.specialist.number
+    and limit.by.member == tx.user_id
+    and limit.version > (was?.version else 0)
 }
 
 fn is_own_upload(run: Run, tx: Tx) -> Bool {

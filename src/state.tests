@@ -1,5 +1,6 @@
 // These tests break each rule in `State.rules` on purpose. The routes never do, so nothing else
 // would notice if a rule were weakened or removed.
+import ./accuracy { Tolerance }
 import ./answers { Answer }
 import ./review { Decision }
 import ./runs { Stamp }
@@ -270,4 +271,21 @@ test "a run is saved even if a test was edited while it was being compared" {
   var edited = under_review()
   edit_test(edit edited, "c", test => test.reference = "1")
   expect is_allowed(:rig, state => upload(edit state, test_c()), edited)
+}
+
+fn set_limit(edit state: State, version: Int = 1, author: Role = :specialist) {
+  tolerance = Tolerance { digits: 1, ulps: "0" }
+  state.limits.put("f", Limit { tolerance, version, by: by(author) })
+}
+
+test "only a specialist sets a limit, in their own name and with a new version, and it stays" {
+  role = each(Role.all)
+  expect is_allowed(role, state => set_limit(edit state, author: role)) == (role == :specialist)
+  expect not is_allowed(:specialist, state => set_limit(edit state, author: :admin))
+
+  var limited = under_review()
+  set_limit(edit limited, version: 2)
+  expect is_allowed(:specialist, state => set_limit(edit state, version: 3), limited)
+  expect not is_allowed(:specialist, state => set_limit(edit state, version: 1), limited)
+  expect not is_allowed(role, state => state.limits.remove("f"), limited)
 }

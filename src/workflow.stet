@@ -4,6 +4,7 @@ import error
 import json { Json }
 import server/saved_state { Tx }
 import ./access { Role }
+import ./accuracy { Limit, Tolerance }
 import ./answers { Answer }
 import ./promises
 import ./review { Approval, Prose }
@@ -57,6 +58,36 @@ pub fn define_tests(edit state: State, tx: Tx, definitions: [Definition]) -> Def
   }
 
   defined
+}
+
+// Sets or replaces a function's limit, unless it already has these values.
+pub fn set_limit(edit state: State, tx: Tx, function: Str, tolerance: Tolerance) {
+  claim succeeds == (tx.role == Role.specialist.number and (old state).has_function(function))
+  claim if succeeds {
+    was = (old state).limits.row(function)
+    state.limits.row(function) is some(now)
+      and if was is some(limit) and limit.tolerance.is_same_as(tolerance) {
+        now == limit
+      } else {
+        now.tolerance == tolerance and now.version == (was?.version else 0) + 1
+      }
+  }
+
+  // Other functions' limits, the groups and the accepted answers stay as they are.
+  claim identical(state, State { ..old state, limits: state.limits })
+  claim every other: Text {
+    other == function or state.limits.row(other) == (old state).limits.row(other)
+  }
+
+  access.permit(tx.role, :set_limit)
+
+  if not state.has_function(function) { fail error.not_found() }
+
+  current = state.limits.get(function)
+  if current is some(limit) and limit.tolerance.is_same_as(tolerance) { return }
+
+  version = (current?.version else 0) + 1
+  state.limits.put(function, Limit { tolerance, version, by: runs.stamp(tx) })
 }
 
 spec fn is_undecided(state: State, key: GroupKey) -> Bool {
