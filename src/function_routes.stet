@@ -22,7 +22,18 @@ pub data LimitView is Json {
   at: Moment,
 }
 
+// The view has the limit's values and version, and the id of the member who set it.
+pub spec fn shows_limit(shown: LimitView?, limit: Limit?) -> Bool {
+  shown?.digits == limit?.tolerance.digits
+    and shown?.ulps == limit?.tolerance.ulps
+    and shown?.absolute == limit?.tolerance.absolute
+    and shown?.version == limit?.version
+    and shown?.by_id == limit?.by.member
+}
+
 pub fn limit_view(limit: Limit?) -> LimitView? {
+  claim shows_limit(result, limit)
+
   Limit { tolerance, version, by } = try limit
   Tolerance { digits, ulps, absolute } = tolerance
   LimitView { digits, ulps, absolute, version, by: by.name, by_id: by.member, at: by.at }

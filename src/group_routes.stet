@@ -6,6 +6,7 @@ import server/verbs { Verbs }
 import ./answers { Answer }
 import ./batches
 import ./changes { Change }
+import ./function_routes { LimitView }
 import ./kinds { Kind, Trend }
 import ./number
 import ./paging { Paging }
@@ -47,6 +48,7 @@ data GroupView {
   kind: Kind,
   trend: Trend,
   size: Int,
+  limit: LimitView?,
   status: Status,
   explanation: ExplanationView?,
   decision: DecisionView?,
@@ -70,6 +72,10 @@ fn group_view(state: State, key: GroupKey) -> GroupView {
       and result.explanation?.version == saved?.version
   }
 
+  claim if succeeds {
+    function_routes.shows_limit(result.limit, state.groups.row(key)?.limit)
+  }
+
   // The harm: one member's words or signature are shown as another's.
   claim if succeeds {
     result.explanation?.by_id == state.groups.row(key)?.explanation?.by.member
@@ -83,6 +89,7 @@ fn group_view(state: State, key: GroupKey) -> GroupView {
     kind,
     trend: kind.trend,
     size: group.size,
+    limit: function_routes.limit_view(group.limit),
     status: state.status_of(key, group),
     explanation: group.explanation.map(explanation => explanation_view(explanation)),
     decision: group.decision.map(decision => decision_view(decision)),
@@ -166,7 +173,7 @@ fn reject(
   })
 }
 
-// `moved` is from the accepted answer to the new one, and the other two are from the reference.
+// `moved` is from the accepted answer to the new one, and the others are from the reference.
 data ChangeView {
   test: Text,
   input: Text,
@@ -177,6 +184,7 @@ data ChangeView {
   moved_at_digit: Int?,
   was_off_by: Text?,
   is_off_by: Text?,
+  ulps_off: Text?,
   stale: Bool,  // It keeps an undecided group from being approved.
 }
 
@@ -193,7 +201,7 @@ spec fn shows_gap(shown: Text?, from: Answer?, to: Answer) -> Bool {
   }
 }
 
-fn change_view(state: State, group: Group, id: Str, change: Change) -> ChangeView {
+fn change_view(state: State, key: GroupKey, group: Group, id: Str, change: Change) -> ChangeView {
   claim result.test == id
     and result.accepted == change.accepted
     and result.answer == change.answer
@@ -202,6 +210,11 @@ fn change_view(state: State, group: Group, id: Str, change: Change) -> ChangeVie
   claim shows_gap(result.moved, change.accepted, change.answer)
   claim shows_gap(result.was_off_by, change.accepted, change.reference)
   claim shows_gap(result.is_off_by, change.answer, change.reference)
+  claim if group.limit is some(limit) {
+    limit.tolerance.is_ulps_off(result.ulps_off, change.answer, change.reference)
+  } else {
+    result.ulps_off is none
+  }
 
   test = state.test_of(id)
   ChangeView {
@@ -214,7 +227,8 @@ fn change_view(state: State, group: Group, id: Str, change: Change) -> ChangeVie
     moved_at_digit: change.move?.digit,
     was_off_by: distance(change.accepted, change.reference),
     is_off_by: distance(change.answer, change.reference),
-    stale: group.decision is none and change.is_stale(test),
+    ulps_off: group.limit?.tolerance.ulps_off(change.answer, change.reference),
+    stale: group.decision is none and (state.has_newer_limit(key, group) or change.is_stale(test)),
   }
 }
 
@@ -235,13 +249,14 @@ fn list_changes(
   kind: Str,
   paging: Paging,
 ) -> ChangePage {
+  key: GroupKey = (run, function, kind)
   database.read(request, state => {
-    group = error.found(state.groups.get((run, function, kind)))
-    largest_first = state.changes.all_by(it => it.ranked).under((run, function, kind))
+    group = error.found(state.groups.get(key))
+    largest_first = state.changes.all_by(it => it.ranked).under(key)
     page = largest_first.page(
       paging.from,
       paging.limit,
-      ((_, id), change) => change_view(state, group, id, change),
+      ((_, id), change) => change_view(state, key, group, id, change),
     )
     ChangePage { changes: page.items, next: page.next }
   })

@@ -319,7 +319,7 @@ test "approving the improvements leaves a regression out of the baseline" with s
     run = upload(team, results)
     expect groups_of(team, run) == "sqrt/farther 1, ln/display_only 1, sqrt/closer 2"
     expect team.rig.get("{run}/groups/sqrt/farther/changes").json_at("changes.0")
-      == `{"test":"sqrt-3","input":"3","accepted":"1.732","answer":"1.733","reference":"1.73205080756887729353","moved":"1e-3","moved_at_digit":4,"was_off_by":"5.080756887729353e-5","is_off_by":"9.4919243112270647e-4","stale":false}`
+      == `{"test":"sqrt-3","input":"3","accepted":"1.732","answer":"1.733","reference":"1.73205080756887729353","moved":"1e-3","moved_at_digit":4,"was_off_by":"5.080756887729353e-5","is_off_by":"9.4919243112270647e-4","ulps_off":null,"stale":false}`
 
     signed = explain_and_approve(team, "{run}/groups/sqrt/closer")
     expect signed.text_at("status") == "approved" and signed.text_at("decision.by") == "sam"
@@ -759,6 +759,46 @@ test "limits that are set at once get a version each" with scenarios {
     expect replies.map(reply => reply.int_at("limit.version")).sorted() == [1, 2, 3]
     expect team.rig.get("/functions").json_at("functions.0")
       == replies.first_where(reply => reply.int_at("limit.version") == 3)?.body
+  })
+}
+
+test "a function's first limit makes its undecided groups stale, and no others" with scenarios {
+  with_baseline(team => {
+    results = [("sqrt-2", "1.414"), ("sqrt-3", "1.7320"), ("sqrt-5", "2.238"), ("ln-1", "0.0")]
+    run = upload(team, results)
+    expect explain_and_approve(team, "{run}/groups/sqrt/display_only").status() == 200
+    expect reject(team.specialist, "{run}/groups/sqrt/farther").status() == 200
+    expect set_limit(team.specialist, "sqrt", `{"digits":3,"ulps":"1"}`).status() == 200
+
+    shown = team.rig.get(run)
+    expect groups_of(team, run)
+      == "sqrt/farther 1, ln/display_only 1, sqrt/display_only 1, sqrt/closer 1"
+    expect column(shown, "groups", "status") == ["rejected", "unexplained", "approved", "stale"]
+    for i in 0..4 { expect shown.json_at("groups.{i}.limit") == "null" }
+
+    closer = "{run}/groups/sqrt/closer"
+    changes = team.rig.get("{closer}/changes")
+    expect changes.json_at("changes.0.ulps_off") == "null"
+    expect changes.json_at("changes.0.stale") == "true"
+    expect team.rig.get("{run}/groups/sqrt/farther/changes").json_at("changes.0.stale") == "false"
+    expect is_refused(explain_and_approve(team, closer), 409, "baseline_changed")
+    expect explain_and_approve(team, "{run}/groups/ln/display_only").status() == 200
+    expect roots(team) == ["1.415", "1.7320", "2.237"]
+  })
+}
+
+test "a group keeps the limit that it was judged by, and its changes' `ulps_off`" with scenarios {
+  with_baseline(team => {
+    limit = set_limit(team.specialist, "sqrt", `{"digits":3,"ulps":"1"}`).json_at("limit")
+    run = upload(team, [("sqrt-2", "1.414")])
+    group = "{run}/groups/sqrt/closer"
+    expect explain_and_approve(team, group).json_at("limit") == limit
+
+    expect set_limit(team.specialist, "sqrt").int_at("limit.version") == 2
+    expect define(team.specialist, [("sqrt-2", "14")]).status() == 200
+    expect team.rig.get(group).json_at("limit") == limit
+    expect team.rig.get(run).json_at("groups.0.limit") == limit
+    expect team.rig.get("{group}/changes").text_at("changes.0.ulps_off") == "2.135623730950488e-2"
   })
 }
 

@@ -1,6 +1,7 @@
 // Where one group's review stands.
 import error
 import json { Json }
+import ./accuracy { Limit }
 import ./runs { Stamp }
 
 pub type Prose = Text where not it.is_blank() and it.size <= 10_000, "must be 1 to 10,000 bytes"
@@ -11,20 +12,26 @@ pub data Explanation { text: Prose, version: Int, by: Stamp }
 pub type Verdict = approved | rejected
 pub data Decision { verdict: Verdict, comment: Prose?, by: Stamp }
 
-// `size` is how many changes it has.
-pub data Group { size: Size, explanation: Explanation? = none, decision: Decision? = none }
+// `size` is how many changes it has, and `limit` is the one that they were judged by.
+pub data Group {
+  size: Size,
+  limit: Limit? = none,
+  explanation: Explanation? = none,
+  decision: Decision? = none,
+}
 
 pub fn Group.is_approved(self) -> Bool { @decision?.verdict == :approved }
 
-// A `stale` group can never be approved, since the baseline of one of its tests has changed.
+// A `stale` group can never be approved, since its function's limit or the baseline of one of its
+// tests has changed.
 pub type Status = unexplained | explained | stale | approved | rejected
 pub Status is Json
 
-pub fn Group.status(self, has_stale_change: Bool) -> Status {
+pub fn Group.status(self, is_stale: Bool) -> Status {
   match @decision?.verdict {
     some(:approved) => :approved
     some(:rejected) => :rejected
-    none if has_stale_change => :stale
+    none if is_stale => :stale
     none => if @explanation is none { :unexplained } else { :explained }
   }
 }

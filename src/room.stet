@@ -18,7 +18,7 @@ const for_largest_review = 96 << 20
 // For the explanations, decisions and corrected references that come after uploads have stopped.
 const for_saved_reviews = 32 << 20
 
-// No test or change takes more than this when it's saved.
+// No test, change or group's copy of a limit takes more than this when it's saved.
 const for_one_row = 1024
 
 // Reading and saving a batch takes about this many times its size.
@@ -32,9 +32,8 @@ fn has_spare(bytes: Int) -> Bool {
   config.has_memory_for_growth(bytes * limit / smallest_server)
 }
 
-// Whether this many more tests or changes may be saved. A change to the store can't ask, so ask
-// just before it. Refuse inside it, so that a repeat of an upload that was saved still gets its
-// reply.
+// Whether this many more rows may be saved. A change to the store can't ask, so ask just
+// before it. Refuse inside it, so that a repeat of an upload that was saved still gets its reply.
 pub fn fits(rows: Size) -> Bool {
   has_spare(for_largest_review + for_saved_reviews + rows * for_one_row)
 }

@@ -6,6 +6,7 @@ import server/http { Created, Reply, Request, Response, SignedIn }
 import server/verbs { Verbs }
 import ./access
 import ./batches
+import ./function_routes { LimitView }
 import ./kinds { Kind, Trend }
 import ./paging { Paging }
 import ./review { Group, Status }
@@ -79,11 +80,13 @@ fn add_run(caller: SignedIn<Text>, request: Request, new: NewRun) -> Response {
     }
   }
 
-  claim before uploads.save_run(_, _, _, _) { room.fits(new.results.size) returned true }
+  claim before uploads.save_run(_, _, _, _) {
+    any room.fits(rows) returned true { rows >= new.results.size }
+  }
 
   access.permit(caller.role, :upload_run)
   comparison = database.read(request, state => uploads.compare_results(state, new.results))
-  fits = room.fits(new.results.size)
+  fits = room.fits(new.results.size + comparison.most_limit_copies())
   database.write(request, caller, (state, tx) => {
     if not fits { fail room.refusal() }
 
@@ -118,6 +121,7 @@ data GroupSummary {
   trend: Trend,
   size: Int,
   moved_at_digit: Int?,
+  limit: LimitView?,
   status: Status,
 }
 
@@ -142,11 +146,12 @@ spec fn summarizes(summary: GroupSummary, key: GroupKey, group: Group) -> Bool {
     and Kind.from_name(key.2) == summary.kind
     and summary.trend == summary.kind.trend
     and summary.size == group.size
+    and function_routes.shows_limit(summary.limit, group.limit)
 }
 
 // Regressions come first, and within a kind, the function whose answers moved the most.
 fn summarize_groups(state: State, run: Str) -> List<GroupSummary> {
-  // None of the run's groups is left off the list, and each has its own kind and size.
+  // None of the run's groups is left off the list, and each has its own kind, size and limit.
   claim every key: GroupKey {
     if key.0 == run and state.groups.row(key) is some(group) {
       any summary in result { summarizes(summary, key, group) }
@@ -170,6 +175,7 @@ fn summarize_groups(state: State, run: Str) -> List<GroupSummary> {
       trend: kind.trend,
       size: group.size,
       moved_at_digit: largest.move?.digit,
+      limit: function_routes.limit_view(group.limit),
       status: state.status_of(key, group),
     }
 

@@ -77,8 +77,14 @@ pub fn State.has_stale_change(self, group: GroupKey) -> Bool {
   @changes_in(group).any((((_, id), change)) => change.is_stale(@test_of(id)))
 }
 
+// Whether the function's limit has been set or changed since the group was judged. A limit that has
+// changed back has another version.
+pub fn State.has_newer_limit(self, key: GroupKey, group: Group) -> Bool {
+  @limits.get(key.1) != group.limit
+}
+
 pub fn State.status_of(self, key: GroupKey, group: Group) -> Status {
-  group.status(group.decision is none and @has_stale_change(key))
+  group.status(group.decision is none and (@has_newer_limit(key, group) or @has_stale_change(key)))
 }
 
 pub fn State.largest_change(self, group: GroupKey) -> Change {
@@ -134,7 +140,8 @@ pub State is saved_state.Stored {
       ((run, _), _, _) => before.runs.has(run) != after.runs.has(run),
     )
     groups_fixed = after.groups.all_changes(before.groups, ((run, _, _), was, now) => {
-      was?.size == now?.size or before.runs.has(run) != after.runs.has(run)
+      (was?.size == now?.size and was?.limit == now?.limit)
+        or before.runs.has(run) != after.runs.has(run)
     })
 
     kept_contents_fixed = tx.keeps_rule(
@@ -156,6 +163,12 @@ pub State is saved_state.Stored {
     })
 
     tx.guard_rule("a change was compared with its own test, as it is or as it was", compared)
+
+    judged = after.groups.all_changes(before.groups, ((_, function, _), _, now) => {
+      now is not some(group) or is_or_precedes(group.limit, limits.get(function))
+    })
+
+    tx.guard_rule("a group was judged by its own function's limit, as it is or as it was", judged)
 
     explained = after.groups.all_changes(before.groups, (_, was, now) => {
       now is none
@@ -193,6 +206,15 @@ pub State is saved_state.Stored {
     )
     proved require kept_whole
 
+    same_limit = after.groups.all_changes(before.groups, ((_, function, _), _, now) => {
+      now?.is_approved() != true
+        or (now?.limit == before.limits.get(function) and now?.limit == limits.get(function))
+    })
+
+    kept_same_limit =
+      tx.keeps_rule("a group is approved only under the limit that it was judged by", same_limit)
+    proved require kept_same_limit
+
     // Only the tests that break a rule on purpose skip these.
     if not tx.skips_proof {
       proved require if promises.is_sound(before) { promises.is_sound(after) }
@@ -220,6 +242,10 @@ fn is_new_limit(was: Limit?, now: Limit?, tx: Tx) -> Bool {
   tx.role == Role.specialist.number
     and limit.by.member == tx.user_id
     and limit.version > (was?.version else 0)
+}
+
+fn is_or_precedes(limit: Limit?, current: Limit?) -> Bool {
+  limit == current or (limit?.version else 0) < (current?.version else 0)
 }
 
 fn is_own_upload(run: Run, tx: Tx) -> Bool {

@@ -289,3 +289,47 @@ test "only a specialist sets a limit, in their own name and with a new version, 
   expect not is_allowed(:specialist, state => set_limit(edit state, version: 1), limited)
   expect not is_allowed(role, state => state.limits.remove("f"), limited)
 }
+
+test "a group is approved only under the limit that it was judged by" {
+  var judged = under_review(), set_since = under_review()
+  set_limit(edit judged)
+  limit = judged.limits.get("f")
+  edit_group(edit judged, group => group.limit = limit)
+  expect is_allowed(:specialist, state => approve(edit state), judged)
+
+  var changed_back = copy judged
+  set_limit(edit set_since)
+  set_limit(edit changed_back, version: 3)
+  expect not is_allowed(:specialist, state => approve(edit state), each(set_since, changed_back))
+  expect not is_allowed(:specialist, state => {
+    approve(edit state)
+    set_limit(edit state)
+  })
+}
+
+test "a group's limit is never altered" {
+  var limited = under_review()
+  set_limit(edit limited)
+  limit = limited.limits.get("f")
+  expect not is_allowed(
+    each(Role.all),
+    state => edit_group(edit state, group => group.limit = limit),
+    limited,
+  )
+}
+
+test "a new group was judged by its function's limit, or by an earlier one" {
+  var before = under_review(), other = under_review()
+  set_limit(edit before, version: 2)
+  (version, author) = (each(1, 2, 3), each(Role.specialist, Role.admin))
+  set_limit(edit other, version, author)
+  limit = other.limits.get("f")
+  expect is_allowed(:rig, state => upload(edit state, test_c()), before)
+
+  is_saved = is_allowed(:rig, state => {
+    upload(edit state, test_c())
+    expect state.groups.update(("next", "f", "farther"), group => group.limit = limit)
+  }, before)
+
+  expect is_saved == (version == 1 or limit == before.limits.get("f"))
+}

@@ -3,9 +3,11 @@ import error
 import json { Json }
 import server/saved_state { Tx }
 import ./access
+import ./accuracy { Limit }
 import ./answers { Answer }
 import ./batches
 import ./changes { Change }
+import ./kinds { Kind }
 import ./promises
 import ./review { Group }
 import ./runs { Firmware, GroupKey, Run }
@@ -14,9 +16,19 @@ import ./suite { Name }
 
 pub data TestResult is Json { test: Name, answer: Answer }
 
-// `changes` are by test id.
-pub type Comparison { changes: List<(Text, Change)>, unchanged: Size, untested: Size }
+// `changes` are by test id, and the `limits` that they were judged by are by function.
+pub type Comparison {
+  changes: List<(Text, Change)>,
+  limits: Map<Text, Limit>,
+  unchanged: Size,
+  untested: Size,
+}
   claim every (_, change) in @changes { change.has_true_kind() }
+
+// No more of its groups than this will be saved with a copy of a limit.
+pub fn Comparison.most_limit_copies(self) -> Size {
+  min(@changes.size, @limits.size * Kind.all.size)
+}
 
 spec fn is_unchanged(state: State, sent: TestResult) -> Bool {
   state.tests.row(sent.test)?.accepted?.answer == sent.answer
@@ -40,6 +52,13 @@ pub fn compare_results(state: State, results: [TestResult]) -> Comparison {
     }
   }
 
+  // Each change is judged by its own function's limit.
+  claim if succeeds {
+    every (_, change) in result.changes {
+      result.limits.get(change.function) == state.limits.row(change.function)
+    }
+  }
+
   // A batch is refused only for a test that's unknown or comes twice.
   claim succeeds
     == (results.all_distinct(sent => sent.test)
@@ -58,19 +77,21 @@ pub fn compare_results(state: State, results: [TestResult]) -> Comparison {
 
   batches.check_distinct("results", results.map(each => each.test))
 
-  var found = List<(Text, Change)>()
+  var found = List<(Text, Change)>(), limits = Map<Text, Limit>()
   for index, TestResult { test: id, answer } in results {
     test = state.tests.get(id) else {
       unknown = error.new(422, "isn't in the suite", code: "unknown_test")
       fail error.with_field(unknown, "results[{index}].test")
     }
 
-    if changes.compare(test, answer) is some(change) { found.push((id, change)) }
+    change = changes.compare(test, answer) else continue
+    found.push((id, change))
+    if state.limits.get(test.function) is some(limit) { limits[test.function] = limit }
   }
 
   proof each_result_covers_one_test(state, results)
   unchanged = results.size - found.size
-  Comparison { changes: found, unchanged, untested: state.tests.size() - results.size }
+  Comparison { changes: found, limits, unchanged, untested: state.tests.size() - results.size }
 }
 
 proof fn each_result_covers_one_test(state: State, results: [TestResult]) {
@@ -106,6 +127,13 @@ pub fn save_run(
   }
 
   claim if succeeds {
+    every (_, change) in comparison.changes {
+      state.groups.row(runs.group_of(result.0, change)) is some(group)
+        and group.limit == comparison.limits.get(change.function)
+    }
+  }
+
+  claim if succeeds {
     (id, run) = result
     (old state).runs.row(id) is none
       and state.runs.row(id) == run
@@ -121,11 +149,11 @@ pub fn save_run(
   access.permit(tx.role, :upload_run)
 
   id = tx.new_id()
-  Comparison { changes: found, unchanged, untested } = comparison
+  Comparison { changes: found, limits, unchanged, untested } = comparison
   run = Run { firmware, uploaded: runs.stamp(tx), unchanged, changed: found.size, untested }
   state.runs.insert(id, run)
 
-  save_groups(edit state, id, found)
+  save_groups(edit state, id, found, limits)
   save_changes(edit state, id, found)
   (id, run)
 }
@@ -135,7 +163,7 @@ spec fn count_for(group: GroupKey, run: Str, found: [(Text, Change)]) -> Int {
   found.count(((_, change)) => runs.group_of(run, change) == group)
 }
 
-fn save_groups(edit state: State, run: Str, found: [(Text, Change)]) {
+fn save_groups(edit state: State, run: Str, found: [(Text, Change)], limits: Map<Text, Limit>) {
   claim every key: GroupKey {
     if count_for(key, run, found) == 0 {
       identical(state.groups.row(key), (old state).groups.row(key))
@@ -144,13 +172,16 @@ fn save_groups(edit state: State, run: Str, found: [(Text, Change)]) {
         and (old state).groups.row(key) is none
         and state.groups.row(key) is some(group)
         and group.size == count_for(key, run, found)
+        and group.limit == limits.get(key.1)
         and group.explanation is none
         and group.decision is none
     }
   }
 
   sizes = group_sizes(run, found)
-  for key, size in sizes { state.groups.insert(key, Group { size }) }
+  for key, size in sizes {
+    state.groups.insert(key, Group { size, limit: limits.get(key.1) })
+  }
 }
 
 fn save_changes(edit state: State, run: Str, found: [(Text, Change)]) {

@@ -126,6 +126,7 @@ pub fn approve(edit state: State, tx: Tx, key: GroupKey, approval: Approval) {
       and (old state).groups.row(key) is some(group)
       and group.decision is none
       and group.explanation?.version == approval.explanation_version
+      and group.limit == (old state).limits.row(key.1)
       and has_same_baseline(old state, key))
 
   // The signature is the caller's, and is on the very explanation that they named.
@@ -150,9 +151,9 @@ pub fn approve(edit state: State, tx: Tx, key: GroupKey, approval: Approval) {
   group.approve(approval, runs.stamp(tx))
   state.groups.put(key, group)
 
-  if state.has_stale_change(key) {
+  if state.has_newer_limit(key, group) or state.has_stale_change(key) {
     fail error.conflict(
-      "the baseline has changed since this run, so upload it again",
+      "the baseline or the limit has changed since this run, so upload it again",
       code: "baseline_changed",
     )
   }
