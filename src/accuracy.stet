@@ -52,6 +52,10 @@ pub spec fn Tolerance.forbids(self, answer: Answer, reference: Answer) -> Bool {
     and (@unit_of(exact) is not some(unit) or number.is_more_than(distance, ulps, unit))
 }
 
+pub spec fn is_over(limit: Limit?, answer: Answer, reference: Answer) -> Bool {
+  limit is some(set) and set.tolerance.forbids(answer, reference)
+}
+
 // The text is exactly how many units the answer is from the reference. There's none unless both are
 // numbers, and the reference has a unit.
 pub spec fn Tolerance.is_ulps_off(self, shown: Text?, answer: Answer, reference: Answer) -> Bool {

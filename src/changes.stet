@@ -1,12 +1,14 @@
 // One test's changed answer: what it was compared with, its kind, and how far it moved.
 import server/store
+import ./accuracy { Limit }
 import ./answers { Answer }
 import ./kinds { Kind }
 import ./number { Number }
 import ./suite { Name, Test }
 
-// Only `compare` makes one, and nothing edits it, so its kind is always that of its answers.
-// `revision`, `accepted` and `reference` are the test's, as they were at the comparison.
+// Only `compare` makes one, and nothing edits it, so its kind is always that of its answers under
+// its group's limit. `revision`, `accepted` and `reference` are the test's, as they were at the
+// comparison.
 pub type Change {
   pub readonly function: Name,
   pub readonly revision: Int,
@@ -26,23 +28,25 @@ pub data Move { digit: Int, lead: Size }
 
 const lead_digits = 16
 
-// Its kind is the one that README gives for its texts.
-pub spec fn Change.has_true_kind(self) -> Bool { @kind.describes(@accepted, @answer, @reference) }
+// Its kind is the one that README gives for its texts, under this limit.
+pub spec fn Change.has_true_kind(self, limit: Limit?) -> Bool {
+  @kind.describes(@accepted, @answer, @reference, limit)
+}
 
 // The change is this answer's, on the test as it stands, and has the kind that their texts give.
-pub spec fn Change.records(self, test: Test, answer: Answer) -> Bool {
+pub spec fn Change.records(self, test: Test, answer: Answer, limit: Limit?) -> Bool {
   @answer == answer
     and @function == test.function
     and @revision == test.revision
     and @accepted == test.accepted?.answer
     and @reference == test.reference
-    and @has_true_kind()
+    and @has_true_kind(limit)
 }
 
 // Returns none if the answer is the accepted one, letter for letter.
-pub fn compare(test: Test, answer: Answer) -> Change? {
+pub fn compare(test: Test, answer: Answer, limit: Limit?) -> Change? {
   claim (result is none) == (test.accepted is some(signed) and signed.answer == answer)
-  claim if result is some(change) { change.records(test, answer) }
+  claim if result is some(change) { change.records(test, answer, limit) }
 
   accepted: Answer? = test.accepted?.answer
   if accepted == answer { return none }
@@ -57,13 +61,15 @@ pub fn compare(test: Test, answer: Answer) -> Change? {
     else => none
   }
 
+  kind = kinds.classify(was, now, reference)
+  is_over = limit is some(set) and set.tolerance.is_exceeded_by(answer, test.reference)
   Change {
     function: test.function,
     revision: test.revision,
     accepted,
     answer,
     reference: test.reference,
-    kind: kinds.classify(was, now, reference),
+    kind: if is_over { kinds.when_over_limit(kind) } else { kind },
     move,
   }
 }

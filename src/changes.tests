@@ -1,3 +1,5 @@
+import ./accuracy { Tolerance }
+import ./runs { Stamp }
 import ./suite { Accepted }
 
 fn test_with(accepted: Answer?, reference: Answer) -> Test {
@@ -5,13 +7,13 @@ fn test_with(accepted: Answer?, reference: Answer) -> Test {
   Test { function: "f", input: "x", reference, accepted: signed }
 }
 
-fn change(was: Answer?, now: Answer, reference: Answer = "1") -> Change {
-  compare(test_with(was, reference), now) else panic("the answer didn't change")
+fn change(was: Answer?, now: Answer, reference: Answer = "1", limit: Limit? = none) -> Change {
+  compare(test_with(was, reference), now, limit) else panic("the answer didn't change")
 }
 
 test "only the very same text is unchanged" {
-  expect compare(test_with("0.5", "1"), "0.5") is none
-  expect compare(test_with("error", "1"), "error") is none
+  expect compare(test_with("0.5", "1"), "0.5", none) is none
+  expect compare(test_with("error", "1"), "error", none) is none
   expect change("0.5", "0.50").kind == :display_only
 }
 
@@ -38,4 +40,17 @@ test "changes rank by how far they moved for their size" {
     change("1", "1.0"),
   ]
   for i in 1..largest_first.size { expect largest_first[i - 1].rank() < largest_first[i].rank() }
+}
+
+test "a new value that's over the limit has one of the two kinds that say so" {
+  by = Stamp { member: "sam", name: "sam", at: Moment.epoch() }
+  limit = Limit { tolerance: Tolerance { digits: 2, ulps: "1" }, version: 1, by }
+  expect change("1.1", "1.2", limit: limit).kind == :farther_over_limit
+  expect change(each(none, some("error"), some("1.3"), some("0.8")), "1.2", limit: limit).kind
+    == :over_limit
+  expect change("1.2", "1.20", limit: limit).kind == :display_only
+
+  was: Answer? = each(none, some("error:old"), some("1.3"), some("0.9"), some("1"))
+  (now, reference) = each(("1.1", "1"), ("error", "1"), ("5", "error"), ("error", "error"))
+  expect change(was, now, reference, limit).kind == change(was, now, reference).kind
 }

@@ -1,22 +1,25 @@
 // The kinds of change that an answer can make.
 import json { Json }
+import ./accuracy { Limit }
 import ./answers { Answer, Reading }
 import ./number { Number }
 
 pub type Trend = regression | neutral | improvement
 
 // A run lists its groups in this order, so the ones that need the most care come first.
-pub table Kind    | trend: Trend {
-  newly_error     | :regression  // an error that the reference doesn't have, and there was none
-  missing_error   | :regression  // a new number, where the reference is an error
-  different_error | :regression  // one error became another, which isn't the reference's
-  farther         | :regression
-  no_longer_error | :neutral      // It's a number now, but nothing says that it's a good one.
-  first_answer    | :neutral      // a number, for a test that had no accepted answer
-  equally_far     | :neutral      // It crossed to the other side of the reference.
-  display_only    | :neutral      // the same value in a different text
-  expected_error  | :improvement  // the reference's own error
-  closer          | :improvement
+pub table Kind       | trend: Trend {
+  newly_error        | :regression  // an error that the reference doesn't have, and there was none
+  missing_error      | :regression  // a new number, where the reference is an error
+  different_error    | :regression  // one error became another, which isn't the reference's
+  farther_over_limit | :regression
+  over_limit         | :regression  // over its function's limit, though it's no farther than before
+  farther            | :regression
+  no_longer_error    | :neutral      // It's a number now, but nothing says that it's a good one.
+  first_answer       | :neutral      // a number, for a test that had no accepted answer
+  equally_far        | :neutral      // It crossed to the other side of the reference.
+  display_only       | :neutral      // the same value in a different text
+  expected_error     | :improvement  // the reference's own error
+  closer             | :improvement
 }
 
 pub Kind is Json
@@ -24,29 +27,46 @@ pub Trend is Json
 
 // README's table of kinds, for the texts as they were sent. An answer that has no value is an
 // error.
-pub spec fn Kind.describes(self, accepted: Answer?, answer: Answer, reference: Answer) -> Bool {
+pub spec fn Kind.describes(
+  self,
+  accepted: Answer?,
+  answer: Answer,
+  reference: Answer,
+  limit: Limit?,
+) -> Bool {
   was = if accepted is some(text) { number.value_of(text) } else { none }
   (now, exact) = (number.value_of(answer), number.value_of(reference))
   was_error = accepted is not none and was is none
   farther_by = drift(accepted, answer, reference)
+  is_farther = farther_by is some(amount) and amount > 0
+  is_over = accuracy.is_over(limit, answer, reference)
 
   match self {
     :newly_error => now is none and answer != reference and not was_error
     :missing_error => now is not none and exact is none and now != was
     :different_error => now is none and answer != reference and was_error
-    :farther => farther_by is some(amount) and amount > 0
-    :no_longer_error => now is not none and exact is not none and was_error
-    :first_answer => now is not none and exact is not none and accepted is none
-    :equally_far => farther_by == 0 and now != was
+    :farther_over_limit => is_farther and is_over
+    :over_limit => not is_farther and now != was and is_over
+    :farther => is_farther and not is_over
+    :no_longer_error => now is not none and exact is not none and was_error and not is_over
+    :first_answer => now is not none and exact is not none and accepted is none and not is_over
+    :equally_far => farther_by == 0 and now != was and not is_over
     :display_only => now is not none and now == was
     :expected_error => now is none and answer == reference
-    :closer => farther_by is some(amount) and amount < 0
+    :closer => farther_by is some(amount) and amount < 0 and not is_over
   }
 }
 
 // So to say that a change's kind describes it is to say which kind it has.
-pub proof fn kinds_do_not_overlap(a: Kind, b: Kind, was: Answer?, now: Answer, reference: Answer) {
-  require a.describes(was, now, reference), b.describes(was, now, reference)
+pub proof fn kinds_do_not_overlap(
+  a: Kind,
+  b: Kind,
+  was: Answer?,
+  now: Answer,
+  reference: Answer,
+  limit: Limit?,
+) {
+  require a.describes(was, now, reference, limit), b.describes(was, now, reference, limit)
 
   claim a == b
 }
@@ -71,6 +91,7 @@ pub spec fn is_better(accepted: Reading?, answer: Reading, reference: Reading) -
 }
 
 // The kind of change from the accepted answer, if the test has one, to an answer with another text.
+// It knows nothing of limits, so `when_over_limit` comes after it.
 pub fn classify(accepted: Reading?, answer: Reading, reference: Reading) -> Kind {
   // Between numbers, the kind says just what happened to the distance from the reference.
   claim if (accepted, answer, reference) is (some(:number(was)), :number(now), :number(exact)) {
@@ -110,5 +131,15 @@ fn classify_number(accepted: Reading?, now: Number, reference: Reading) -> Kind 
       0 => :equally_far
       else => :farther
     }
+  }
+}
+
+// The kind that a change has instead, if its answer is over the function's limit.
+pub fn when_over_limit(kind: Kind) -> Kind {
+  match kind {
+    :farther | :farther_over_limit => :farther_over_limit
+    :closer | :equally_far | :first_answer | :no_longer_error | :over_limit => :over_limit
+    :display_only => kind  // Its value is already accepted.
+    :newly_error | :missing_error | :different_error | :expected_error => kind
   }
 }

@@ -60,6 +60,8 @@ test "the kinds have README's order and trends" {
     "newly_error regression",
     "missing_error regression",
     "different_error regression",
+    "farther_over_limit regression",
+    "over_limit regression",
     "farther regression",
     "no_longer_error neutral",
     "first_answer neutral",

@@ -104,17 +104,20 @@ test "a member can replace the password that the admin chose" with scenarios {
 
 data Team { admin: TestClient, rig: TestClient, developer: TestClient, specialist: TestClient }
 
+fn new_team() -> Team {
+  admin = log_in("root")
+  Team {
+    rig: new_member(admin, "rig", "rig"),
+    developer: new_member(admin, "dev", "developer"),
+    specialist: new_member(admin, "sam", "specialist"),
+    admin,
+  }
+}
+
 // Starts a server whose suite has three tests of `sqrt` and one of `ln`, with no accepted answers.
 fn with_team(scene: fn(Team)) {
   with_server(() => {
-    admin = log_in("root")
-    team = Team {
-      rig: new_member(admin, "rig", "rig"),
-      developer: new_member(admin, "dev", "developer"),
-      specialist: new_member(admin, "sam", "specialist"),
-      admin,
-    }
-
+    team = new_team()
     suite = [
       ("sqrt-2", "1.41421356237309504880"),
       ("sqrt-3", "1.73205080756887729353"),
@@ -799,6 +802,62 @@ test "a group keeps the limit that it was judged by, and its changes' `ulps_off`
     expect team.rig.get(group).json_at("limit") == limit
     expect team.rig.get(run).json_at("groups.0.limit") == limit
     expect team.rig.get("{group}/changes").text_at("changes.0.ulps_off") == "2.135623730950488e-2"
+  })
+}
+
+test "a limit is judged exactly, at zero and at a power of ten too" with scenarios {
+  with_team(team => {
+    cases = [
+      ("edge-1", "1", "0.9999999995", "first_answer", `"5e-1"`),
+      (
+        "edge-2",
+        "1",
+        "1.000000000500000000000000000001",
+        "over_limit",
+        `"5.00000000000000000001e-1"`,
+      ),
+      ("edge-3", "-0.99999999999", "-0.9999999999", "over_limit", `"9e-1"`),
+      ("edge-4", "0.00250", "2.5e-3", "first_answer", `"0"`),
+      ("edge-5", "0", "-1e-15", "first_answer", "null"),
+      ("edge-6", "0", "2e-15", "over_limit", "null"),
+      ("edge-7", "1e-20", "0", "first_answer", `"1e9"`),
+      ("edge-8", "error", "1", "missing_error", "null"),
+      ("edge-9", "1", "error", "newly_error", "null"),
+    ]
+    expect define(team.specialist, cases.map(case => (case.0, case.1))).status() == 200
+    limit = `{"digits":10,"ulps":"0.5","absolute":"1e-15"}`
+    expect set_limit(team.specialist, "edge", limit).status() == 200
+
+    run = upload(team, cases.map(case => (case.0, case.2)))
+    expect groups_of(team, run)
+      == "edge/newly_error 1, edge/missing_error 1, edge/over_limit 3, edge/first_answer 4"
+
+    for (id, _, _, kind, ulps_off) in cases {
+      listed = team.rig.get("{run}/groups/edge/{kind}/changes")
+      at = column(listed, "changes", "test").find(id) else panic("it's in another group")
+      expect listed.json_at("changes.{at}.ulps_off") == ulps_off
+    }
+  })
+}
+
+test "a run that's uploaded as a limit is set is judged by it, or else is stale" with scenarios {
+  with_baseline(team => {
+    replies = simulate(only: [], () => tasks.map_index(2, i => {
+      if i == 0 {
+        send_run(team.rig, [("sqrt-2", "1.414")])
+      } else {
+        set_limit(team.specialist, "sqrt")
+      }
+    }))
+
+    expect replies[0].status() == 201 and replies[1].status() == 200
+    shown = team.rig.get("/runs/{replies[0].text_at("id")}")
+    group = "{shown.text_at("groups.0.kind")} {shown.text_at("groups.0.status")}"
+    if shown.json_at("groups.0.limit") == "null" {
+      expect group == "closer stale"
+    } else {
+      expect group == "over_limit unexplained"
+    }
   })
 }
 

@@ -13,7 +13,10 @@ pub proof fn new_state_is_sound() { claim is_sound(State {}) }
 
 pub spec fn kinds_are_true(state: State) -> Bool {
   every key: ChangeKey {
-    if state.changes.row(key) is some(change) { change.has_true_kind() }
+    if state.changes.row(key) is some(change) {
+      state.groups.row(runs.group_of(key.0, change)) is some(group)
+        and change.has_true_kind(group.limit)
+    }
   }
 }
 
@@ -76,7 +79,8 @@ pub spec fn improvements_only_improve(before: State, after: State) -> Bool {
 }
 
 // No regression is hidden, even in a neutral group. An accepted answer moves away from its
-// reference only as a group that's named `farther` is signed, in the run that the answer came from.
+// reference only as a group that's named `farther` or `farther_over_limit` is signed, in the run
+// that the answer came from.
 pub spec fn only_farther_goes_farther(before: State, after: State) -> Bool {
   every id: Text {
     if before.tests.row(id) is some(was)
@@ -84,7 +88,8 @@ pub spec fn only_farther_goes_farther(before: State, after: State) -> Bool {
         and kinds.drift(was.accepted?.answer, accepted.answer, was.reference) is some(drift)
         and drift > 0 {
       before.changes.row((accepted.run, id)) is some(change)
-        and signs(before, after, (accepted.run, change.function, "farther"))
+        and (signs(before, after, (accepted.run, change.function, "farther"))
+          or signs(before, after, (accepted.run, change.function, "farther_over_limit")))
     }
   }
 }

@@ -12,7 +12,8 @@ fn by(role: Role) -> Stamp {
 }
 
 fn change_to(state: State, id: Str, answer: Answer) -> Change {
-  changes.compare(state.test_of(id), answer) else panic("the answer didn't change")
+  changes.compare(state.test_of(id), answer, state.limits.get("f"))
+    else panic("the answer didn't change")
 }
 
 // Tests a, b and c accept 2, and have the reference 0. In "run", a and b come closer and c goes
@@ -232,7 +233,7 @@ fn upload(edit state: State, basis: Test, id: Str = "c", uploader: Role = :rig) 
     untested: 2,
   })
 
-  change = changes.compare(basis, "3") else panic("the answer didn't change")
+  change = changes.compare(basis, "3", none) else panic("the answer didn't change")
   state.changes.insert(("next", id), change)
   state.groups.insert(("next", basis.function, "farther"), Group { size: 1 })
 }

@@ -23,7 +23,7 @@ pub type Comparison {
   unchanged: Size,
   untested: Size,
 }
-  claim every (_, change) in @changes { change.has_true_kind() }
+  claim every (_, change) in @changes { change.has_true_kind(@limits.get(change.function)) }
 
 // No more of its groups than this will be saved with a copy of a limit.
 pub fn Comparison.most_limit_copies(self) -> Size {
@@ -40,15 +40,16 @@ pub fn compare_results(state: State, results: [TestResult]) -> Comparison {
     every sent in results {
       state.tests.row(sent.test) is some(test)
         and (test.accepted?.answer == sent.answer or any (id, change) in result.changes {
-          id == sent.test and change.records(test, sent.answer)
+          id == sent.test and change.records(test, sent.answer, state.limits.row(test.function))
         })
     }
   }
 
   claim if succeeds {
     every (id, change) in result.changes {
-      state.tests.row(id) is some(test)
-        and any sent in results { sent.test == id and change.records(test, sent.answer) }
+      state.tests.row(id) is some(test) and any sent in results {
+        sent.test == id and change.records(test, sent.answer, state.limits.row(test.function))
+      }
     }
   }
 
@@ -84,9 +85,10 @@ pub fn compare_results(state: State, results: [TestResult]) -> Comparison {
       fail error.with_field(unknown, "results[{index}].test")
     }
 
-    change = changes.compare(test, answer) else continue
+    limit = state.limits.get(test.function)
+    change = changes.compare(test, answer, limit) else continue
     found.push((id, change))
-    if state.limits.get(test.function) is some(limit) { limits[test.function] = limit }
+    if limit is some(set) { limits[test.function] = set }
   }
 
   proof each_result_covers_one_test(state, results)
