@@ -89,8 +89,11 @@ pub fn Change.rank(self) -> (Int, Int) {
 }
 
 // Whether the test's accepted answer or its reference has changed since the comparison. The
-// revision alone would show that. Comparing the texts too means that the change's kind is true of
-// this test, however the change came to be saved.
+// revision alone would show that. Comparing the function and the texts too means that the change's
+// kind is true of this test, however the change came to be saved.
 pub fn Change.is_stale(self, test: Test) -> Bool {
-  test.revision != @revision or test.accepted?.answer != @accepted or test.reference != @reference
+  test.function != @function
+    or test.revision != @revision
+    or test.accepted?.answer != @accepted
+    or test.reference != @reference
 }

@@ -143,3 +143,6 @@ pub fn when_over_limit(kind: Kind) -> Kind {
     :newly_error | :missing_error | :different_error | :expected_error => kind
   }
 }
+
+// Whether approving a group of this kind waives its function's limit.
+pub fn Kind.needs_waiver(self) -> Bool { self is :farther_over_limit | :over_limit }

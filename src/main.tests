@@ -2,6 +2,7 @@
 import json
 import runtime
 import tasks
+import time
 import server/access_test { Customer }
 import server/request_search
 import server/scenarios {
@@ -858,6 +859,73 @@ test "a run that's uploaded as a limit is set is judged by it, or else is stale"
     } else {
       expect group == "over_limit unexplained"
     }
+  })
+}
+
+fn waive(client: TestClient, group: Str, comment: Str = "It's a known flaw.") -> Reply {
+  approval = json.object().put("explanation_version", 1).put("comment", comment)
+  client.post("{group}/approve", approval.finish())
+}
+
+test "a waiver needs a comment, which is asked for only once nothing else is wrong" with scenarios {
+  with_baseline(team => {
+    sam = team.specialist
+    expect set_limit(sam, "sqrt").status() == 200
+    (answer, kind) = each(("1.414", "over_limit"), ("1.416", "farther_over_limit"))
+    group = "{upload(team, [("sqrt-2", answer)])}/groups/sqrt/{kind}"
+    rival = "{upload(team, [("sqrt-2", answer)])}/groups/sqrt/{kind}"
+
+    expect is_refused(approve(sam, group), 409, "not_explained")
+    expect is_refused(explain_and_approve(team, group), 422, "comment_required")
+    expect approve(sam, group).text_at("field") == "comment"
+    expect is_refused(approve(sam, group, version: 2), 409, "explanation_changed")
+    expect is_refused(approve(team.developer, group), 403, "wrong_role")
+    expect waive(sam, group, " ").status() == 400
+    expect team.rig.get(group).text_at("status") == "explained" and roots(team)[0] == "1.415"
+
+    expect waive(sam, group).text_at("decision.comment") == "It's a known flaw."
+    expect roots(team)[0] == answer
+    expect is_refused(approve(sam, group), 409, "already_decided")
+    expect is_refused(explain_and_approve(team, rival), 409, "baseline_changed")
+
+    // The waiver was for that answer alone.
+    next = "{upload(team, [("sqrt-2", "1.4142")])}/groups/sqrt/over_limit"
+    expect is_refused(explain_and_approve(team, next), 422, "comment_required")
+  })
+}
+
+test "a limit that's set during an approval comes after it, or else stops it" with scenarios {
+  with_baseline(team => {
+    group = "{upload(team, [("sqrt-2", "1.414")])}/groups/sqrt/closer"
+    expect explain(team.developer, group).status() == 200
+
+    replies = simulate(only: [], () => tasks.map_index(2, i => {
+      if i == 0 { approve(team.specialist, group) } else { set_limit(team.specialist, "sqrt") }
+    }))
+
+    expect replies[1].status() == 200
+    if replies[0].status() == 200 {
+      expect time.parse(replies[0].text_at("decision.at")) is some(signed)
+        and time.parse(replies[1].text_at("limit.at")) is some(set)
+        and signed <= set
+      expect roots(team)[0] == "1.414"
+    } else {
+      expect is_refused(replies[0], 409, "baseline_changed") and roots(team)[0] == "1.415"
+    }
+  })
+}
+
+test "whatever fails, a limit and the staleness that it brings are saved together" with scenarios {
+  with_baseline(team => {
+    group = "{upload(team, [("sqrt-2", "1.414")])}/groups/sqrt/closer"
+    reply = simulate(() => set_limit(team.specialist, "sqrt"))
+    power_loss()
+    start([])
+
+    is_set = team.rig.get("/functions").json_at("functions.1.limit") != "null"
+    expect is_set or reply.end is not :status(200)
+    expect team.rig.get(group).text_at("status") == if is_set { "stale" } else { "unexplained" }
+    expect set_limit(team.specialist, "sqrt").int_at("limit.version") == 1
   })
 }
 

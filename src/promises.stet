@@ -1,5 +1,6 @@
 // What's proved about the stored data, beyond the rules that each save tests. Nothing here runs.
 // `State.rules` ends by requiring these of every route.
+import ./accuracy
 import ./changes { Change }
 import ./kinds { Kind }
 import ./number
@@ -90,6 +91,25 @@ pub spec fn only_farther_goes_farther(before: State, after: State) -> Bool {
       before.changes.row((accepted.run, id)) is some(change)
         and (signs(before, after, (accepted.run, change.function, "farther"))
           or signs(before, after, (accepted.run, change.function, "farther_over_limit")))
+    }
+  }
+}
+
+spec fn waives(before: State, after: State, key: GroupKey) -> Bool {
+  signs(before, after, key) and after.groups.row(key)?.decision?.comment is not none
+}
+
+// A new value that's over the limit of its test's function, as that stands, enters the baseline
+// only as one of the two kinds that say so is signed with a comment, in the run that it came from.
+pub spec fn only_a_waiver_passes_a_limit(before: State, after: State) -> Bool {
+  every id: Text {
+    if after.tests.row(id) is some(test)
+        and test.accepted is some(accepted)
+        and accuracy.is_over(after.limits.row(test.function), accepted.answer, test.reference) {
+      (before.tests.row(id)?.accepted is some(was)
+          and number.value_of(was.answer) == number.value_of(accepted.answer))
+        or waives(before, after, (accepted.run, test.function, "over_limit"))
+        or waives(before, after, (accepted.run, test.function, "farther_over_limit"))
     }
   }
 }

@@ -215,6 +215,15 @@ pub State is saved_state.Stored {
       tx.keeps_rule("a group is approved only under the limit that it was judged by", same_limit)
     proved require kept_same_limit
 
+    waived = after.groups.all_changes(before.groups, ((_, _, kind), _, now) => {
+      now?.is_approved() != true
+        or now?.decision?.comment is not none
+        or (kind != "over_limit" and kind != "farther_over_limit")
+    })
+
+    kept_waived = tx.keeps_rule("a limit is waived only with a comment", waived)
+    proved require kept_waived
+
     // Only the tests that break a rule on purpose skip these.
     if not tx.skips_proof {
       proved require if promises.is_sound(before) { promises.is_sound(after) }
@@ -224,6 +233,10 @@ pub State is saved_state.Stored {
 
       proved require if promises.is_sound(before) {
         promises.only_farther_goes_farther(before, after)
+      }
+
+      proved require if promises.is_sound(before) {
+        promises.only_a_waiver_passes_a_limit(before, after)
       }
     }
   }
@@ -259,7 +272,8 @@ fn was_compared_with(change: Change, test: Test) -> Bool {
 
 // Whether the test is just as the change says that it was.
 fn is_basis(test: Test, change: Change) -> Bool {
-  test.revision == change.revision
+  test.function == change.function
+    and test.revision == change.revision
     and test.accepted?.answer == change.accepted
     and test.reference == change.reference
 }

@@ -2,7 +2,7 @@
 // would notice if a rule were weakened or removed.
 import ./accuracy { Tolerance }
 import ./answers { Answer }
-import ./review { Decision }
+import ./review { Decision, Prose }
 import ./runs { Stamp }
 
 const closer: GroupKey = ("run", "f", "closer")
@@ -333,4 +333,30 @@ test "a new group was judged by its function's limit, or by an earlier one" {
   }, before)
 
   expect is_saved == (version == 1 or limit == before.limits.get("f"))
+}
+
+test "a limit is waived only with a comment" {
+  (answer, kind) = each(("1", "over_limit"), ("3", "farther_over_limit"))
+  key: GroupKey = ("next", "f", kind)
+  var before = under_review()
+  set_limit(edit before)
+  before.changes.insert(("next", "a"), change_to(before, "a", answer))
+  explanation = before.groups.get(closer)?.explanation
+  before.groups.insert(key, Group { size: 1, limit: before.limits.get("f"), explanation })
+
+  comment: Prose? = each(none, some("It's a known flaw."))
+  decision = Decision { verdict: :approved, comment, by: by(:specialist) }
+  is_saved = is_allowed(:specialist, state => {
+    expect state.groups.update(key, group => group.decision = decision)
+    edit_test(edit state, "a", test => test.accepted = Accepted { answer, run: "next" })
+  }, before)
+
+  expect is_saved == (comment is not none)
+}
+
+test "a group isn't approved if its function isn't its tests'" {
+  var before = under_review()
+  expect before.tests.update("b", test => test.function = "g")
+  expect before.has_stale_change(closer)
+  expect not is_allowed(:specialist, state => approve(edit state), before)
 }

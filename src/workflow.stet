@@ -6,6 +6,7 @@ import server/saved_state { Tx }
 import ./access { Role }
 import ./accuracy { Limit, Tolerance }
 import ./answers { Answer }
+import ./kinds { Kind }
 import ./promises
 import ./review { Approval, Prose }
 import ./runs { GroupKey }
@@ -111,6 +112,7 @@ spec fn has_same_baseline(state: State, key: GroupKey) -> Bool {
   every id: Text {
     if state.changes.row((key.0, id)) is some(change) and runs.group_of(key.0, change) == key {
       state.tests.row(id) is some(test)
+        and test.function == change.function
         and test.revision == change.revision
         and test.accepted?.answer == change.accepted
         and test.reference == change.reference
@@ -127,7 +129,9 @@ pub fn approve(edit state: State, tx: Tx, key: GroupKey, approval: Approval) {
       and group.decision is none
       and group.explanation?.version == approval.explanation_version
       and group.limit == (old state).limits.row(key.1)
-      and has_same_baseline(old state, key))
+      and has_same_baseline(old state, key)
+      and (approval.comment is not none
+        or (key.2 != "over_limit" and key.2 != "farther_over_limit")))
 
   // The signature is the caller's, and is on the very explanation that they named.
   claim if succeeds {
@@ -156,6 +160,12 @@ pub fn approve(edit state: State, tx: Tx, key: GroupKey, approval: Approval) {
       "the baseline or the limit has changed since this run, so upload it again",
       code: "baseline_changed",
     )
+  }
+
+  // This comes last, so that nobody writes a comment for an approval that would fail anyway.
+  if approval.comment is none and Kind.from_name(key.2)?.needs_waiver() == true {
+    unsaid = error.new(422, "has to say why the limit is waived", code: "comment_required")
+    fail error.with_field(unsaid, "comment")
   }
 
   accept_answers(edit state, key)
