@@ -1,15 +1,25 @@
 // The routes for the calculator's functions and their accuracy limits.
+import error
+import format
 import json { Json }
 import server/http { Request, Response, SignedIn }
 import server/verbs { Verbs }
 import ./accuracy { Limit, Tolerance }
+import ./batches
 import ./paging { Paging }
 import ./state { database, State }
+import ./suite { Test }
+import ./suite_routes { TestView }
 import ./workflow
 
 pub fn add_routes(edit router: http.Router<Text>) {
   router.read("GET /functions", list_functions)
   router.write("PUT /functions/:function/limit", set_limit)
+
+  // One page may have to pass over all of a function's tests.
+  router.with(batches.work_options, group => {
+    group.read("GET /functions/:function/over_limit", list_over_limit)
+  })
 }
 
 pub data LimitView is Json {
@@ -75,5 +85,44 @@ fn list_functions(_: SignedIn<Text>, request: Request, paging: Paging) -> Functi
       functions.push(function_view(state, name))
       last = name
     }
+  })
+}
+
+data OverLimitView { test: format.Flat<TestView>, ulps_off: Text? }
+OverLimitView is Json { writes_null = true }
+
+// Returns none unless the test's accepted answer is over the limit.
+fn over_limit_view(tolerance: Tolerance, id: Str, test: Test) -> OverLimitView? {
+  claim (result is not none)
+    == (test.accepted is some(accepted) and tolerance.forbids(accepted.answer, test.reference))
+  claim if result is some(view) and test.accepted is some(accepted) {
+    tolerance.is_ulps_off(view.ulps_off, accepted.answer, test.reference)
+  }
+
+  answer = try test.accepted?.answer
+  if not tolerance.is_exceeded_by(answer, test.reference) { return none }
+
+  OverLimitView {
+    test: format.Flat(suite_routes.test_view(id, test)),
+    ulps_off: tolerance.ulps_off(answer, test.reference),
+  }
+}
+
+data OverLimitPage { tests: List<OverLimitView> = [], next: Text? = none }
+OverLimitPage is Json { writes_null = true }
+
+fn list_over_limit(
+  _: SignedIn<Text>,
+  request: Request,
+  function: Str,
+  paging: Paging,
+) -> OverLimitPage {
+  database.read(request, state => {
+    if not state.has_function(function) { fail error.not_found() }
+
+    tolerance = state.limits.get(function)?.tolerance else return OverLimitPage {}
+    by_id = state.tests.all_with_key(it => it.function, function)
+    page = by_id.page(paging.from, paging.limit, (id, test) => over_limit_view(tolerance, id, test))
+    OverLimitPage { tests: page.items, next: page.next }
   })
 }

@@ -6,7 +6,7 @@ import time
 import server/access_test { Customer }
 import server/request_search
 import server/scenarios {
-  Reply, TestClient, anonymous, as_user, power_loss, start, stored_rows, wait,
+  Reply, TestClient, anonymous, as_user, kill, power_loss, start, stored_rows, wait,
 }
 
 fn with_server(scene: fn()) {
@@ -723,12 +723,14 @@ test "a bad limit, an unknown function or another role changes nothing" with sce
 
     for unknown in ["nope", "sqr", "SQRT", "x".repeat(4_000)] {
       expect set_limit(sam, unknown).status() == 404
+      expect sam.get("/functions/{unknown}/over_limit").status() == 404
     }
 
     exact = `{"digits":100,"ulps":"0"}`
     for other in [new_member(team.admin, "rae", "reader"), team.rig, team.developer, team.admin] {
       expect is_refused(set_limit(other, "sqrt", exact), 403, "wrong_role")
       expect other.get("/functions").json_at("functions.1") == first.body
+      expect other.get("/functions/sqrt/over_limit").status() == 200
     }
 
     expect set_limit(sam, "sqrt", exact).int_at("limit.version") == 2
@@ -926,6 +928,142 @@ test "whatever fails, a limit and the staleness that it brings are saved togethe
     expect is_set or reply.end is not :status(200)
     expect team.rig.get(group).text_at("status") == if is_set { "stale" } else { "unexplained" }
     expect set_limit(team.specialist, "sqrt").int_at("limit.version") == 1
+  })
+}
+
+test "accepted answers are listed by today's limit and reference, in pages" with scenarios {
+  with_baseline(team => {
+    list = "/functions/sqrt/over_limit"
+    expect team.rig.get(list).body == `{"tests":[],"next":null}`
+    expect define(team.specialist, [("sqrt-1", "1"), ("ln-1", "1")]).status() == 200
+    expect set_limit(team.specialist, "sqrt", `{"digits":4,"ulps":"0.5"}`).status() == 200
+
+    first = team.rig.get("{list}?limit=1")
+    shown = team.rig.get("/tests/sqrt-2").body.trim_suffix("}")
+    expect first.json_at("tests") == "[{shown},\"ulps_off\":\"7.864376269049512e-1\"}]"
+    rest = team.rig.get("{list}?limit=1&from={first.text_at("next")}")
+    expect column(rest, "tests", "id") == ["sqrt-5"] and rest.json_at("next") == "null"
+
+    corrected = [("sqrt-2", "1.4145"), ("sqrt-3", "0"), ("sqrt-5", "error")]
+    expect define(team.specialist, corrected).status() == 200
+    listed = team.rig.get(list)
+    expect column(listed, "tests", "id") == ["sqrt-3"]
+    expect listed.json_at("tests.0.ulps_off") == "null"
+  })
+}
+
+// Each test's id, its reference, its accepted answer and run A's answer.
+const release: [(Str, Str, Str, Str)] = [
+  ("sqrt-2", "1.41421356237309504880", "1.414213562", "1.414213563"),
+  ("sqrt-3", "1.73205080756887729352", "1.732050808", "0"),
+  ("sqrt-5", "2.23606797749978969640", "5e9", "-4e9"),
+  ("sqrt-7", "2.64575131106459059050", "error:domain", "2.645751313"),
+  ("sqrt-11", "3.31662479035539984911", "3.316624788", "3.316624790"),
+  ("sqrt-13", "3.60555127546398929311", "3.6", "3.60"),
+]
+
+fn sqrt_over_limit(team: Team, field: Str = "id") -> List<Text> {
+  column(team.rig.get("/functions/sqrt/over_limit"), "tests", field)
+}
+
+// A run's changes in order, each as its kind, its test and its `ulps_off`.
+fn judgments(team: Team, run: Str) -> List<Text> {
+  column(team.rig.get(run), "groups", "kind").flat_map(kind => {
+    listed = team.rig.get("{run}/groups/sqrt/{kind}/changes")
+    (tests, ulps_off) = (column(listed, "changes", "test"), column(listed, "changes", "ulps_off"))
+    List.filled_by(tests.size, i => "{kind} {tests[i]} {ulps_off[i]}")
+  })
+}
+
+// The version of the limit that each of a run's groups shows.
+fn limit_versions(team: Team, run: Str) -> List<Int> {
+  shown = team.rig.get(run)
+  List.filled_by(shown.int_at("groups.size"), i => shown.int_at("groups.{i}.limit.version"))
+}
+
+test "a release is reviewed under a limit, and again once the limit has changed" with scenarios {
+  with_server(() => {
+    team = new_team()
+    sam = team.specialist
+    expect define(sam, release.map(row => (row.0, row.1))).status() == 200
+    baseline = upload(team, release.map(row => (row.0, row.2)))
+    for kind in ["first_answer", "newly_error"] {
+      expect explain_and_approve(team, "{baseline}/groups/sqrt/{kind}").status() == 200
+    }
+
+    // Setting a limit shows up what's already accepted.
+    expect team.rig.get("/functions").json_at("functions") == `[{"function":"sqrt","limit":null}]`
+    expect sqrt_over_limit(team).is_empty()
+    first = set_limit(sam, "sqrt")
+    expect first.int_at("limit.version") == 1 and first.text_at("limit.absolute") == "0"
+    expect first.text_at("limit.by_id") == id_of(team, "sam")
+    expect sqrt_over_limit(team) == ["sqrt-11", "sqrt-13", "sqrt-5"]
+    expect sqrt_over_limit(team, "ulps_off")
+      == ["2.35539984911e0", "5.55127546398929311e6", "4.9999999977639320225002103036e18"]
+
+    // The wild answers are kept apart from the slips and the fixes.
+    run = upload(team, release.map(row => (row.0, row.3)))
+    judged = judgments(team, run)
+    expect judged == [
+      "farther_over_limit sqrt-3 1.73205080756887729352e9",
+      "over_limit sqrt-5 4.0000000022360679774997896964e18",
+      "over_limit sqrt-7 1.9354094095e0",
+      "farther sqrt-2 6.269049512e-1",
+      "display_only sqrt-13 5.55127546398929311e6",
+      "closer sqrt-11 3.5539984911e-1",
+    ]
+    expect column(team.rig.get(run), "groups", "trend")[..2] == ["regression", "regression"]
+    expect limit_versions(team, run) == [1, 1, 1, 1, 1]
+
+    // A waived answer is still listed as over the limit.
+    groups = "{run}/groups/sqrt"
+    expect is_refused(approve(sam, "{groups}/over_limit"), 409, "not_explained")
+    for kind in column(team.rig.get(run), "groups", "kind") {
+      expect explain(team.developer, "{groups}/{kind}").status() == 200
+    }
+
+    expect is_refused(approve(sam, "{groups}/over_limit"), 422, "comment_required")
+    expect team.rig.get("/tests/sqrt-5").text_at("accepted") == "5e9"
+    decided = [
+      waive(sam, "{groups}/over_limit"),
+      approve(sam, "{groups}/closer"),
+      reject(sam, "{groups}/farther_over_limit"),
+    ]
+    expect decided.all(reply => reply.status() == 200)
+    expect sqrt_over_limit(team) == ["sqrt-13", "sqrt-5", "sqrt-7"]
+
+    // Only new values make the undecided groups stale, and changing back doesn't cure that.
+    same = set_limit(sam, "sqrt", `{"digits":10,"ulps":"1.0","absolute":"0e5"}`)
+    expect same.body == first.body
+    expect team.rig.get("{groups}/farther").text_at("status") == "explained"
+    expect set_limit(sam, "sqrt", `{"digits":10,"ulps":"2"}`).int_at("limit.version") == 2
+    expect sqrt_over_limit(team) == ["sqrt-13", "sqrt-5"]
+    expect set_limit(sam, "sqrt").int_at("limit.version") == 3
+    for kind in ["farther", "display_only"] {
+      expect team.rig.get("{groups}/{kind}").text_at("status") == "stale"
+      expect is_refused(approve(sam, "{groups}/{kind}"), 409, "baseline_changed")
+    }
+
+    for reply in decided {
+      expect team.rig.get("{groups}/{reply.text_at("kind")}").body == reply.body
+    }
+
+    expect limit_versions(team, run) == [1, 1, 1, 1, 1] and judgments(team, run) == judged
+
+    // The next run is judged by the limit as it now stands.
+    kill()
+    start([])
+    results = release.map(row => (row.0, if row.0 == "sqrt-7" { "2.6457513125" } else { row.3 }))
+    again = upload(team, results)
+    expect judgments(team, again) == [
+      "farther_over_limit sqrt-3 1.73205080756887729352e9",
+      "over_limit sqrt-7 1.4354094095e0",
+      "farther sqrt-2 6.269049512e-1",
+      "display_only sqrt-13 5.55127546398929311e6",
+    ]
+    expect limit_versions(team, again) == [3, 3, 3, 3]
+    shown = team.rig.get(again)
+    expect shown.int_at("unchanged") == 2 and not column(shown, "groups", "status").has("stale")
   })
 }
 

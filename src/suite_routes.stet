@@ -16,7 +16,7 @@ pub fn add_routes(edit router: http.Router<Text>) {
   router.with(batches.upload_options, group => group.write("POST /tests", define_tests))
 }
 
-data TestView {
+pub data TestView {
   id: Text,
   function: Text,
   input: Text,
@@ -26,9 +26,9 @@ data TestView {
   revision: Int,
 }
 
-TestView is Json { writes_null = true }
+pub TestView is Json { writes_null = true }
 
-fn test_view(id: Str, test: Test) -> TestView {
+pub fn test_view(id: Str, test: Test) -> TestView {
   TestView {
     id,
     function: test.function,
