@@ -1,8 +1,5 @@
 #!/usr/bin/env python3
-"""Opens data that was saved before replies had members' ids, and reads its signature.
-
-The first version saved it, by the first review in README.md. Its passwords are Service's.
-"""
+"""Opens data that earlier versions saved. Its passwords are Service's."""
 import sys
 from pathlib import Path
 from zipfile import ZipFile
@@ -10,6 +7,7 @@ from zipfile import ZipFile
 sys.dont_write_bytecode = True
 from support.service import Service
 
+# This is the first review in README.md, from before replies had members' ids.
 ZipFile(Path(__file__).parent / "support/first_version_data.zip").extractall()
 
 with Service(has_members=True) as service:
@@ -22,3 +20,27 @@ with Service(has_members=True) as service:
         assert (group[part]["by"], group[part]["by_id"]) == (name, ids[name])
     assert group["status"] == "approved"
     assert service.get("/tests/sqrt-2")["accepted"] == "1.414213562"
+
+# This is from before there were limits. Its last run has five explained groups of each function.
+ZipFile(Path(__file__).parent / "support/before_limits_data.zip").extractall("before_limits")
+KINDS = ["newly_error", "farther", "first_answer", "display_only", "closer"]
+
+with Service(has_members=True, DATA="before_limits/data") as service:
+    assert service.get("/functions")["functions"] == [{"function": name, "limit": None} for name in ["exp", "sqrt"]]
+    run = f"/runs/{service.get('/runs')['runs'][0]['id']}"
+    shown = [(group["kind"], group["function"], group["status"], group["limit"]) for group in service.get(run)["groups"]]
+    assert shown == [(kind, function, "explained", None) for kind in KINDS for function in ["exp", "sqrt"]]
+
+    service.set_limit("exp", digits=10, ulps="1")
+    assert [test["id"] for test in service.get("/functions/exp/over_limit")["tests"]] == [f"exp-{n}" for n in range(1, 5)]
+
+    for kind, function, _, _ in shown:
+        path = f"{run}/groups/{function}/{kind}"
+        group, [change] = service.get(path), service.get(f"{path}/changes")["changes"]
+        assert (group["limit"], change["ulps_off"]) == (None, None)
+
+        status, reply = service.send("specialist", "POST", f"{path}/approve", {"explanation_version": 1})
+        if function == "exp":
+            assert (group["status"], status, reply["error"]) == ("stale", 409, "baseline_changed")
+        else:
+            assert (group["status"], status, reply["status"]) == ("explained", 200, "approved")

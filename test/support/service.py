@@ -82,13 +82,18 @@ class Service:
     def define(self, tests):
         return self.call("specialist", "POST", "/tests", {"tests": tests})
 
+    def set_limit(self, function, **values):
+        return self.call("specialist", "PUT", f"/functions/{function}/limit", values)["limit"]
+
     def upload(self, answers):
         """Takes the answers by test id, and returns the new run's path."""
         results = [{"test": test, "answer": answer} for test, answer in answers.items()]
         run = self.call("rig", "POST", "/runs", {"firmware": "2.1", "results": results}, status=201)
         return f"/runs/{run['id']}"
 
-    def explain_and_approve(self, group, status=200):
+    def explain_and_approve(self, group, status=200, comment=None):
         explained = self.call("developer", "PUT", f"{group}/explanation", {"text": "The rounding changed."})
         approval = {"explanation_version": explained["explanation"]["version"]}
+        if comment:
+            approval["comment"] = comment
         return self.call("specialist", "POST", f"{group}/approve", approval, status)
