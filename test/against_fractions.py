@@ -42,6 +42,40 @@ def kind_of(accepted, answer, reference):
     return "closer" if now < was else "farther" if now > was else "equally_far"
 
 
+def unit_of(limit, reference):
+    if limit is None or not value(reference):
+        return None
+    return Fraction(10) ** (place(abs(value(reference))) - limit["digits"] + 1)
+
+
+def ulps_off(limit, answer, reference):
+    distance, unit = gap(answer, reference), unit_of(limit, reference)
+    return None if distance is None or unit is None else distance / unit
+
+
+def is_over(limit, answer, reference):
+    distance, units = gap(answer, reference), ulps_off(limit, answer, reference)
+    if limit is None or distance is None:
+        return False
+    if distance and (units == value(limit["ulps"]) or distance == value(limit["absolute"])):
+        seen["right on a limit"] += 1
+    return distance > value(limit["absolute"]) and (units is None or units > value(limit["ulps"]))
+
+
+def kind_under(limit, accepted, answer, reference):
+    kind = kind_of(accepted, answer, reference)
+    if is_over(limit, answer, reference):
+        if kind == "farther":
+            return "farther_over_limit"
+        if kind in ["closer", "equally_far", "first_answer", "no_longer_error"]:
+            return "over_limit"
+    return kind
+
+
+def function_of(test):
+    return test.split("-")[0]
+
+
 def spell(units, exponent):
     """Writes units * 10^exponent in one of its many ways."""
     zeros = rng.choice([0, 0, 2])
@@ -77,6 +111,7 @@ def check_changes(listed, answers):
         assert value(change["moved"]) == gap(was, now), change
         assert value(change["was_off_by"]) == gap(was, reference), change
         assert value(change["is_off_by"]) == gap(now, reference), change
+        assert value(change["ulps_off"]) == ulps_off(limits.get(function_of(test)), now, reference), change
 
         origin = reference if value(was) is None else was
         if move := gap(origin, now):
@@ -93,21 +128,22 @@ def check_changes(listed, answers):
 def upload_run():
     """Checks a new run's groups, and returns each one's path, answers and the edits it has seen."""
     answers = {}
-    for test in rng.sample(list(centers), rng.choice([10, 100, 400])):
+    for test in rng.sample(list(centers), rng.choice([10, 100, len(centers)])):
         is_same = accepted[test] and rng.random() < 0.2
         answers[test] = accepted[test] if is_same else random_answer(*centers[test])
 
     expected = {}
     for test, answer in answers.items():
         if answer != accepted[test]:
-            kind = kind_of(accepted[test], answer, references[test])
-            expected.setdefault((test.split("-")[0], kind), {})[test] = answer
+            kind = kind_under(limits.get(function_of(test)), accepted[test], answer, references[test])
+            expected.setdefault((function_of(test), kind), {})[test] = answer
 
     run = service.upload(answers)
     shown = service.get(run)
     sizes = {(group["function"], group["kind"]): group["size"] for group in shown["groups"]}
     assert sizes == {key: len(members) for key, members in expected.items()}
     assert (shown["changed"], shown["untested"]) == (sum(sizes.values()), len(centers) - len(answers))
+    assert all(group["limit"] == limits.get(group["function"]) for group in shown["groups"])
     assert shown["unchanged"] == len(answers) - shown["changed"]
 
     for (function, kind), members in expected.items():
@@ -116,17 +152,21 @@ def upload_run():
         listed = service.get_all(f"{group}/changes", "changes")
         assert sorted(change["test"] for change in listed) == sorted(members)
         check_changes(listed, members)
-        yield group, members, {test: edits[test] for test in members}
+        yield group, members, {edited: edits[edited] for edited in [function, *members]}
 
 
 def sign(group, answers, edits_then):
-    if any(edits[test] != count for test, count in edits_then.items()):
+    if any(edits[edited] != count for edited, count in edits_then.items()):
         seen["refused"] += 1
         assert service.get(group)["status"] == "stale"
         assert service.explain_and_approve(group, status=409)["error"] == "baseline_changed"
     else:
         seen["approved"] += 1
-        service.explain_and_approve(group)
+        if group.endswith("over_limit"):
+            assert service.explain_and_approve(group, status=422)["error"] == "comment_required"
+            service.explain_and_approve(group, comment="It's a known flaw.")
+        else:
+            service.explain_and_approve(group)
         accepted.update(answers)
         edits.update(answers.keys())
 
@@ -137,9 +177,41 @@ def set_references(tests):
         reference = random_reference(*centers[test])
         edits[test] += references.get(test) != reference
         references[test] = reference
-        definitions.append({"id": test, "function": test.split("-")[0], "input": test, "reference": reference})
+        definitions.append({"id": test, "function": function_of(test), "input": test, "reference": reference})
     service.define(definitions)
 
+
+def set_limit(function):
+    """Sets new values, or sometimes the same ones in another spelling."""
+    was = limits.get(function)
+    if was is None or rng.random() < 0.7:
+        drawn[function] = rng.choice([12, 13, 13, 34, rng.randint(1, 100)]), rng.choice([0, 5, 10, 20]), rng.randint(0, 1)
+    digits, tenths, absolute = drawn[function]
+    sent = {"digits": digits, "ulps": spell(tenths, -1), "absolute": spell(absolute, -12)}
+    shown = service.set_limit(function, **sent)
+
+    if was and was["digits"] == digits and all(gap(was[name], sent[name]) == 0 for name in ["ulps", "absolute"]):
+        seen["same limit"] += 1
+        assert shown == was
+    else:
+        edits[function] += 1
+        assert shown == {**shown, **sent, "version": edits[function]}
+        limits[function] = shown
+
+
+def check_over_limit(function):
+    limit = limits.get(function)
+    tests = sorted(test for test in centers if function_of(test) == function)
+    listed = service.get_all(f"/functions/{function}/over_limit", "tests")
+    assert [(test["id"], value(test["ulps_off"])) for test in listed] == [
+        (test, ulps_off(limit, accepted[test], references[test]))
+        for test in tests
+        if is_over(limit, accepted[test], references[test])
+    ]
+
+
+# Only the last two ever get a limit.
+FUNCTIONS = ["sin", "exp", "tan", "log"]
 
 # Each test's answers cluster around units * 10^exponent, some of them at a power of ten or at zero.
 centers = {
@@ -147,10 +219,11 @@ centers = {
         rng.choice([0, 10**12, rng.randint(-(10**12), 10**12), rng.randint(-(10**34), 10**34)]),
         rng.choice([-12, rng.randint(-400, 400)]),
     )
-    for function in ["sin", "exp"]
+    for function in FUNCTIONS
     for n in range(200)
 }
 accepted, references = dict.fromkeys(centers), {}
+limits, drawn = {}, {}
 edits, seen, waiting = Counter(), Counter(), []
 
 with Service() as service:
@@ -160,11 +233,17 @@ with Service() as service:
         rng.shuffle(waiting)
         for _ in range(len(waiting) * 3 // 4):
             sign(*waiting.pop())
-        set_references(rng.sample(list(centers), 3))
+        set_references(rng.sample(list(centers), 6))
+        if rng.random() < 0.6:
+            set_limit(rng.choice(FUNCTIONS[2:]))
+        for function in FUNCTIONS:
+            check_over_limit(function)
 
     service.kill()
     service.start()
     assert {test["id"]: test["accepted"] for test in service.get_all("/tests", "tests")} == accepted
+    listed = service.get_all("/functions", "functions")
+    assert listed == [{"function": name, "limit": limits.get(name)} for name in sorted(FUNCTIONS)]
 
-assert len(seen) == 12, f"some kind or outcome never came up: {seen}"
+assert len(seen) == 16, f"some kind or outcome never came up: {seen}"
 print(dict(seen))
