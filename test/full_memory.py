@@ -66,6 +66,10 @@ with Service(STET_MEMORY="512M") as service:
 
     assert service.define([corrected[7]])["updated"] == 1
 
+    assert service.set_limit("f0", digits=30, ulps="1")["version"] == 1
+    assert len(service.get_all("/functions/f0/over_limit", "tests")) == len(range(0, BATCH, 12))
+    assert service.set_limit("f0", digits=20, ulps="1")["version"] == 2
+
     service.call("admin", "DELETE", runs[2], status=204)
     service.call("admin", "GET", runs[2], status=404)
     assert service.call("admin", "DELETE", runs[0], status=409)["error"] == "already_decided"
