@@ -43,7 +43,7 @@ The last reply lists this change:
 ```json
 {"test":"sqrt-2","input":"2","accepted":"1.414213562","answer":"1.414213563",
  "reference":"1.41421356237309504880","moved":"1e-9","moved_at_digit":10,
- "was_off_by":"3.730950488e-10","is_off_by":"6.269049512e-10","stale":false}
+ "was_off_by":"3.730950488e-10","is_off_by":"6.269049512e-10","ulps_off":null,"stale":false}
 ```
 
 ## Answers and kinds
@@ -56,6 +56,8 @@ with an exponent from -9999 to 9999, or else `error` or `error:NAME`.
 | `newly_error` | regression | an error that the reference doesn't have, where there was none |
 | `missing_error` | regression | a new number, where the reference is an error |
 | `different_error` | regression | another error than before, and not the reference's |
+| `farther_over_limit` | regression | over its function's limit, and otherwise `farther` |
+| `over_limit` | regression | over it, and otherwise `closer`, `equally_far`, `first_answer` or `no_longer_error` |
 | `farther` | regression | farther from the reference |
 | `no_longer_error` | neutral | a number, where there was an error |
 | `first_answer` | neutral | a number, for a test with no accepted answer |
@@ -72,6 +74,29 @@ regression as an improvement: against the reference `0.333` for 1/3, going from 
 `0.333` is `closer`. Give references well more digits than the calculator shows, such as twice as
 many.
 
+## Accuracy limits
+
+A specialist can hold a function to a limit, such as `{"digits": 10, "ulps": "1", "absolute": "1e-15"}`.
+`digits` is from 1 to 100. The others are numbers that are written as answers are, and aren't below
+zero. `absolute` is `"0"` if it's left out.
+
+A test's *unit* is 1 in its reference's significant digit number `digits`. With 10 digits, that's
+1e-9 for 1.5, and 1e-10 for 0.99. A number is *over the limit* if its distance from the reference is
+more than `ulps` units, and also more than `absolute`. A reference of zero has no unit, so only
+`absolute` counts there. Nothing is over the limit where the answer or the reference is an error.
+
+- Each change shows `ulps_off`, its exact distance in units. It's null where there's no limit, no
+  unit or an error.
+- Approving `farther_over_limit` or `over_limit` waives the limit for just those answers, and needs a
+  `comment` that says why. `display_only` needs none, since its value is already accepted.
+- A limit shows its values as they were sent, a `version`, and `by`, `by_id` and `at`. It can be
+  replaced, but not removed. Sending the values that it has, however they're written, changes nothing.
+- A group shows the `limit` that it was judged by, or null, and keeps it for good. Setting or changing
+  a limit makes that function's undecided groups `stale`, even if it's changed back, so upload the
+  run again.
+- An answer that never changes never comes up for review. So once you've set a limit, look at the
+  function's `over_limit` list, which goes by today's limit and references, and ignores waivers.
+
 ## Routes
 
 Log in for a token, and send it as `Authorization: Bearer TOKEN`. Each member has one role: `reader`,
@@ -81,13 +106,16 @@ Log in for a token, and send it as `Authorization: Bearer TOKEN`. Each member ha
 |-|-|-|
 | `POST /tests` | specialist | `{tests: [{id, function, input, reference}]}` adds tests or corrects references |
 | `GET /tests`, `GET /tests/:id` | members | the references and the baseline |
+| `GET /functions` | members | each `function` that has tests, by name, and its `limit` or null |
+| `PUT /functions/:function/limit` | specialist | `{digits, ulps, absolute}` |
+| `GET /functions/:function/over_limit` | members | its `tests` whose accepted answer is over the limit, by id, with `ulps_off` |
 | `POST /runs` | rig, developer | `{firmware, results: [{test, answer}]}` |
 | `GET /runs` | members | the runs, newest first, with counts of `changed`, `unchanged` and `untested` |
 | `GET /runs/:run` | members | its groups, each `unexplained`, `explained`, `stale`, `approved` or `rejected` |
-| `GET GROUP` | members | its explanation and decision |
+| `GET GROUP` | members | its limit, explanation and decision |
 | `GET GROUP/changes` | members | its answers and their exact differences |
 | `PUT GROUP/explanation` | developer | `{text}` |
-| `POST GROUP/approve` | specialist | `{explanation_version}`, and a `comment` if you like |
+| `POST GROUP/approve` | specialist | `{explanation_version}`, and a `comment`, which only a waiver needs |
 | `POST GROUP/reject` | specialist | `{comment}` |
 | `DELETE /runs/:run` | admin | only if none of its groups has been decided |
 | `POST /members`, `GET /members` | admin | `{name, password, role}` |
@@ -99,20 +127,21 @@ Log in for a token, and send it as `Authorization: Bearer TOKEN`. Each member ha
 
 - A batch of tests or results has up to 20,000, in up to 32 MiB of JSON. Send a larger suite as
   several.
-- Tests, runs and changes come in pages. Pass `limit` (up to 200), and a page's `next` as `from`,
-  until `next` is null.
+- Tests, functions, runs and changes come in pages. Pass `limit` (up to 200), and a page's `next` as
+  `from`, until `next` is null.
 - Names can look alike, so go by ids. An explanation and a decision have `by_id` beside `by`, and a
   run has `uploaded_by_id` beside `uploaded_by`. Each is the member's `id` in `GET /members`.
 - Send an `idempotency-key` header to make an upload safe to retry.
 - A refusal is `{error, message}`, with `field` if one is at fault. An approval gets 409 with
-  `baseline_changed`, `not_explained`, `explanation_changed` or `already_decided`.
+  `baseline_changed`, `not_explained`, `explanation_changed` or `already_decided`. A waiver that
+  lacks only its comment gets 422 with `comment_required`.
 
 ## Memory
 
 All of the data is kept in memory, and `STET_MEMORY` is the limit (by default, the machine's). Give
 it at least 512 MB. Uploads stop first: when memory runs short, a new run or a batch that adds tests
 is refused whole, with 507 and the error `memory`. Members can then still log in, read, explain,
-approve and reject, and an admin can delete a full run.
+approve, reject and set limits, and an admin can delete a full run.
 
 | `STET_MEMORY` | Full runs that fit | Room for reviews once uploads stop |
 |-|-|-|
@@ -121,7 +150,8 @@ approve and reject, and an admin can delete a full run.
 | 2G | about 460 | about 215 MB |
 
 A full run here is 20,000 changed answers of 22 digits, with references of 36. The longest ids and
-answers take about six times as much.
+answers take about six times as much. Each group also holds a copy of its limit, which only matters
+in a run of thousands of functions.
 
 An explanation, a comment or a test's first accepted answer takes a little more than its text. So at
 512 MB there's room for some 14,000 explanations of the longest kind, or far more of a usual length.
@@ -134,7 +164,8 @@ As that room is used, these stop in turn:
 **When uploads get 507,** have an admin delete runs that have no decision. Uploads work again with
 no restart, once about ten full runs have gone. Decided runs are kept for good, so when none is left
 to delete, restart with a larger `STET_MEMORY`. Add at least 256 MB. Do that too if a deletion is
-refused, as it may be on data that filled the memory before uploads had this limit.
+refused, as it may be on data that filled the memory before uploads had this limit. Data from
+before accuracy limits takes 20 to 30 bytes more for each test than it did, for an index.
 
 Dozens of large uploads at once can still use up the memory while they're being sent. Some requests
 may then get 500 or 503, so send an `idempotency-key`, and retry.
@@ -145,53 +176,73 @@ Proved about numbers and kinds, starting from the text:
 - A number is read as its exact value. Every number that's written within the limits is read, and no
   other text is taken for one. src/notation.stet says what a text means.
 - Differences are exact, and `moved`, `was_off_by` and `is_off_by` are printed with every digit.
-- Each change gets the one kind that the table above gives it, errors included.
+- Whether a number is over a limit is judged exactly, by the rule above, and a change's `ulps_off` is
+  printed with every digit.
+- Each change gets the one kind that the table above gives it, errors and limits included. So with no
+  limit, it never gets one of the two kinds for being over.
 
 Proved for every route, and checked again on every save:
 - An accepted answer changes only as a specialist approves an explained group, and it becomes the
   answer that the group holds.
 - A group is approved whole, and only if each of its tests still has the revision, the accepted
-  answer and the reference that its change shows.
-- Only a developer explains, only a specialist decides or sets a reference, only a rig or a
-  developer uploads, and only an admin deletes a run.
-- A run and its changes are never altered, and a decided group is never altered or deleted.
+  answer and the reference that its change shows, and its function still has the group's limit.
+- A group of either kind for being over a limit is approved only with a comment.
+- Only a developer explains, only a specialist decides or sets a reference or a limit, only a rig or
+  a developer uploads, and only an admin deletes a run.
+- A limit is never removed, and each change to it raises its version.
+- A run, its changes and its groups' limits are never altered, and a decided group is never altered
+  or deleted.
 
 Proved for every route, for data that began empty (src/promises.stet). Nothing checks these as the
 server runs, so they don't cover rows that were put there some other way:
 - When only improvements are signed, each answer that enters the baseline is strictly closer to its
   test's reference than the one that it replaces, or is the reference's own error.
 - A number that's farther from its reference than the accepted one enters the baseline only as a
-  group that's named `farther` is signed. Correcting a reference can still move it away.
+  group that's named `farther` or `farther_over_limit` is signed. Correcting a reference can still
+  move it away.
+- A new value that's over its function's limit, as that stands at the signing, enters the baseline
+  only as `over_limit` or `farther_over_limit` is signed with a comment. A new limit or reference can
+  still put an accepted answer over.
 - A group's `size` and a run's `changed` are the numbers of changes that they hold.
 
 Proved of one route each, so a new route would need claims of its own:
 - An upload saves a change for each answer that was sent and differs from the baseline, and no
-  others. `unchanged` and `untested` are true counts. All of that is as the baseline stood when the
-  run was compared, just before it was saved.
+  others. Each is judged by its function's limit, which its group holds. `unchanged` and `untested`
+  are true counts. All of that is as the baseline and the limits stood when the run was compared,
+  just before it was saved.
+- The step that sets a limit saves the values that were sent, at the next version, unless the limit
+  already has them. It changes nothing else, and refuses only the wrong role or a function that
+  isn't found. Finding the function is only tested.
 - A batch of tests that's saved gives each test the reference that was sent, and touches no others.
 - An approval signs only the group in its path, and only if its explanation is at the version that
   was named. The signing step doesn't refuse it if the caller is a specialist, the version is right,
-  and the group is undecided and not stale.
+  the group is undecided and not stale, and a waiver has its comment.
 - The step that explains or rejects saves the words that were sent on the group in the path, and
   edits no other. It refuses only the wrong role, or a group that's missing or decided.
 - The step that deletes removes the run in the path, and no other. It refuses only the wrong role,
   or a run that's missing or has a decision.
-- A run's list leaves out none of its groups, and gives each its own kind and size. A group shows
-  its size, its explanation's text with that text's version, and the ids that were saved with its
-  explanation and its decision.
+- A run's list leaves out none of its groups, and gives each its own kind, size and limit. A group
+  shows its size, its limit, its explanation's text with that text's version, and the ids that were
+  saved with its explanation and its decision.
 - A run is saved only after the check for room has passed.
 
 Checked on every save, but not proved:
 - A new change is filed under its own test's function, and was compared with that test as it is or
-  at an earlier revision. The proofs about the baseline don't rely on this.
+  at an earlier revision. A new group holds its function's limit, or one with an earlier version, or
+  none. The proofs about the baseline don't rely on these.
 
 The proofs rely on Stet's store, sign-in and big integers. They say nothing of a request that panics
 or reaches a limit, and they stop at the record that a reply is made from. These are only tested:
 - `moved_at_digit`, the order of groups and changes, paging, statuses and `stale`, the names, times
-  and comments that are shown beside signatures, and the JSON that's read and sent. A script checks
-  the built server's changes and their order against Python's exact fractions.
-- That a group's pages list all of its changes, and no others.
-- The values of the limits, and that requests as large as they allow go through.
+  and comments that are shown beside signatures and limits, and the JSON that's read and sent. A
+  script checks the built server's changes, their order and its `over_limit` lists against Python's
+  exact fractions.
+- That a group's pages list all of its changes, and no others, and work out `ulps_off` by that
+  group's limit.
+- That every function is listed, and that an `over_limit` list goes through all of its function's
+  tests, with today's limit. The judging of each one is proved.
+- Which refusal a request gets, when it has several faults.
+- The values of the limits on sizes, and that requests as large as they allow go through.
 - That a route which writes reaches its proved step and reports the outcome, and so that a fair
   request of any kind goes through.
 - Who may manage members.
@@ -200,4 +251,6 @@ or reaches a limit, and they stop at the record that a reply is made from. These
 - Requests at the same time, crashes and disk faults.
 
 A full batch takes about half a second to upload or approve. If every difference in it has the
-20,000 digits that the limits allow, the upload takes 10 to 16 s.
+20,000 digits that the limits allow, the upload takes 10 to 16 s, or up to 25 s if the function has
+an accuracy limit. A page of `over_limit` may have to judge all of a function's tests, which takes
+about 5 s for 20,000 such differences.

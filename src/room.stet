@@ -32,8 +32,8 @@ fn has_spare(bytes: Int) -> Bool {
   config.has_memory_for_growth(bytes * limit / smallest_server)
 }
 
-// Whether this many more rows may be saved. A change to the store can't ask, so ask just
-// before it. Refuse inside it, so that a repeat of an upload that was saved still gets its reply.
+// Whether this many more rows may be saved. A change to the store can't ask, so ask just before it.
+// Refuse inside it, so that a repeat of an upload that was saved still gets its reply.
 pub fn fits(rows: Size) -> Bool {
   has_spare(for_largest_review + for_saved_reviews + rows * for_one_row)
 }
