@@ -102,8 +102,6 @@ proof fn shared_zeros_cancel(a: Int, a_zeros: Int, b: Int, b_zeros: Int) {
     } else {
       a > b * big.power(10, b_zeros - a_zeros)
     }
-
-  big.exponents_add(10, (a_zeros - b_zeros).abs(), min(a_zeros, b_zeros))
 }
 
 // The absolute difference.
