@@ -1,7 +1,14 @@
 # Notes
 
 ## Open questions
-None.
+- **May a refinement make a group stale?** The ticket says that groups carry on, but the new digits
+  can show that an answer is worse than its group says. From `1.42` to `1.41` is `closer` to `1.41`,
+  and farther from `1.4199`. Signing that would break rules 2 and 7, and a like case breaks rule 13.
+  So those rules win, and the group is `stale` if, by the newest reference, one of its answers is:
+  - farther, and the group isn't `farther` or `farther_over_limit`;
+  - a new value that's over the limit, and the group isn't `over_limit` or `farther_over_limit`; or
+  - only equally far, and the group is `closer`. No numbered rule needs this one, but README.md
+    promises that a signed improvement is strictly closer.
 
 ## Rules that must always hold
 1. Differences are exact. No digit is rounded away, however small it is beside the others.
@@ -10,7 +17,7 @@ None.
 4. An accepted answer changes only when a specialist signs a group that a developer has explained,
    and then it becomes the very answer that was reviewed.
 5. Approval is refused if the baseline of any of the group's tests, or its function's limit, has
-   changed since the comparison.
+   changed since the comparison. Refining a reference doesn't change the baseline.
 6. A group is approved whole or not at all, and a signature is never lost or altered.
 7. Signing a group of improvements never leaves an accepted answer farther from its reference.
 8. A run holds just the changed answers that were sent, and its counts and its groups' sizes are true.
@@ -26,6 +33,9 @@ None.
 15. A function with no limit has no group of those two kinds, and its approvals need no comment.
 16. Only a specialist sets a limit, each change raises its version, and it's never removed.
 17. The limit that a group was judged by never changes, and so neither do its kind and `ulps_off`.
+18. A refinement alters no accepted answer, explanation or signature.
+19. A group that went stale by a correction, a newly accepted answer or a changed limit stays stale,
+    whatever refinements come before or after.
 
 ## Other rules
 - The owner has decided these:
@@ -36,8 +46,14 @@ None.
   - A reference is exact as it's written, and none is marked as rounded.
   - A run with a decision is kept for good. Nothing expires, and no rig has a quota.
   - A batch is limited to 32 MiB, even if its JSON's escapes put a full one over that.
-- A test's baseline has changed once its accepted answer or its reference's text has, even if it
-  later changed back. A stale group stays stale, and the cure is to upload the run again.
+- A test's baseline has changed once it has a newly accepted answer or a corrected reference, even
+  if it later changed back. The cure for a stale group is to upload the run again.
+- A group that's stale only by what a refinement shows carries on if a further one puts that right.
+- An answer that a refinement shows to be better than its group says is signed with that group, and
+  a waiver still needs its comment.
+- Each refinement is judged against the reference just before it, so several in a row may end more
+  than 1 from the first in its last place.
+- A reference that an earlier version of the program lengthened counts as corrected.
 - When a function's limit is set or changed, every change in its undecided groups shows `stale`,
   whether or not the new limit would judge it differently.
 - A run that's uploaded just as a limit changes may be judged by the earlier one, and is then stale.
