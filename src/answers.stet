@@ -20,9 +20,18 @@ fn try_read(text: Str) -> Reading? {
 
 pub fn read(answer: Answer) -> Reading {
   claim match result {
-    :number(read) => number.value_of(answer) == read.value()
+    :number(read) =>
+      number.value_of(answer) == read.value() and number.last_place_of(answer) == read.exponent
     :error(text) => text == answer and text.starts_with("error") and number.value_of(answer) is none
   }
 
   try_read(answer) else panic("every Answer can be read")
+}
+
+// Whether a new reference only adds digits to the one that it replaces.
+pub fn refines(now: Answer, was: Answer) -> Bool {
+  claim result == number.is_refinement(now, was)
+
+  (:number(longer), :number(shorter)) = (read(now), read(was)) else return false
+  longer.refines(shorter)
 }

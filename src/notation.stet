@@ -42,6 +42,19 @@ pub spec fn first_place_of(value: Int) -> Int? {
   if value == 0 { none } else { finest + decimal(value.abs()).size - 1 }
 }
 
+// The text's last written digit is worth ten to this power, even if it's a zero.
+pub spec fn last_place_of(text: [u8]) -> Int? {
+  numeral = try numeral_of(text)
+  numeral.exponent - numeral.fraction.size
+}
+
+// README's rule for a reference that refines the one that it replaces.
+pub spec fn is_refinement(now: [u8], was: [u8]) -> Bool {
+  (some(new_value), some(old_value)) = (value_of(now), value_of(was)) else return false
+  (some(new_place), some(old_place)) = (last_place_of(now), last_place_of(was)) else return false
+  new_place < old_place and (new_value - old_value).abs() < big.power(10, old_place - finest)
+}
+
 // Whether value > count × 10^unit. The power goes on the side where it's a whole number.
 pub spec fn is_more_than(value: Int, count: Int, unit: Int) -> Bool {
   if unit < 0 { value * big.power(10, -unit) > count } else { value > count * big.power(10, unit) }

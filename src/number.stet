@@ -14,7 +14,7 @@ const finest = -max_written_exponent - max_length
 type Exponent = Int where finest <= it <= max_written_exponent
 
 // coefficient × 10^exponent. A value has many forms, so use `compare` and not `==`.
-pub type Number { coefficient: Integer, exponent: Exponent }
+pub type Number { coefficient: Integer, pub readonly exponent: Exponent }
 
 // The exact value, as a whole number of the finest unit that there is. Claims compare these.
 pub spec fn Number.value(self) -> Int { @coefficient.value() * big.power(10, @exponent - finest) }
@@ -28,6 +28,7 @@ pub fn parse(text: Str) -> Number? {
       and numeral.exponent.abs() <= max_written_exponent)
 
   claim if result is some(number) { value_of(text) == number.value() }
+  claim if result is some(number) { last_place_of(text) == number.exponent }
 
   if text.size > max_length { return none }
 
@@ -110,6 +111,17 @@ pub fn Number.distance(self, other: Number) -> Number {
 
   unit = min(@exponent, other.exponent)
   Number { coefficient: @in_units(unit).sub(other.in_units(unit)).abs(), exponent: unit }
+}
+
+// Whether this number goes on to a smaller place than `other`, which could be it rounded or cut
+// off.
+pub fn Number.refines(self, other: Number) -> Bool {
+  claim result
+    == (@exponent < other.exponent
+      and (@value() - other.value()).abs() < big.power(10, other.exponent - finest))
+
+  one_in_last_place = Number { coefficient: Integer.from_int(1), exponent: other.exponent }
+  @exponent < other.exponent and @distance(other).compare(one_in_last_place) < 0
 }
 
 // The first significant digit is worth ten to this power. Zero has none.
