@@ -3,6 +3,7 @@ import server/saved_state { Tx }
 import server/store
 import ./access { Role }
 import ./accuracy { Limit }
+import ./answers
 import ./changes { Change }
 import ./promises
 import ./review { Explanation, Group, Status }
@@ -105,6 +106,10 @@ pub State is saved_state.Stored {
     kept_revised =
       tx.keeps_rule("a test keeps its question, and each edit raises its revision", revised)
     proved require kept_revised
+
+    refined = tests.all_changes(before.tests, (_, was, now) => has_true_refinements(was, now))
+    kept_refined = tx.keeps_rule("any edit but a refinement begins a new baseline", refined)
+    proved require kept_refined
 
     by_specialist = tests.all_changes(before.tests, (_, _, _) => tx.role == Role.specialist.number)
     kept_by_specialist = tx.keeps_rule("only a specialist changes the baseline", by_specialist)
@@ -248,6 +253,16 @@ fn is_revision(was: Test?, now: Test?) -> Bool {
   test.function == earlier.function
     and test.input == earlier.input
     and test.revision > earlier.revision
+}
+
+fn has_true_refinements(was: Test?, now: Test?) -> Bool {
+  test = now else return true
+  if test.refinements == 0 { return true }
+
+  earlier = was else return false
+  test.baseline_revision() == earlier.baseline_revision()
+    and test.accepted == earlier.accepted
+    and answers.refines(test.reference, earlier.reference)
 }
 
 fn is_new_limit(was: Limit?, now: Limit?, tx: Tx) -> Bool {

@@ -360,3 +360,34 @@ test "a group isn't approved if its function isn't its tests'" {
   expect before.has_stale_change(closer)
   expect not is_allowed(:specialist, state => approve(edit state), before)
 }
+
+fn set_reference(edit state: State, id: Str, reference: Answer) {
+  state.tests.put(id, state.test_of(id).with_reference(reference))
+}
+
+test "only a refinement is counted as one, and no count reaches back past a correction" {
+  var before = under_review()
+  for earlier in ["5", "5.1"] { set_reference(edit before, "a", earlier) }
+  expect before.test_of("a").refinements == 1
+
+  (reference, refinements) = (each("5.12", "5.20", "5.1"), each(0..4))
+  is_saved = is_allowed(
+    :specialist,
+    state => edit_test(edit state, "a", test => {
+      test.reference = reference
+      test.refinements = refinements
+    }),
+    before,
+  )
+
+  expect is_saved == (refinements == 0 or (reference, refinements) == ("5.12", 2))
+}
+
+test "neither a new test nor an approval counts as a refinement" {
+  new = Test { function: "f", input: "d", reference: "0.0", revision: 2, refinements: 1 }
+  expect not is_allowed(:specialist, state => state.tests.insert("d", new))
+  expect not is_allowed(:specialist, state => {
+    approve(edit state)
+    expect state.tests.update("a", test => test.refinements = 1)
+  })
+}

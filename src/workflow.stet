@@ -52,7 +52,7 @@ pub fn define_tests(edit state: State, tx: Tx, definitions: [Definition]) -> Def
       }
       some(test) if test.reference == reference => defined.unchanged += 1
       some(test) => {
-        state.tests.put(id, Test { ..test, reference, revision: test.revision + 1 })
+        state.tests.put(id, test.with_reference(reference))
         defined.updated += 1
       }
     }
