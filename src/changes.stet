@@ -88,12 +88,44 @@ pub fn Change.rank(self) -> (Int, Int) {
   if @move is some(move) { (move.digit, -move.lead) } else { (Int.max_value(), 0) }
 }
 
-// Whether the test's accepted answer or its reference has changed since the comparison. The
-// revision alone would show that. Comparing the function and the texts too means that the change's
-// kind is true of this test, however the change came to be saved.
-pub fn Change.is_stale(self, test: Test) -> Bool {
+// README's three ways for an answer to be worse than its group says, by another reference.
+pub spec fn Change.is_worse_by(self, reference: Answer, limit: Limit?) -> Bool {
+  drift = kinds.drift(@accepted, @answer, reference)
+  is_new_value = @accepted is not some(was) or number.value_of(was) != number.value_of(@answer)
+  is_better = if drift is some(amount) {
+    amount < 0
+  } else {
+    @answer == reference and number.value_of(reference) is none
+  }
+
+  (drift is some(amount) and amount > 0 and @kind is not :farther | :farther_over_limit)
+    or (is_new_value
+      and accuracy.is_over(limit, @answer, reference)
+      and @kind is not :over_limit | :farther_over_limit)
+    or (@kind is :closer | :expected_error and not is_better)
+}
+
+// Whether a newer reference shows the answer to be worse than its kind says. A refinement can do
+// that, as 1.4199 does to a move from 1.42 to 1.41, which was closer to 1.41.
+pub fn Change.is_belied_by(self, reference: Answer, limit: Limit?) -> Bool {
+  claim result == (reference != @reference and @is_worse_by(reference, limit))
+
+  if reference == @reference { return false }
+
+  was = @accepted.map(text => answers.read(text))
+  kind = kinds.classify(was, answers.read(@answer), answers.read(reference))
+  is_over = limit is some(set) and set.tolerance.is_exceeded_by(@answer, reference)
+  @kind.hides(if is_over { kinds.when_over_limit(kind) } else { kind })
+}
+
+// Whether the test's baseline has changed since the comparison, or a refinement belies the change's
+// kind under `limit`, which is its group's. The revisions alone would show a new baseline.
+// Comparing the function and the texts too means that the kind hides nothing about this test,
+// however the change came to be saved.
+pub fn Change.is_stale(self, test: Test, limit: Limit?) -> Bool {
   test.function != @function
-    or test.revision != @revision
+    or not test.baseline_revision() <= @revision <= test.revision
     or test.accepted?.answer != @accepted
-    or test.reference != @reference
+    or (test.revision == @revision and test.reference != @reference)
+    or @is_belied_by(test.reference, limit)
 }

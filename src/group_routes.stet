@@ -228,7 +228,8 @@ fn change_view(state: State, key: GroupKey, group: Group, id: Str, change: Chang
     was_off_by: distance(change.accepted, change.reference),
     is_off_by: distance(change.answer, change.reference),
     ulps_off: group.limit?.tolerance.ulps_off(change.answer, change.reference),
-    stale: group.decision is none and (state.has_newer_limit(key, group) or change.is_stale(test)),
+    stale: group.decision is none
+      and (state.has_newer_limit(key, group) or change.is_stale(test, group.limit)),
   }
 }
 

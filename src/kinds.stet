@@ -146,3 +146,12 @@ pub fn when_over_limit(kind: Kind) -> Kind {
 
 // Whether approving a group of this kind waives its function's limit.
 pub fn Kind.needs_waiver(self) -> Bool { self is :farther_over_limit | :over_limit }
+
+fn Kind.is_farther(self) -> Bool { self is :farther_over_limit | :farther }
+
+// Whether signing a group of this kind would pass an answer of kind `actual` as better than it is.
+pub fn Kind.hides(self, actual: Kind) -> Bool {
+  (actual.is_farther() and not @is_farther())
+    or (actual.needs_waiver() and not @needs_waiver())
+    or (@trend == :improvement and actual.trend != :improvement)
+}

@@ -66,16 +66,16 @@ pub fn State.changes_in(self, group: GroupKey) -> List<(ChangeKey, Change)> {
   @changes.all_by(it => it.ranked).under(group).to_list()
 }
 
-pub fn State.has_stale_change(self, group: GroupKey) -> Bool {
+pub fn State.has_stale_change(self, group: GroupKey, limit: Limit?) -> Bool {
   claim if not result {
     every id: Text {
       if @changes.row((group.0, id)) is some(change) and runs.group_of(group.0, change) == group {
-        @tests.row(id) is some(test) and not change.is_stale(test)
+        @tests.row(id) is some(test) and not change.is_stale(test, limit)
       }
     }
   }
 
-  @changes_in(group).any((((_, id), change)) => change.is_stale(@test_of(id)))
+  @changes_in(group).any((((_, id), change)) => change.is_stale(@test_of(id), limit))
 }
 
 // Whether the function's limit has been set or changed since the group was judged. A limit that has
@@ -85,7 +85,9 @@ pub fn State.has_newer_limit(self, key: GroupKey, group: Group) -> Bool {
 }
 
 pub fn State.status_of(self, key: GroupKey, group: Group) -> Status {
-  group.status(group.decision is none and (@has_newer_limit(key, group) or @has_stale_change(key)))
+  is_stale =
+    group.decision is none and (@has_newer_limit(key, group) or @has_stale_change(key, group.limit))
+  group.status(is_stale)
 }
 
 pub fn State.largest_change(self, group: GroupKey) -> Change {
@@ -211,6 +213,16 @@ pub State is saved_state.Stored {
     )
     proved require kept_whole
 
+    no_worse = after.groups.all_changes(before.groups, (key, _, now) => {
+      now?.is_approved() != true or after.changes_in(key).all((((_, id), change)) => {
+        tests.get(id) is some(test) and not change.is_belied_by(test.reference, now?.limit)
+      })
+    })
+
+    kept_no_worse =
+      tx.keeps_rule("no refined reference shows a signed answer worse than its kind", no_worse)
+    proved require kept_no_worse
+
     same_limit = after.groups.all_changes(before.groups, ((_, function, _), _, now) => {
       now?.is_approved() != true
         or (now?.limit == before.limits.get(function) and now?.limit == limits.get(function))
@@ -285,12 +297,12 @@ fn was_compared_with(change: Change, test: Test) -> Bool {
   change.function == test.function and (change.revision < test.revision or is_basis(test, change))
 }
 
-// Whether the test is just as the change says that it was.
+// Whether the test is just as the change says that it was, but for any refinements since.
 fn is_basis(test: Test, change: Change) -> Bool {
   test.function == change.function
-    and test.revision == change.revision
+    and test.baseline_revision() <= change.revision <= test.revision
     and test.accepted?.answer == change.accepted
-    and test.reference == change.reference
+    and (test.reference == change.reference or change.revision < test.revision)
 }
 
 fn is_new_explanation(was: Explanation?, now: Explanation?, tx: Tx) -> Bool {

@@ -71,7 +71,7 @@ fn approve(
   })
 
   for (id, answer) in answers {
-    edit_test(edit state, id, test => test.accepted = Accepted { answer, run: "run" })
+    state.tests.put(id, state.test_of(id).accepting(answer, "run"))
   }
 }
 
@@ -139,7 +139,7 @@ test "a group isn't approved if its texts aren't its tests', even at the same re
     }
   })
 
-  expect before.has_stale_change(closer)
+  expect before.has_stale_change(closer, none)
   expect not is_allowed(:specialist, state => approve(edit state), before)
 }
 
@@ -357,7 +357,7 @@ test "a limit is waived only with a comment" {
 test "a group isn't approved if its function isn't its tests'" {
   var before = under_review()
   expect before.tests.update("b", test => test.function = "g")
-  expect before.has_stale_change(closer)
+  expect before.has_stale_change(closer, none)
   expect not is_allowed(:specialist, state => approve(edit state), before)
 }
 
@@ -390,4 +390,20 @@ test "neither a new test nor an approval counts as a refinement" {
     approve(edit state)
     expect state.tests.update("a", test => test.refinements = 1)
   })
+}
+
+test "a group is approved after refinements, unless they belie it or follow a correction" {
+  (references, is_fair) = each(
+    (["0.9", "0.99", "0.999"], true),
+    (["0.9", "0.99", "1"], false),
+    (["1.0", "0", "0.0"], false),
+  )
+  var before = under_review()
+  for reference in references { set_reference(edit before, "b", reference) }
+  expect is_allowed(:specialist, state => approve(edit state), before) == is_fair
+
+  // No refinement of 0 gets this far, but the rule doesn't rely on that.
+  far = each("1.5", "1.6")
+  expect before.tests.update("b", test => test.reference = far)
+  expect not is_allowed(:specialist, state => approve(edit state), before)
 }

@@ -107,15 +107,17 @@ pub fn explain(edit state: State, tx: Tx, key: GroupKey, text: Prose) {
   state.groups.put(key, group)
 }
 
-// Each of the group's tests is just as it was when the run was compared.
-spec fn has_same_baseline(state: State, key: GroupKey) -> Bool {
+// Each of the group's tests is just as it was when the run was compared, or has only had
+// refinements, which don't show its answer to be worse than the group says.
+spec fn has_same_baseline(state: State, key: GroupKey, limit: Limit?) -> Bool {
   every id: Text {
     if state.changes.row((key.0, id)) is some(change) and runs.group_of(key.0, change) == key {
       state.tests.row(id) is some(test)
         and test.function == change.function
-        and test.revision == change.revision
+        and 0 <= test.revision - change.revision <= test.refinements
         and test.accepted?.answer == change.accepted
-        and test.reference == change.reference
+        and (test.reference == change.reference
+          or (test.revision > change.revision and not change.is_worse_by(test.reference, limit)))
     }
   }
 }
@@ -129,7 +131,7 @@ pub fn approve(edit state: State, tx: Tx, key: GroupKey, approval: Approval) {
       and group.decision is none
       and group.explanation?.version == approval.explanation_version
       and group.limit == (old state).limits.row(key.1)
-      and has_same_baseline(old state, key)
+      and has_same_baseline(old state, key, group.limit)
       and (approval.comment is not none
         or (key.2 != "over_limit" and key.2 != "farther_over_limit")))
 
@@ -155,7 +157,7 @@ pub fn approve(edit state: State, tx: Tx, key: GroupKey, approval: Approval) {
   group.approve(approval, runs.stamp(tx))
   state.groups.put(key, group)
 
-  if state.has_newer_limit(key, group) or state.has_stale_change(key) {
+  if state.has_newer_limit(key, group) or state.has_stale_change(key, group.limit) {
     fail error.conflict(
       "the baseline or the limit has changed since this run, so upload it again",
       code: "baseline_changed",
