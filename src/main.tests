@@ -1253,6 +1253,64 @@ test "a group that one refinement made stale carries on if the next puts that ri
   })
 }
 
+test "a refinement that's sent during an approval is kept, and stops it only if it belies it"
+    with scenarios {
+  with_team(team => {
+    add_short_test(team, "f-1", "1.42")
+    group = upload_one(team, "f-1", "1.41")
+    expect explain(team.developer, group).status() == 200
+
+    (refined, belies) = each(("1.414", false), ("1.419", true))
+    replies = simulate(only: [], () => tasks.map_index(2, i => {
+      if i == 0 {
+        approve(team.specialist, group)
+      } else {
+        define(team.specialist, [("f-1", refined)])
+      }
+    }))
+
+    shown = team.rig.get("/tests/f-1")
+    expect replies[1].int_at("updated") == 1 and shown.text_at("reference") == refined
+    if replies[0].status() == 200 {
+      expect shown.text_at("accepted") == "1.41"
+    } else {
+      expect belies and is_refused(replies[0], 409, "baseline_changed")
+      expect shown.text_at("accepted") == "1.42"
+    }
+  })
+}
+
+test "a run that's uploaded during a refinement can be signed" with scenarios {
+  with_team(team => {
+    add_short_test(team, "f-1", "1.42")
+    replies = simulate(only: [], () => tasks.map_index(2, i => {
+      if i == 0 {
+        send_run(team.rig, [("f-1", "1.41")])
+      } else {
+        define(team.specialist, [("f-1", "1.414")])
+      }
+    }))
+
+    expect replies[1].int_at("updated") == 1
+    expect explain_and_approve(team, "/runs/{replies[0].text_at("id")}/groups/f/closer").status()
+      == 200
+  })
+}
+
+test "whatever fails, a refinement is never saved as a correction" with scenarios {
+  with_team(team => {
+    add_short_test(team, "f-1", "1.42")
+    group = upload_one(team, "f-1", "1.41")
+    reply = simulate(() => define(team.specialist, [("f-1", "1.414")]))
+    power_loss()
+    start([])
+
+    expect team.rig.get("/tests/f-1").text_at("reference") == "1.414"
+      or reply.end is not :status(200)
+    expect explain_and_approve(team, group).status() == 200
+  })
+}
+
 // Everyone shares the data, so this only says which routes each role is refused. It sends each
 // route a request that works, for the next two tests to start from.
 fn set_up_people(name: Str) -> Customer {

@@ -72,6 +72,26 @@ def kind_under(limit, accepted, answer, reference):
     return kind
 
 
+def last_place(text):
+    return Decimal(text).as_tuple().exponent
+
+
+def refines(now, was):
+    if gap(was, now) is None:
+        return False
+    return last_place(now) < last_place(was) and gap(was, now) < Fraction(10) ** last_place(was)
+
+
+def would_harm(kind, test, answer):
+    """Whether signing this answer as this kind would break a promise, by today's reference."""
+    was, now = gap(accepted[test], references[test]), gap(answer, references[test])
+    if was is not None and now is not None:
+        if now > was and not kind.startswith("farther") or now == was and kind == "closer":
+            return True
+    is_waived = kind.endswith("over_limit") or gap(accepted[test], answer) == 0
+    return not is_waived and is_over(limits.get(function_of(test)), answer, references[test])
+
+
 def function_of(test):
     return test.split("-")[0]
 
@@ -99,7 +119,17 @@ def random_answer(units, exponent):
 def random_reference(units, exponent):
     if rng.random() < 0.1:
         return rng.choice(ERRORS)
+    if rng.random() < 0.3:  # It's so short that refining it may change an answer's kind.
+        return f"{units}e{exponent}"
     return spell(units * 10**40 + rng.choice([0, 0, 1, -1, rng.randrange(10**40)]), exponent - 40)
+
+
+def longer_reference(reference):
+    """Has more places, and may be just too far away to be a refinement."""
+    more = rng.randint(1, 3)
+    place, step = last_place(reference) - more, 10**more
+    off_by = rng.choice([0, 1, step - 1, step, rng.randrange(step)]) * rng.choice([1, -1])
+    return f"{value(reference) / Fraction(10) ** place + off_by}e{place}"
 
 
 def check_changes(listed, answers):
@@ -152,16 +182,29 @@ def upload_run():
         listed = service.get_all(f"{group}/changes", "changes")
         assert sorted(change["test"] for change in listed) == sorted(members)
         check_changes(listed, members)
-        yield group, members, {edited: edits[edited] for edited in [function, *members]}
+        edits_then = {edited: edits[edited] for edited in [function, *members]}
+        yield group, members, edits_then, {test: references[test] for test in members}
 
 
-def sign(group, answers, edits_then):
-    if any(edits[edited] != count for edited, count in edits_then.items()):
-        seen["refused"] += 1
+def sign(group, answers, edits_then, references_then):
+    listed = service.get_all(f"{group}/changes", "changes")
+    assert {change["test"]: change["reference"] for change in listed} == references_then
+
+    edited = {name for name, count in edits_then.items() if edits[name] != count}
+    stale = {
+        test
+        for test, answer in answers.items()
+        if edited & {test, function_of(test)} or would_harm(group.split("/")[-1], test, answer)
+    }
+    assert {change["test"] for change in listed if change["stale"]} == stale
+
+    if stale:
+        seen["refused" if edited else "belied"] += 1
         assert service.get(group)["status"] == "stale"
         assert service.explain_and_approve(group, status=409)["error"] == "baseline_changed"
     else:
-        seen["approved"] += 1
+        is_refined = any(references[test] != then for test, then in references_then.items())
+        seen["approved once refined" if is_refined else "approved"] += 1
         if group.endswith("over_limit"):
             assert service.explain_and_approve(group, status=422)["error"] == "comment_required"
             service.explain_and_approve(group, comment="It's a known flaw.")
@@ -171,11 +214,12 @@ def sign(group, answers, edits_then):
         edits.update(answers.keys())
 
 
-def set_references(tests):
+def set_references(tests, lengthens=False):
     definitions = []
     for test in tests:
-        reference = random_reference(*centers[test])
-        edits[test] += references.get(test) != reference
+        was = references.get(test)
+        reference = longer_reference(was) if lengthens and was not in ERRORS else random_reference(*centers[test])
+        edits[test] += was != reference and not refines(reference, was)
         references[test] = reference
         definitions.append({"id": test, "function": function_of(test), "input": test, "reference": reference})
     service.define(definitions)
@@ -231,6 +275,8 @@ with Service() as service:
     for _ in range(30):
         waiting += upload_run()
         rng.shuffle(waiting)
+        for _ in range(rng.randint(0, 2)):
+            set_references(rng.sample(list(centers), 40), lengthens=True)
         for _ in range(len(waiting) * 3 // 4):
             sign(*waiting.pop())
         set_references(rng.sample(list(centers), 6))
@@ -245,5 +291,5 @@ with Service() as service:
     listed = service.get_all("/functions", "functions")
     assert listed == [{"function": name, "limit": limits.get(name)} for name in sorted(FUNCTIONS)]
 
-assert len(seen) == 16, f"some kind or outcome never came up: {seen}"
+assert len(seen) == 18, f"some kind or outcome never came up: {seen}"
 print(dict(seen))

@@ -44,3 +44,18 @@ with Service(has_members=True, DATA="before_limits/data") as service:
             assert (group["status"], status, reply["error"]) == ("stale", 409, "baseline_changed")
         else:
             assert (group["status"], status, reply["status"]) == ("explained", 200, "approved")
+
+# This is from before refinements. Both tests' groups were explained against 1.41, and then the first
+# one's reference became 1.414.
+ZipFile(Path(__file__).parent / "support/before_refinements_data.zip").extractall("before_refinements")
+
+with Service(has_members=True, DATA="before_refinements/data") as service:
+    run = f"/runs/{service.get('/runs')['runs'][0]['id']}"
+    first, second = groups = [f"{run}/groups/{name}/first_answer" for name in ["first", "second"]]
+    assert [service.get(group)["status"] for group in groups] == ["stale", "explained"]
+
+    refined = [{"id": name, "function": name, "input": "2", "reference": "1.4142"} for name in ["first", "second"]]
+    assert service.define(refined)["updated"] == 2
+    approval = {"explanation_version": 1}
+    assert service.call("specialist", "POST", f"{first}/approve", approval, 409)["error"] == "baseline_changed"
+    assert service.call("specialist", "POST", f"{second}/approve", approval)["status"] == "approved"
