@@ -86,10 +86,11 @@ pub fn Tolerance.is_exceeded_by(self, answer: Answer, reference: Answer) -> Bool
   claim if number.value_of(answer) == number.value_of(reference) { not result }
 
   (:number(now), :number(exact)) = (answers.read(answer), answers.read(reference)) else return false
-  distance = now.distance(exact)
-  if @unit(exact) is some(unit) and not distance.exceeds(read(@ulps), unit) { return false }
+  if @unit(exact) is some(unit) and now.compare_distance(exact, read(@ulps), unit) <= 0 {
+    return false
+  }
 
-  distance.compare(read(@absolute)) > 0
+  now.compare_distance(exact, read(@absolute)) > 0
 }
 
 pub fn Tolerance.ulps_off(self, answer: Answer, reference: Answer) -> Text? {

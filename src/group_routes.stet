@@ -17,13 +17,13 @@ import ./state { database, State }
 import ./workflow
 
 pub fn add_routes(edit router: http.Router<Text>) {
-  router.read("GET /runs/:run/groups/:function/:kind", show_group)
   router.read("GET /runs/:run/groups/:function/:kind/changes", list_changes)
-  router.write("PUT /runs/:run/groups/:function/:kind/explanation", explain)
   router.write("POST /runs/:run/groups/:function/:kind/reject", reject)
 
-  // A group may be as large as a batch.
+  // A group may be as large as a batch, and after a refinement its status takes arithmetic.
   router.with(batches.work_options, group => {
+    group.read("GET /runs/:run/groups/:function/:kind", show_group)
+    group.write("PUT /runs/:run/groups/:function/:kind/explanation", explain)
     group.write("POST /runs/:run/groups/:function/:kind/approve", approve)
   })
 }

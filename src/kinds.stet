@@ -126,7 +126,7 @@ fn classify_number(accepted: Reading?, now: Number, reference: Reading) -> Kind 
   match accepted {
     none => :first_answer
     some(:error(_)) => :no_longer_error
-    some(:number(was)) => match now.distance(exact).compare(was.distance(exact)) {
+    some(:number(was)) => match now.compare_nearness(was, exact) {
       -1 => :closer
       0 => :equally_far
       else => :farther

@@ -1,5 +1,6 @@
 // Decimal numbers with exact differences. Nothing here rounds.
 import big { Integer, Nat }
+import ./sums { Term }
 
 part notation
 
@@ -47,23 +48,28 @@ pub fn parse(text: Str) -> Number? {
   }
 }
 
-fn with_zeros(whole: Integer, zeros: Size) -> Integer { whole.mul(Integer.from_int(10).pow(zeros)) }
-
 // The number as a count of units of 10^unit.
 fn Number.in_units(self, unit: Exponent) -> Integer {
   require unit <= @exponent
   claim result.value() * big.power(10, unit - finest) == @value()
 
   proof big.exponents_add(10, @exponent - unit, unit - finest)
-  with_zeros(@coefficient, @exponent - unit)
+  sums.with_zeros(@coefficient, @exponent - unit)
+}
+
+// The number's value, times factor × 10^zeros.
+fn Number.term(self, factor: Int, zeros: Size = 0) -> Term {
+  claim result.value() == factor * @value() * big.power(10, zeros)
+
+  proof big.exponents_add(10, @exponent - finest, zeros)
+  Term { coefficient: @coefficient.mul_int(factor), zeros: @exponent - finest + zeros }
 }
 
 // Returns -1, 0 or 1, as this number is less than, equal to or greater than `other`.
 pub fn Number.compare(self, other: Number) -> Int {
   claim result == (@value() - other.value()).sign()
 
-  unit = min(@exponent, other.exponent)
-  @in_units(unit).compare(other.in_units(unit))
+  sums.sign_of(@term(1), other.term(-1), other.term(0))
 }
 
 pub fn Number.is_negative(self) -> Bool {
@@ -72,37 +78,23 @@ pub fn Number.is_negative(self) -> Bool {
   @coefficient.sign() < 0
 }
 
-// Whether this number is more than count × 10^unit, which may be outside a Number's range.
-pub fn Number.exceeds(self, count: Number, unit: Int) -> Bool {
-  claim result == is_more_than(@value(), count.value(), unit)
+// Compares the distance from `other` with count × 10^unit, which may be outside a Number's range.
+pub fn Number.compare_distance(self, other: Number, count: Number, unit: Int = 0) -> Int {
+  spec gap = (@value() - other.value()).abs()
+  claim (result > 0) == is_more_than(gap, count.value(), unit)
+  claim if unit == 0 { result == (gap - count.value()).sign() }
 
-  spec (left, right) = (@exponent - finest, count.exponent - finest)
-  proof big.exponents_add(10, left, max(-unit, 0))
-  proof big.exponents_add(10, right, max(unit, 0))
-  proof shared_zeros_cancel(
-    @coefficient.value(),
-    left + max(-unit, 0),
-    count.coefficient.value(),
-    right + max(unit, 0),
-  )
-
-  zeros = count.exponent + unit - @exponent
-  if zeros < 0 {
-    with_zeros(@coefficient, -zeros).compare(count.coefficient) > 0
-  } else {
-    @coefficient.compare(with_zeros(count.coefficient, zeros)) > 0
-  }
+  (side, left, right) = (@compare(other), max(-unit, 0), max(unit, 0))
+  sums.sign_of(@term(side, left), other.term(-side, left), count.term(-1, right))
 }
 
-proof fn shared_zeros_cancel(a: Int, a_zeros: Int, b: Int, b_zeros: Int) {
-  require a_zeros >= 0, b_zeros >= 0
+// Returns -1, 0 or 1, as this number is nearer to `target` than `other` is, as near, or farther.
+pub fn Number.compare_nearness(self, other: Number, target: Number) -> Int {
+  claim result
+    == ((@value() - target.value()).abs() - (other.value() - target.value()).abs()).sign()
 
-  claim (a * big.power(10, a_zeros) > b * big.power(10, b_zeros))
-    == if b_zeros < a_zeros {
-      a * big.power(10, a_zeros - b_zeros) > b
-    } else {
-      a > b * big.power(10, b_zeros - a_zeros)
-    }
+  // The larger of the two is the farther if their midpoint is above the target.
+  @compare(other) * sums.sign_of(@term(1), other.term(1), target.term(-2))
 }
 
 // The absolute difference.
@@ -121,7 +113,7 @@ pub fn Number.refines(self, other: Number) -> Bool {
       and (@value() - other.value()).abs() < big.power(10, other.exponent - finest))
 
   one_in_last_place = Number { coefficient: Integer.from_int(1), exponent: other.exponent }
-  @exponent < other.exponent and @distance(other).compare(one_in_last_place) < 0
+  @exponent < other.exponent and @compare_distance(other, one_in_last_place) < 0
 }
 
 // The first significant digit is worth ten to this power. Zero has none.

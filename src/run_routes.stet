@@ -18,9 +18,11 @@ import ./workflow
 
 pub fn add_routes(edit router: http.Router<Text>) {
   router.read("GET /runs", list_runs)
-  router.read("GET /runs/:run", show_run)
   router.with(batches.upload_options, group => group.write("POST /runs", upload_run))
-  router.with(batches.work_options, group => group.write("DELETE /runs/:run", delete_run))
+  router.with(batches.work_options, group => {
+    group.read("GET /runs/:run", show_run)
+    group.write("DELETE /runs/:run", delete_run)
+  })
 }
 
 data RunView is Json {
