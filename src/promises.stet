@@ -113,3 +113,18 @@ pub spec fn only_a_waiver_passes_a_limit(before: State, after: State) -> Bool {
     }
   }
 }
+
+// A change that was compared before its test's `baseline_revision` is stale. So it stays stale if
+// that never goes back, and it goes stale if that moves past every revision so far.
+pub spec fn only_refinements_keep_a_baseline(before: State, after: State) -> Bool {
+  every id: Text {
+    if before.tests.row(id) is some(was) {
+      after.tests.row(id) is some(now)
+        and now.revision - now.refinements >= was.revision - was.refinements
+        and (now.revision - now.refinements > was.revision
+          or (now.accepted == was.accepted
+            and (now.reference == was.reference
+              or number.is_refinement(now.reference, was.reference))))
+    }
+  }
+}

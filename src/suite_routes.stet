@@ -78,13 +78,19 @@ fn define_tests(
   )
 }
 
-// A batch that adds no test is part of reviewing, so it's still saved once the others have stopped.
 fn save_tests(caller: SignedIn<Text>, request: Request, new: NewTests) -> Response {
   claim before workflow.define_tests(_, _, definitions) {
     definitions == new.tests and definitions.all_distinct(sent => sent.id)
   }
 
   batches.check_distinct("tests", new.tests.map(test => test.id))
+  save_distinct_tests(caller, request, new)
+}
+
+// A batch that adds no test is part of reviewing, so it's still saved once the others have stopped.
+fn save_distinct_tests(caller: SignedIn<Text>, request: Request, new: NewTests) -> Response {
+  proved require new.tests.all_distinct(sent => sent.id)
+
   fits = room.fits(new.tests.size)
   database.write(request, caller, (state, tx) => {
     defined = workflow.define_tests(edit state, tx, new.tests)

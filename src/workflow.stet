@@ -7,6 +7,7 @@ import ./access { Role }
 import ./accuracy { Limit, Tolerance }
 import ./answers { Answer }
 import ./kinds { Kind }
+import ./number
 import ./promises
 import ./review { Approval, Prose }
 import ./runs { GroupKey }
@@ -21,14 +22,38 @@ spec fn is_defined(state: State, sent: Definition) -> Bool {
     and (test.function, test.input, test.reference) == (sent.function, sent.input, sent.reference)
 }
 
+// A test that's given a new reference has the next revision, and keeps its baseline just if that's
+// a refinement.
+spec fn is_revised(was: Test, now: Test) -> Bool {
+  if now.reference == was.reference { return now == was }
+
+  is_refined = number.is_refinement(now.reference, was.reference)
+  now.revision == was.revision + 1
+    and now.refinements == if is_refined { was.refinements + 1 } else { 0 }
+}
+
 // Adds the tests that are new, and replaces the references of the others.
 pub fn define_tests(edit state: State, tx: Tx, definitions: [Definition]) -> Defined {
+  proved require definitions.all_distinct(sent => sent.id)
+
+  // It alters no accepted answer, explanation or signature.
+  claim identical(state, State { ..old state, tests: state.tests })
   claim every id: Text {
     state.tests.row(id)?.accepted == (old state).tests.row(id)?.accepted
   }
 
+  claim every id: Text {
+    if state.tests.row(id) is some(now) {
+      if (old state).tests.row(id) is some(was) {
+        is_revised(was, now)
+      } else {
+        now.refinements == 0
+      }
+    }
+  }
+
   // Each test gets the reference that was sent, and no other test is touched.
-  claim if succeeds and definitions.all_distinct(sent => sent.id) {
+  claim if succeeds {
     every sent in definitions { is_defined(state, sent) }
   }
 
