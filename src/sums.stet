@@ -72,7 +72,6 @@ proof fn three_bits_fit_a_digit(bits: Int, digits: Int) {
   claim 2 * big.power(2, bits) <= big.power(10, digits)
 
   if digits > 1 { three_bits_fit_a_digit(bits - 3, digits - 1) }
-  prove big.power(2, bits) <= 8 * big.power(2, bits - 3) by { unfold big.power(2, bits) 4 }
 }
 
 proof fn wide_gaps_close(a: Int, upper: Int, b: Int, lower: Int, c: Int, wide: Int) {
