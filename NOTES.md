@@ -4,11 +4,12 @@
 - **May a refinement make a group stale?** The ticket says that groups carry on, but the new digits
   can show that an answer is worse than its group says. From `1.42` to `1.41` is `closer` to `1.41`,
   and farther from `1.4199`. Signing that would break rules 2 and 7, and a like case breaks rule 13.
-  So those rules win, and the group is `stale` if, by the newest reference, one of its answers is:
-  - farther, and the group isn't `farther` or `farther_over_limit`;
-  - a new value that's over the limit, and the group isn't `over_limit` or `farther_over_limit`; or
-  - only equally far, and the group is `closer`. No numbered rule needs this one, but README.md
-    promises that a signed improvement is strictly closer.
+  So those rules win, and such a group is `stale` (README.md, "Lengthening a reference"). Two more
+  cases are stale though no numbered rule needs it, and the owner may want to let them through:
+  - An `equally_far` or `over_limit` answer that's now farther, since a regression is accepted only
+    by signing its own group.
+  - A `closer` answer that's now only equally far, since README.md promises that a signed
+    improvement is strictly closer.
 
 ## Rules that must always hold
 1. Differences are exact. No digit is rounded away, however small it is beside the others.
@@ -47,7 +48,7 @@
   - A run with a decision is kept for good. Nothing expires, and no rig has a quota.
   - A batch is limited to 32 MiB, even if its JSON's escapes put a full one over that.
 - A test's baseline has changed once it has a newly accepted answer or a corrected reference, even
-  if it later changed back. The cure for a stale group is to upload the run again.
+  if it later changed back.
 - A group that's stale only by what a refinement shows carries on if a further one puts that right.
 - An answer that a refinement shows to be better than its group says is signed with that group, and
   a waiver still needs its comment.

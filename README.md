@@ -74,6 +74,26 @@ regression as an improvement: against the reference `0.333` for 1/3, going from 
 `0.333` is `closer`. Give references well more digits than the calculator shows, such as twice as
 many.
 
+## Lengthening a reference
+
+A new reference *refines* the one that it replaces if both are numbers, its last written digit is in
+a smaller place, and the two differ by less than 1 in the old one's last place. Trailing zeros and
+the exponent count: that place is 0.01 for `1.50` and for `141e-2`. Any other new text is a
+*correction*, which makes the test's undecided groups `stale` for good.
+
+- Either is sent by `POST /tests`, is counted as `updated`, and raises the test's `revision`.
+  `GET /tests`, the `over_limit` lists and later runs use the new reference.
+- Refinements don't change the baseline. Undecided groups keep their explanations, and can be signed
+  with no new upload. Their changes still show the reference and distances that they were compared
+  with.
+- **But a group is `stale` while the new digits show an answer to be worse than the group says.** From
+  `1.42` to `1.41` is `closer` to `1.41`, but farther from `1.4199`. The changes at fault show
+  `stale`, approval gets 409 with `baseline_changed`, and the cure is to upload the run again. That
+  happens if, by the newest reference, an answer is:
+  - no longer strictly closer, in a `closer` group;
+  - farther, in a group other than `farther` and `farther_over_limit`; or
+  - a new value that's over the limit, in a group other than `over_limit` and `farther_over_limit`.
+
 ## Accuracy limits
 
 A specialist can hold a function to a limit, such as `{"digits": 10, "ulps": "1", "absolute": "1e-15"}`.
@@ -104,7 +124,7 @@ Log in for a token, and send it as `Authorization: Bearer TOKEN`. Each member ha
 
 | Route | Who | Body, or what it shows |
 |-|-|-|
-| `POST /tests` | specialist | `{tests: [{id, function, input, reference}]}` adds tests or corrects references |
+| `POST /tests` | specialist | `{tests: [{id, function, input, reference}]}` adds tests, or refines or corrects references |
 | `GET /tests`, `GET /tests/:id` | members | the references and the baseline |
 | `GET /functions` | members | each `function` that has tests, by name, and its `limit` or null |
 | `PUT /functions/:function/limit` | specialist | `{digits, ulps, absolute}` |
@@ -156,7 +176,7 @@ in a run of thousands of functions.
 An explanation, a comment or a test's first accepted answer takes a little more than its text. So at
 512 MB there's room for some 14,000 explanations of the longest kind, or far more of a usual length.
 As that room is used, these stop in turn:
-1. Correcting references, after about 30 MB.
+1. Refining or correcting references, after about 30 MB.
 2. Approving or deleting very large groups and runs. At 512 MB, those with the longest answers may
    be refused after 40 MB, and a full run as above can be deleted until about 110 MB.
 3. All other reviews, with 507. Nothing that was saved is lost.
@@ -180,12 +200,16 @@ Proved about numbers and kinds, starting from the text:
   printed with every digit.
 - Each change gets the one kind that the table above gives it, errors and limits included. So with no
   limit, it never gets one of the two kinds for being over.
+- A new reference is taken for a refinement just if it meets the rule above.
 
 Proved for every route, and checked again on every save:
 - An accepted answer changes only as a specialist approves an explained group, and it becomes the
   answer that the group holds.
-- A group is approved whole, and only if each of its tests still has the revision, the accepted
-  answer and the reference that its change shows, and its function still has the group's limit.
+- A group is approved whole, and only if each of its tests still has the accepted answer that its
+  change shows, and has had nothing but refinements since. None of those may leave an answer worse
+  than the group says, and its function has to have the group's limit still.
+- A correction or a newly accepted answer begins a new baseline, and no refinement brings back an
+  earlier one.
 - A group of either kind for being over a limit is approved only with a comment.
 - Only a developer explains, only a specialist decides or sets a reference or a limit, only a rig or
   a developer uploads, and only an admin deletes a run.
@@ -196,10 +220,10 @@ Proved for every route, and checked again on every save:
 Proved for every route, for data that began empty (src/promises.stet). Nothing checks these as the
 server runs, so they don't cover rows that were put there some other way:
 - When only improvements are signed, each answer that enters the baseline is strictly closer to its
-  test's reference than the one that it replaces, or is the reference's own error.
+  test's newest reference than the one that it replaces, or is the reference's own error.
 - A number that's farther from its reference than the accepted one enters the baseline only as a
-  group that's named `farther` or `farther_over_limit` is signed. Correcting a reference can still
-  move it away.
+  group that's named `farther` or `farther_over_limit` is signed. A new reference can still move an
+  accepted answer away.
 - A new value that's over its function's limit, as that stands at the signing, enters the baseline
   only as `over_limit` or `farther_over_limit` is signed with a comment. A new limit or reference can
   still put an accepted answer over.
@@ -214,6 +238,8 @@ Proved of one route each, so a new route would need claims of its own:
   already has them. It changes nothing else, and refuses only the wrong role or a function that
   isn't found. Finding the function is only tested.
 - A batch of tests that's saved gives each test the reference that was sent, and touches no others.
+  A test with a new reference gets the next revision, and keeps its baseline just if that's a
+  refinement. No accepted answer, explanation or signature is altered.
 - An approval signs only the group in its path, and only if its explanation is at the version that
   was named. The signing step doesn't refuse it if the caller is a specialist, the version is right,
   the group is undecided and not stale, and a waiver has its comment.
@@ -242,6 +268,7 @@ or reaches a limit, and they stop at the record that a reply is made from. These
 - That every function is listed, and that an `over_limit` list goes through all of its function's
   tests, with today's limit. The judging of each one is proved.
 - Which refusal a request gets, when it has several faults.
+- That data from earlier versions opens, with each group's status as it was.
 - The values of the limits on sizes, and that requests as large as they allow go through.
 - That a route which writes reaches its proved step and reports the outcome, and so that a fair
   request of any kind goes through.
@@ -251,6 +278,7 @@ or reaches a limit, and they stop at the record that a reply is made from. These
 - Requests at the same time, crashes and disk faults.
 
 A full batch takes about half a second to upload or approve. If every difference in it has the
-20,000 digits that the limits allow, the upload takes 10 to 16 s, or up to 25 s if the function has
-an accuracy limit. A page of `over_limit` may have to judge all of a function's tests, which takes
-about 5 s for 20,000 such differences.
+20,000 digits that the limits allow, the upload takes 7 to 20 s. Once a full group's references have
+been refined, its answers are judged again whenever its status is shown, which takes 0.1 to 0.3 s,
+and approving it takes up to 1.3 s. A page of `over_limit` may have to judge all of a function's
+tests, which takes about 0.2 s for 20,000.
