@@ -200,14 +200,16 @@ Proved about numbers and kinds, starting from the text:
   printed with every digit.
 - Each change gets the one kind that the table above gives it, errors and limits included. So with no
   limit, it never gets one of the two kinds for being over.
-- A new reference is taken for a refinement just if it meets the rule above.
+- A new reference counts as a refinement if it meets the rule above, and never otherwise.
 
 Proved for every route, and checked again on every save:
 - An accepted answer changes only as a specialist approves an explained group, and it becomes the
   answer that the group holds.
-- A group is approved whole, and only if each of its tests still has the accepted answer that its
-  change shows, and has had nothing but refinements since. None of those may leave an answer worse
-  than the group says, and its function has to have the group's limit still.
+- A group is approved whole, and only if its function's limit and its tests' accepted answers haven't
+  changed since the run was compared, and none of its references has been corrected.
+- A group isn't approved while a refined reference shows one of its answers to be worse, in one of
+  the three ways under "Lengthening a reference". Only the newest reference counts. A refinement can
+  still leave a signed answer much farther off than its change shows, even in a waiver.
 - A correction or a newly accepted answer begins a new baseline, and no refinement brings back an
   earlier one.
 - A group of either kind for being over a limit is approved only with a comment.
@@ -217,8 +219,8 @@ Proved for every route, and checked again on every save:
 - A run, its changes and its groups' limits are never altered, and a decided group is never altered
   or deleted.
 
-Proved for every route, for data that began empty (src/promises.stet). Nothing checks these as the
-server runs, so they don't cover rows that were put there some other way:
+Proved for every route, if this version of the program saved all of the data (src/promises.stet).
+Nothing checks these as the server runs, so they take data from an earlier version on trust:
 - When only improvements are signed, each answer that enters the baseline is strictly closer to its
   test's newest reference than the one that it replaces, or is the reference's own error.
 - A number that's farther from its reference than the accepted one enters the baseline only as a
@@ -229,24 +231,25 @@ server runs, so they don't cover rows that were put there some other way:
   still put an accepted answer over.
 - A group's `size` and a run's `changed` are the numbers of changes that they hold.
 
-Proved of one route each, so a new route would need claims of its own:
+Proved of one route each, so a new route would need claims of its own. For a route that writes, these
+are about the step that changes the data. That a request gets as far as that step is only tested:
 - An upload saves a change for each answer that was sent and differs from the baseline, and no
   others. Each is judged by its function's limit, which its group holds. `unchanged` and `untested`
   are true counts. All of that is as the baseline and the limits stood when the run was compared,
-  just before it was saved.
-- The step that sets a limit saves the values that were sent, at the next version, unless the limit
-  already has them. It changes nothing else, and refuses only the wrong role or a function that
-  isn't found. Finding the function is only tested.
+  just before it was saved, so an `unchanged` answer may be worse than one that's accepted later.
+- Setting a limit saves the values that were sent, at the next version, unless the limit already has
+  them. It changes nothing else, and is refused only for the wrong role or a function that isn't
+  found. Finding the function is only tested.
 - A batch of tests that's saved gives each test the reference that was sent, and touches no others.
-  A test with a new reference gets the next revision, and keeps its baseline just if that's a
-  refinement. No accepted answer, explanation or signature is altered.
+  A test with a new reference gets the next revision. A refinement keeps its baseline, and a
+  correction begins a new one. No accepted answer, explanation or signature is altered.
 - An approval signs only the group in its path, and only if its explanation is at the version that
-  was named. The signing step doesn't refuse it if the caller is a specialist, the version is right,
-  the group is undecided and not stale, and a waiver has its comment.
-- The step that explains or rejects saves the words that were sent on the group in the path, and
-  edits no other. It refuses only the wrong role, or a group that's missing or decided.
-- The step that deletes removes the run in the path, and no other. It refuses only the wrong role,
-  or a run that's missing or has a decision.
+  was named. It isn't refused if the caller is a specialist, the version is right, the group is
+  undecided and not stale, and a waiver has its comment.
+- Explaining or rejecting saves the words that were sent on the group in the path, and edits no
+  other. It's refused only for the wrong role, or a group that's missing or decided.
+- Deleting removes the run in the path, and no other. It's refused only for the wrong role, or a run
+  that's missing or has a decision.
 - A run's list leaves out none of its groups, and gives each its own kind, size and limit. A group
   shows its size, its limit, its explanation's text with that text's version, and the ids that were
   saved with its explanation and its decision.
@@ -263,6 +266,8 @@ or reaches a limit, and they stop at the record that a reply is made from. These
   and comments that are shown beside signatures and limits, and the JSON that's read and sent. A
   script checks the built server's changes, their order and its `over_limit` lists against Python's
   exact fractions.
+- That every kind of regression is shown with the `trend` `regression`.
+- What `GET /tests` shows of a test, and the counts in the reply to `POST /tests`.
 - That a group's pages list all of its changes, and no others, and work out `ulps_off` by that
   group's limit.
 - That every function is listed, and that an `over_limit` list goes through all of its function's
@@ -270,8 +275,8 @@ or reaches a limit, and they stop at the record that a reply is made from. These
 - Which refusal a request gets, when it has several faults.
 - That data from earlier versions opens, with each group's status as it was.
 - The values of the limits on sizes, and that requests as large as they allow go through.
-- That a route which writes reaches its proved step and reports the outcome, and so that a fair
-  request of any kind goes through.
+- That a route which writes reports its outcome, and that a fair request of any kind goes through
+  from start to finish.
 - Who may manage members.
 - That uploads stop with room left to review and delete, and how much room. Scripts fill a 512 MB
   server to try it. The figures for larger ones were measured by hand.
