@@ -55,3 +55,61 @@ moves by less than that. The program is right, and the line can go.
   memory full, and a kill during deletions. Reviews went on, and every run was whole or gone.
 - A second server on the same data, which is refused. With the data file cut short, the store starts
   with what's left, and says only in its log that it dropped an incomplete line.
+
+## 2027-01-07, of 0fdcc08
+A second look at the same code, where the review above didn't go. Its bug is still there. I found one
+more in the order of changes, and no lost data or panic.
+
+### Bug: at the same `moved_at_digit`, a far larger move can be listed second
+Define the tests `a` and `b` in one function, both with the reference `1`, and approve the answer `1`
+for both. Upload a run that answers `9` for `a` and `2000` for `b`, and get the `farther` group's
+`changes`.
+
+- **The right answer** has `b` first, since README.md says that "a group lists its largest moves
+  first". Both began at the same number, and `b` moved 1,999 against 8, or 99.95% of the larger number
+  against 89%. NOTES.md's line on ties doesn't apply, since the moves' first digits differ.
+- **The program** lists `a` first. Unlike in the bug above, both have the same `moved_at_digit`, 1, so
+  a fix that only mends that number may leave this.
+
+The same happens in these cases, where the reference is again the accepted answer:
+- From `9.9`, the answer `9.6` comes before `11`. Both have digit 2.
+- From `0`, as for sin 180°, the answer `2e-15` comes before `1`, and `9e-99` before `1e50`. All have
+  digit 1. So rounding noise can push an answer that's plainly wrong off the first page.
+- With `a` and `b` in functions of their own, `GET /runs/:run` lists `a`'s group first in each case.
+
+### For the owner to decide
+README.md or NOTES.md allows each of these, so they aren't bugs. I saw each one, and it could hurt.
+1. **A waiver's worst answer can be listed last.** With the reference `1` and a limit of 1 ulp at 10
+   digits, `1.000000009` to `1.000000002` (2 ulps off) comes before `5.000000001` to `5` (4 billion
+   off), since it moved more. The run and the group show no `ulps_off`, so only reading every page
+   finds the worst. Should a group that needs a waiver show its largest `ulps_off`?
+2. **A corrected reference leaves no name or time on the test.** With `1.414` accepted against
+   `1.41421356`, correct the reference to `1.5`, sign `1.49` as `closer`, and put the reference back.
+   The baseline is now far worse, and the run lists only an approved improvement. Only the change's
+   `reference` shows why. The server's log has who called `POST /tests`, but not for which test.
+   Should a reference show who set it and when, as a limit does?
+3. **An empty `over_limit` list doesn't mean that the function's answers are good.** It's empty with
+   `error:overflow` accepted against the reference `1.414`, and `5` against `error:domain`. Those never
+   come up for review again while they stay the same. Should some list show them?
+
+### What I tried, on the built server
+- Ten random histories, each passed through real builds of 180eabb, 7c2ac9e, 6803f91 and this one.
+  Every test, run, group and change read the same after each upgrade.
+- Upgrading a full 512 MB server from 7c2ac9e and from 6803f91, filled with runs or with tests.
+  Refining, signing and deleting still worked. Going back to 7c2ac9e with a limit saved is refused.
+- An `idempotency-key` after a refusal, a new token, a new password and a restart, from another
+  member, and on explaining, approving, deleting and adding a member.
+- The 21st login, logging out, odd passwords, an admin disabling themselves by an escaped id, and
+  `ADMIN_NAME` set to an existing specialist.
+- Functions named like parts of a path, the longest explanations made of escapes or emoji, and
+  chunked and compressed bodies.
+- 800,000 tests in one function, with 16 `over_limit` lists at once during an approval (3 s in all).
+  Paging through 10,000 runs while others were added and deleted.
+- Five stalled 32 MiB uploads from a stranger or a reader, and from a reader with memory full. Reviews
+  went on.
+- Filling and deleting six times over at 512 MB, and 600 uploads and deletions at 1 GB, where 188 full
+  runs fit. The room in memory came back. The data folder reached 2.3 GB with 38 runs kept, and was
+  0.9 GB after a restart. README.md doesn't say how much disk to allow.
+- SIGTERM around an approval, a file-size limit in place of a full disk, and a data folder that's
+  reached through a link or replaced while in use. Nothing that was acknowledged was lost. With one
+  bit flipped in the journal, the server refuses to start, and says why.
