@@ -43,10 +43,21 @@ pub spec fn Change.records(self, test: Test, answer: Answer, limit: Limit?) -> B
     and @has_true_kind(limit)
 }
 
+// README's rule for `moved_at_digit`, for the texts as they were sent.
+spec fn digit_of_move(accepted: Answer?, answer: Answer, reference: Answer) -> Int? {
+  was = if accepted is some(text) { number.value_of(text) } else { none }
+  (now, exact) = (try number.value_of(answer), number.value_of(reference))
+  (origin, scale) = (try (was else exact), try (exact else was))
+  (number.first_place_of(scale) else 0) - (try number.first_place_of(now - origin)) + 1
+}
+
 // Returns none if the answer is the accepted one, letter for letter.
 pub fn compare(test: Test, answer: Answer, limit: Limit?) -> Change? {
   claim (result is none) == (test.accepted is some(signed) and signed.answer == answer)
   claim if result is some(change) { change.records(test, answer, limit) }
+  claim if result is some(change) {
+    change.move?.digit == digit_of_move(test.accepted?.answer, answer, test.reference)
+  }
 
   accepted: Answer? = test.accepted?.answer
   if accepted == answer { return none }

@@ -42,6 +42,29 @@ test "changes rank by how far they moved for their size" {
   for i in 1..largest_first.size { expect largest_first[i - 1].rank() < largest_first[i].rank() }
 }
 
+// A whole number with few digits that aren't zeros, of any length up to 15.
+data Drawn { digits: i16, zeros: Zeros }
+type Zeros = Int where 0 <= it <= 10
+
+fn Drawn.whole(self) -> Int { Int(@digits) * Int(10).pow(@zeros) }
+
+// The harm: a reviewer reads a group's top, and a larger move is below it. A move with no accepted
+// answer is from the reference.
+test "of two moves against one reference, the larger ranks first" (
+  reference: Drawn,
+  a: (Drawn?, Drawn),
+  b: (Drawn?, Drawn),
+  exponent: i8,
+) {
+  moves = [a, b].map(((was, now)) => {
+    size = (now.whole() - (was else reference).whole()).abs()
+    accepted: Answer? = was.map(drawn => "{drawn.whole()}.0e{exponent}")
+    (size, change(accepted, "{now.whole()}e{exponent}", "{reference.whole()}e{exponent}").rank())
+  })
+
+  expect (moves[0].0 > moves[1].0) == (moves[0].1 < moves[1].1)
+}
+
 test "a new value that's over the limit has one of the two kinds that say so" {
   by = Stamp { member: "sam", name: "sam", at: Moment.epoch() }
   limit = Limit { tolerance: Tolerance { digits: 2, ulps: "1" }, version: 1, by }

@@ -5,12 +5,14 @@ import sys
 from collections import Counter
 from decimal import Decimal
 from fractions import Fraction
+from itertools import groupby
 
 sys.dont_write_bytecode = True
 from support.service import Service
 
 rng = random.Random(2027)
 ERRORS = ["error", "error:domain", "error:overflow"]
+NO_SIZE = (float("inf"), 0)
 
 
 def value(text):
@@ -132,7 +134,14 @@ def longer_reference(reference):
     return f"{value(reference) / Fraction(10) ** place + off_by}e{place}"
 
 
+def size_of(difference, scale):
+    """The digit of `scale` at which a difference begins, and the difference's first 16 digits."""
+    digit = place(abs(scale) or Fraction(1)) - place(difference) + 1
+    return digit, -(difference // Fraction(10) ** (place(difference) - 15))
+
+
 def check_changes(listed, answers):
+    """Returns the rank of the largest move."""
     order = []
     for change in listed:
         test = change["test"]
@@ -145,14 +154,14 @@ def check_changes(listed, answers):
 
         origin = reference if value(was) is None else was
         if move := gap(origin, now):
-            scale = Fraction(10) ** place(max(abs(value(origin)), abs(value(now))))
-            assert change["moved_at_digit"] == 1 - place(move / scale), change
-            step = Fraction(10) ** (place(move / scale) - 15)  # Sorting goes by 16 digits.
-            order.append((-(move / scale // step * step), test))
+            rank = size_of(move, value(was if reference in ERRORS else reference))
+            assert change["moved_at_digit"] == rank[0], change
         else:
+            rank = NO_SIZE
             assert change["moved_at_digit"] is None, change
-            order.append((0, test))
+        order.append((rank, test))
     assert order == sorted(order)
+    return order[0][0]
 
 
 def upload_run():
@@ -176,14 +185,21 @@ def upload_run():
     assert all(group["limit"] == limits.get(group["function"]) for group in shown["groups"])
     assert shown["unchanged"] == len(answers) - shown["changed"]
 
+    largest = {}
     for (function, kind), members in expected.items():
         seen[kind] += 1
         group = f"{run}/groups/{function}/{kind}"
         listed = service.get_all(f"{group}/changes", "changes")
         assert sorted(change["test"] for change in listed) == sorted(members)
-        check_changes(listed, members)
+        largest[function, kind] = check_changes(listed, members)
         edits_then = {edited: edits[edited] for edited in [function, *members]}
         yield group, members, edits_then, {test: references[test] for test in members}
+
+    for kind, groups in groupby(shown["groups"], lambda group: group["kind"]):
+        functions = [(group["function"], group["moved_at_digit"]) for group in groups]
+        ranks = [(largest[function, kind], function) for function, _ in functions]
+        assert ranks == sorted(ranks)
+        assert functions == [(function, None if rank == NO_SIZE else rank[0]) for rank, function in ranks]
 
 
 def sign(group, answers, edits_then, references_then):
