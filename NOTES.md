@@ -37,6 +37,8 @@
 18. A refinement alters no accepted answer, explanation or signature.
 19. A group that went stale by a correction, a newly accepted answer or a changed limit stays stale,
     whatever refinements come before or after.
+20. In a new run's group, of two moves against the same numeric reference, the larger is never listed
+    second, unless their first 16 digits agree.
 
 ## Other rules
 - The owner has decided these:

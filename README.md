@@ -66,8 +66,15 @@ with an exponent from -9999 to 9999, or else `error` or `error:NAME`.
 | `expected_error` | improvement | the reference's own error |
 | `closer` | improvement | closer to the reference |
 
-A run lists its groups in that order, and a group lists its largest moves first. `moved_at_digit` is
-the significant digit at which the difference begins, so a smaller one is a larger move.
+A run lists its groups in that order, and those of one kind by their largest moves. A group lists its
+largest moves first. Moves are ranked by `moved_at_digit`, where a smaller one is a larger move, and
+then by the difference's first 16 digits.
+
+`moved_at_digit` counts from the *reference's* first significant digit, as a limit's unit does. It's
+1 if the difference begins in that place, 2 in the next one down, and 0 or less above it. So against
+the reference `1`, a move of 0.03 has the digit 3, and one of 999 has -1. Where the reference is an
+error, it counts from the accepted answer. A zero counts as if it were 1. A run keeps the figures and
+the order that it was saved with, and earlier versions counted from the larger of a move's two numbers.
 
 **A reference is exact as it's written,** and none is marked as rounded. A short one can so pass a
 regression as an improvement: against the reference `0.333` for 1/3, going from `0.3333333333` to

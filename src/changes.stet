@@ -21,9 +21,10 @@ pub type Change {
 
 pub Change is store.Row
 
-// The size of a difference beside the larger of its two numbers, so that answers of any scale can
-// be sorted together. `digit` is the significant digit where the difference begins, counting from
-// 1, and `lead` is the difference's own first digits. Both are only for sorting.
+// The size of a difference beside its test's reference, so that answers of any scale can be sorted
+// together. `digit` is the reference's significant digit where the difference begins, which is 0 or
+// less above the first, and `lead` is the difference's own first digits. A change keeps the one
+// that it was saved with, which an earlier version counted from the larger of the two numbers.
 pub data Move { digit: Int, lead: Size }
 
 const lead_digits = 16
@@ -65,10 +66,11 @@ pub fn compare(test: Test, answer: Answer, limit: Limit?) -> Change? {
   was = accepted.map(text => answers.read(text))
   (now, reference) = (answers.read(answer), answers.read(test.reference))
 
-  // An answer with no earlier number to move from is measured from its reference.
+  // Where only one of the accepted answer and the reference is a number, it stands for both.
   move = match (was, now, reference) {
-    (some(:number(from)), :number(to), _) => measure(from, to)
-    (_, :number(to), :number(from)) => measure(from, to)
+    (some(:number(from)), :number(to), :number(exact)) => measure(from, to, exact)
+    (some(:number(from)), :number(to), _) => measure(from, to, from)
+    (_, :number(to), :number(exact)) => measure(exact, to, exact)
     else => none
   }
 
@@ -85,11 +87,10 @@ pub fn compare(test: Test, answer: Answer, limit: Limit?) -> Change? {
   }
 }
 
-// Returns none if the two are equal.
-fn measure(from: Number, to: Number) -> Move? {
+// Returns none if `from` and `to` are equal. A `scale` of zero counts as 1.
+fn measure(from: Number, to: Number, scale: Number) -> Move? {
   gap = try from.distance(to).digits()
-  places = [from.digits(), to.digits()].filter_map(digits => digits?.place)
-  first_place = places.max() else panic("two numbers that differ aren't both zero")
+  first_place = scale.first_place() else 0
   lead = gap.text.first_bytes(lead_digits).pad_end(lead_digits, '0').to_int()
   Move { digit: first_place - gap.place + 1, lead: lead else panic("these are 16 digits") }
 }

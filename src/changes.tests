@@ -18,9 +18,9 @@ test "only the very same text is unchanged" {
 }
 
 expect change("1.414213562", "1.414213563").move?.digit == 10
-expect change("1.414213562e-90", "1.414213563e-90").move?.digit == 10
+expect change("1.414213562e-90", "1.414213563e-90", "1.4e-90").move?.digit == 10
 expect change("0.9999999999", "1").move?.digit == 11
-expect change("0", "1e-99").move?.digit == 1
+expect change("0", "1e-99", "0").move?.digit == 100
 expect change("9", "-9").move?.digit == 0
 expect change("0.5", "0.50").move is none
 expect change("0.5", "error").move is none
@@ -31,12 +31,12 @@ test "an answer with no earlier number is measured from its reference" {
 
 test "changes rank by how far they moved for their size" {
   largest_first = [
-    change("1e-50", "2e-50"),
-    change("100", "110"),
+    change("1e-50", "2e-50", "1e-50"),
+    change("100", "110", "100"),
     change("1.000", "1.009"),
-    change("5.000e80", "5.0025e80"),
+    change("5.000e80", "5.0025e80", "5e80"),
     change("1.000", "0.998"),
-    change("1e99", "1.000000001e99"),
+    change("1e99", "1.000000001e99", "1e99"),
     change("1", "1.0"),
   ]
   for i in 1..largest_first.size { expect largest_first[i - 1].rank() < largest_first[i].rank() }

@@ -139,6 +139,7 @@ pub data Digits { text: Text, place: Int }
 
 pub fn Number.digits(self) -> Digits? {
   claim (result is none) == (@value() == 0)
+  claim result?.place == first_place_of(@value())
   claim if result is some(Digits { text, place }) {
     zeros = place + 1 - text.size - finest
     text.size > 0
@@ -151,6 +152,7 @@ pub fn Number.digits(self) -> Digits? {
 
   if @coefficient.is_zero() { return none }
 
+  proof zeros_add_digits(@coefficient.magnitude.value(), @exponent - finest)
   written = @coefficient.magnitude.decimal()
   Digits { text: written.trim_chars("0"), place: @exponent + written.size - 1 }
 }

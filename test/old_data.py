@@ -59,3 +59,18 @@ with Service(has_members=True, DATA="before_refinements/data") as service:
     approval = {"explanation_version": 1}
     assert service.call("specialist", "POST", f"{first}/approve", approval, 409)["error"] == "baseline_changed"
     assert service.call("specialist", "POST", f"{second}/approve", approval)["status"] == "approved"
+
+# This is from before digits counted from the reference. From 1, its last run answered 2 and 1000.
+ZipFile(Path(__file__).parent / "support/before_worst_data.zip").extractall("before_worst")
+
+with Service(has_members=True, DATA="before_worst/data") as service:
+
+    def moves_in(run):
+        changes = service.get(f"{run}/groups/moves/farther/changes")["changes"]
+        return [(change["answer"], change["moved_at_digit"]) for change in changes]
+
+    run = f"/runs/{service.get('/runs')['runs'][0]['id']}"
+    assert moves_in(run) == [("2", 1), ("1000", 2)]
+    assert service.get(run)["groups"][-1]["moved_at_digit"] == 1
+    assert moves_in(service.upload({"a": "2", "b": "1000"})) == [("1000", -1), ("2", 1)]
+    assert service.explain_and_approve(f"{run}/groups/moves/farther")["status"] == "approved"
