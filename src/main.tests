@@ -1426,6 +1426,42 @@ test "moves of any scale are sorted together, and noise around zero comes last" 
   })
 }
 
+test "a waiver is refused once a refinement puts an answer over twice as far off as it shows"
+    with scenarios {
+  with_team(team => {
+    (accepted, kind) = each((none, "over_limit"), (some("1.410000001"), "farther_over_limit"))
+    for i, (refined, is_worse) in [
+      ("1.409999998", false),  // exactly twice as far
+      ("1.410000002", false),
+      ("1.4099999979", true),
+      ("1.4142135624", true),
+    ] {
+      id = "f{i}-1"
+      add_tests(team, [(id, "1.41", accepted, "")])
+      expect set_limit(team.specialist, "f{i}").status() == 200
+      group = upload_one(team, id, "1.410000002")
+      expect group.ends_with("/{kind}") and explain(team.developer, group).status() == 200
+
+      set_reference(team, id, refined)
+      expect status_of(team, group) == if is_worse { "stale" } else { "explained" }
+      expect team.rig.get("{group}/changes").json_at("changes.0.stale") == "{is_worse}"
+      signed = waive(team.specialist, group)
+      expect if is_worse {
+        is_refused(signed, 409, "baseline_changed")
+      } else {
+        signed.status() == 200
+      }
+
+      expect team.rig.get("{group}/changes").text_at("changes.0.ulps_off") == "2e0"
+    }
+
+    again = upload_one(team, "f3-1", "1.410000002")
+    expect team.rig.get("{again}/changes").text_at("changes.0.ulps_off") == "4.2135604e6"
+    expect explain(team.developer, again).status() == 200
+    expect waive(team.specialist, again).status() == 200
+  })
+}
+
 // Everyone shares the data, so this only says which routes each role is refused. It sends each
 // route a request that works, for the next two tests to start from.
 fn set_up_people(name: Str) -> Customer {

@@ -74,3 +74,11 @@ with Service(has_members=True, DATA="before_worst/data") as service:
     assert service.get(run)["groups"][-1]["moved_at_digit"] == 1
     assert moves_in(service.upload({"a": "2", "b": "1000"})) == [("1000", -1), ("2", 1)]
     assert service.explain_and_approve(f"{run}/groups/moves/farther")["status"] == "approved"
+
+    # Two waivers show 2 ulps, against a reference that has since been refined to put them millions
+    # off. The old program let one be signed.
+    signed, explained = groups = [f"{run}/groups/{name}/over_limit" for name in ["signed", "explained"]]
+    assert [service.get(group)["status"] for group in groups] == ["approved", "stale"]
+    assert [service.get(f"{group}/changes")["changes"][0]["stale"] for group in groups] == [False, True]
+    waiver = {"explanation_version": 1, "comment": "It's a known flaw."}
+    assert service.call("specialist", "POST", f"{explained}/approve", waiver, 409)["error"] == "baseline_changed"
