@@ -100,7 +100,7 @@ pub fn Change.rank(self) -> (Int, Int) {
   if @move is some(move) { (move.digit, -move.lead) } else { (Int.max_value(), 0) }
 }
 
-// README's three ways for an answer to be worse than its group says, by another reference.
+// README's four ways for an answer to be worse than its group says, by another reference.
 pub spec fn Change.is_worse_by(self, reference: Answer, limit: Limit?) -> Bool {
   drift = kinds.drift(@accepted, @answer, reference)
   is_new_value = @accepted is not some(was) or number.value_of(was) != number.value_of(@answer)
@@ -110,11 +110,17 @@ pub spec fn Change.is_worse_by(self, reference: Answer, limit: Limit?) -> Bool {
     @answer == reference and number.value_of(reference) is none
   }
 
+  is_over_twice_as_far = number.value_of(@answer) is some(now)
+    and number.value_of(@reference) is some(shown)
+    and number.value_of(reference) is some(exact)
+    and (now - exact).abs() > 2 * (now - shown).abs()
+
   (drift is some(amount) and amount > 0 and @kind is not :farther | :farther_over_limit)
     or (is_new_value
       and accuracy.is_over(limit, @answer, reference)
       and @kind is not :over_limit | :farther_over_limit)
     or (@kind is :closer | :expected_error and not is_better)
+    or (@kind is :over_limit | :farther_over_limit and is_over_twice_as_far)
 }
 
 // Whether a newer reference shows the answer to be worse than its kind says. A refinement can do

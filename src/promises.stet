@@ -114,6 +114,22 @@ pub spec fn only_a_waiver_passes_a_limit(before: State, after: State) -> Bool {
   }
 }
 
+// No waiver is signed while one of its answers is more than twice as far from its test's reference
+// as from the one that its change shows.
+pub spec fn waivers_show_how_far_off(before: State, after: State) -> Bool {
+  every key: ChangeKey {
+    if after.changes.row(key) is some(change)
+        and change.kind is :over_limit | :farther_over_limit
+        and signs(before, after, runs.group_of(key.0, change))
+        and after.tests.row(key.1) is some(test)
+        and number.value_of(change.answer) is some(answer)
+        and number.value_of(change.reference) is some(shown)
+        and number.value_of(test.reference) is some(newest) {
+      (answer - newest).abs() <= 2 * (answer - shown).abs()
+    }
+  }
+}
+
 // A change that was compared before its test's `baseline_revision` is stale. So it stays stale if
 // that never goes back, and it goes stale if that moves past every revision so far.
 pub spec fn only_refinements_keep_a_baseline(before: State, after: State) -> Bool {

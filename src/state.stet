@@ -244,6 +244,7 @@ pub State is saved_state.Stored {
     // Only the tests that break a rule on purpose skip these.
     if not tx.skips_proof {
       proved require promises.only_refinements_keep_a_baseline(before, after)
+      proved require promises.waivers_show_how_far_off(before, after)
       proved require if promises.is_sound(before) { promises.is_sound(after) }
       proved require if promises.is_sound(before) {
         promises.improvements_only_improve(before, after)

@@ -84,12 +84,15 @@ def refines(now, was):
     return last_place(now) < last_place(was) and gap(was, now) < Fraction(10) ** last_place(was)
 
 
-def would_harm(kind, test, answer):
+def would_harm(kind, test, answer, reference_then):
     """Whether signing this answer as this kind would break a promise, by today's reference."""
     was, now = gap(accepted[test], references[test]), gap(answer, references[test])
     if was is not None and now is not None:
         if now > was and not kind.startswith("farther") or now == was and kind == "closer":
             return True
+    if kind.endswith("over_limit") and now is not None and now > 2 * gap(answer, reference_then):
+        seen["over twice as far"] += 1
+        return True
     is_waived = kind.endswith("over_limit") or gap(accepted[test], answer) == 0
     return not is_waived and is_over(limits.get(function_of(test)), answer, references[test])
 
@@ -115,6 +118,8 @@ def random_answer(units, exponent):
         return rng.choice(ERRORS)
     if roll < 0.2:
         return spell(rng.randint(-999, 999), rng.randint(-400, 400))
+    if roll < 0.3:  # It's so near a short reference that refining that may multiply its distance.
+        return spell(units * 10 + rng.randint(-5, 5), exponent - 1)
     return spell(units + rng.randint(-2, 2), exponent)
 
 
@@ -210,7 +215,7 @@ def sign(group, answers, edits_then, references_then):
     stale = {
         test
         for test, answer in answers.items()
-        if edited & {test, function_of(test)} or would_harm(group.split("/")[-1], test, answer)
+        if edited & {test, function_of(test)} or would_harm(group.split("/")[-1], test, answer, references_then[test])
     }
     assert {change["test"] for change in listed if change["stale"]} == stale
 
@@ -307,5 +312,5 @@ with Service() as service:
     listed = service.get_all("/functions", "functions")
     assert listed == [{"function": name, "limit": limits.get(name)} for name in sorted(FUNCTIONS)]
 
-assert len(seen) == 18, f"some kind or outcome never came up: {seen}"
+assert len(seen) == 19, f"some kind or outcome never came up: {seen}"
 print(dict(seen))
