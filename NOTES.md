@@ -39,6 +39,7 @@
     whatever refinements come before or after.
 20. In a new run's group, of two moves against the same numeric reference, the larger is never listed
     second, unless their first 16 digits agree.
+21. No waiver is signed while one of its answers is more than twice as far off as its change shows.
 
 ## Other rules
 - The owner has decided these:

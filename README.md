@@ -98,8 +98,9 @@ the exponent count: that place is 0.01 for `1.50` and for `141e-2`. Any other ne
   `stale`, approval gets 409 with `baseline_changed`, and the cure is to upload the run again. That
   happens if, by the newest reference, an answer is:
   - no longer strictly closer, in a `closer` group;
-  - farther, in a group other than `farther` and `farther_over_limit`; or
-  - a new value that's over the limit, in a group other than `over_limit` and `farther_over_limit`.
+  - farther, in a group other than `farther` and `farther_over_limit`;
+  - a new value that's over the limit, in a group other than `over_limit` and `farther_over_limit`; or
+  - more than twice as far off as the `is_off_by` that its change shows, in one of those two.
 
 ## Accuracy limits
 
@@ -215,8 +216,9 @@ Proved for every route, and checked again on every save:
 - A group is approved whole, and only if its function's limit and its tests' accepted answers haven't
   changed since the run was compared, and none of its references has been corrected.
 - A group isn't approved while a refined reference shows one of its answers to be worse, in one of
-  the three ways under "Lengthening a reference". Only the newest reference counts. A refinement can
-  still leave a signed answer much farther off than its change shows, even in a waiver.
+  the four ways under "Lengthening a reference". Only the newest reference counts. So no waiver is
+  signed while one of its answers is more than twice as far off as its change shows. In other kinds
+  of group it may be, and so may any answer whose reference is refined after the signing.
 - A correction or a newly accepted answer begins a new baseline, and no refinement brings back an
   earlier one.
 - A group of either kind for being over a limit is approved only with a comment.

@@ -123,21 +123,30 @@ pub spec fn Change.is_worse_by(self, reference: Answer, limit: Limit?) -> Bool {
     or (@kind is :over_limit | :farther_over_limit and is_over_twice_as_far)
 }
 
-// Whether a newer reference shows the answer to be worse than its kind says. A refinement can do
-// that, as 1.4199 does to a move from 1.42 to 1.41, which was closer to 1.41.
+// Whether a newer reference shows the answer to be worse than its kind says, or than the distance
+// that a waiver would be signed on. A refinement can do that, as 1.4199 does to a move from 1.42 to
+// 1.41, which was closer to 1.41.
 pub fn Change.is_belied_by(self, reference: Answer, limit: Limit?) -> Bool {
   claim result == (reference != @reference and @is_worse_by(reference, limit))
 
   if reference == @reference { return false }
 
   was = @accepted.map(text => answers.read(text))
-  kind = kinds.classify(was, answers.read(@answer), answers.read(reference))
+  (now, newest) = (answers.read(@answer), answers.read(reference))
+  if @kind.needs_waiver()
+      and (now, newest, answers.read(@reference))
+        is (:number(answer), :number(exact), :number(shown))
+      and answer.is_over_twice_as_far(exact, shown) {
+    return true
+  }
+
+  kind = kinds.classify(was, now, newest)
   is_over = limit is some(set) and set.tolerance.is_exceeded_by(@answer, reference)
   @kind.hides(if is_over { kinds.when_over_limit(kind) } else { kind })
 }
 
-// Whether the test's baseline has changed since the comparison, or a refinement belies the change's
-// kind under `limit`, which is its group's. The revisions alone would show a new baseline.
+// Whether the test's baseline has changed since the comparison, or a refinement belies the change
+// under `limit`, which is its group's. The revisions alone would show a new baseline.
 // Comparing the function and the texts too means that the kind hides nothing about this test,
 // however the change came to be saved.
 pub fn Change.is_stale(self, test: Test, limit: Limit?) -> Bool {

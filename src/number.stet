@@ -97,6 +97,15 @@ pub fn Number.compare_nearness(self, other: Number, target: Number) -> Int {
   @compare(other) * sums.sign_of(@term(1), other.term(1), target.term(-2))
 }
 
+// Whether this number is more than twice as far from `far` as it is from `near`.
+pub fn Number.is_over_twice_as_far(self, far: Number, near: Number) -> Bool {
+  claim result == ((@value() - far.value()).abs() > 2 * (@value() - near.value()).abs())
+
+  // A difference times its own sign is a distance.
+  (once, twice) = (@compare(far), 2 * @compare(near))
+  sums.sign_of(@term(once - twice), far.term(-once), near.term(twice)) > 0
+}
+
 // The absolute difference.
 pub fn Number.distance(self, other: Number) -> Number {
   claim result.value() == (@value() - other.value()).abs()

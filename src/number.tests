@@ -86,3 +86,10 @@ test "differences match those of whole numbers" (
   expect x.distance(y).scientific() == number("{gap.abs()}e-8").scientific()
   expect number(x.scientific()).compare(x) == 0
 }
+
+test "twice as far is judged exactly, on either side and across the widest gap" {
+  (far, is_over) = each(("7", false), ("3", false), ("7.{"0".repeat(190)}1", true), ("2.9", true))
+  expect number("5").is_over_twice_as_far(number(far), number(each("4", "6"))) == is_over
+  expect number("1e-9999").is_over_twice_as_far(number("2e9999"), number("1e9999"))
+  expect not number("-1e-9999").is_over_twice_as_far(number("2e9999"), number("1e9999"))
+}

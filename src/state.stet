@@ -220,7 +220,7 @@ pub State is saved_state.Stored {
     })
 
     kept_no_worse =
-      tx.keeps_rule("no refined reference shows a signed answer worse than its kind", no_worse)
+      tx.keeps_rule("no refined reference shows a signed answer worse than it said", no_worse)
     proved require kept_no_worse
 
     same_limit = after.groups.all_changes(before.groups, ((_, function, _), _, now) => {

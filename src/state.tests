@@ -354,6 +354,25 @@ test "a limit is waived only with a comment" {
   expect is_saved == (comment is not none)
 }
 
+test "a limit isn't waived for an answer that's over twice as far off as its change shows" {
+  key: GroupKey = ("next", "f", "over_limit")
+  var before = under_review()
+  set_limit(edit before)
+  before.changes.insert(("next", "a"), change_to(before, "a", "0.1"))
+  explanation = before.groups.get(closer)?.explanation
+  before.groups.insert(key, Group { size: 1, limit: before.limits.get("f"), explanation })
+
+  (refined, is_fair) = each(("-0.1", true), ("-0.11", false))
+  set_reference(edit before, "a", refined)
+  decision = Decision { verdict: :approved, comment: "It's a known flaw.", by: by(:specialist) }
+  is_saved = is_allowed(:specialist, state => {
+    expect state.groups.update(key, group => group.decision = decision)
+    state.tests.put("a", state.test_of("a").accepting("0.1", "next"))
+  }, before)
+
+  expect is_saved == is_fair
+}
+
 test "a group isn't approved if its function isn't its tests'" {
   var before = under_review()
   expect before.tests.update("b", test => test.function = "g")

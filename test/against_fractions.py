@@ -208,6 +208,9 @@ def upload_run():
 
 
 def sign(group, answers, edits_then, references_then):
+    if rng.random() < 0.3:  # Short references are the likeliest to belie a group when they're refined.
+        set_references(sorted(answers, key=lambda test: len(references[test]))[:3], lengthens=True)
+
     listed = service.get_all(f"{group}/changes", "changes")
     assert {change["test"]: change["reference"] for change in listed} == references_then
 

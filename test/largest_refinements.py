@@ -9,7 +9,7 @@ from support.service import Service
 BATCH = 20_000
 
 
-def review(name, reference, refined, accepted, answer, **limit):
+def review(name, reference, refined, accepted, answer, kind="closer", **limit):
     def timed(what, call):
         began = time.monotonic()
         result = call()
@@ -28,14 +28,15 @@ def review(name, reference, refined, accepted, answer, **limit):
     assert timed("refine", lambda: define(refined))["updated"] == BATCH
 
     [shown] = timed("show the run", lambda: service.get(run))["groups"]
-    assert (shown["kind"], shown["size"], shown["status"]) == ("closer", BATCH, "unexplained")
+    assert (shown["kind"], shown["size"], shown["status"]) == (kind, BATCH, "unexplained")
 
-    group = f"{run}/groups/{name}/closer"
+    group = f"{run}/groups/{name}/{kind}"
     changes = timed("list changes", lambda: service.get(f"{group}/changes?limit=200"))["changes"]
     assert {(change["reference"], change["stale"]) for change in changes} == {(reference, False)}
 
     timed("explain", lambda: service.call("developer", "PUT", f"{group}/explanation", {"text": "x" * 10_000}))
-    timed("approve", lambda: service.call("specialist", "POST", f"{group}/approve", {"explanation_version": 1}))
+    approval = {"explanation_version": 1, "comment": "It's a known flaw." if kind == "over_limit" else None}
+    timed("approve", lambda: service.call("specialist", "POST", f"{group}/approve", approval))
     test = service.get(f"/tests/{ids[-1]}")
     assert (test["accepted"], test["reference"]) == (answer, refined)
 
@@ -50,3 +51,8 @@ with Service() as service:
     # Written out, each of these differences would have about 20,000 digits.
     least, most = "7" * 194 + "e-9999", "7" * 195 + "e9999"
     review("widest", "1e9999", least, "-" + most[1:], "9" * 190 + "e9999", digits=100, ulps=least, absolute=most)
+
+    # A waiver's answers are also measured against the reference that they were compared with.
+    waived = {"kind": "over_limit", "digits": 100, "ulps": "0"}
+    review("longest-waiver", digits + "3", digits + "34", "2" + digits[1:] + "10", "2" + digits[1:] + "00", **waived)
+    review("widest-waiver", "0", least, "-" + most[1:], "9" * 190 + "e9999", **waived)
