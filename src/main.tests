@@ -1462,6 +1462,34 @@ test "a waiver is refused once a refinement puts an answer over twice as far off
   })
 }
 
+const baseline_changed = "the baseline or the limit has changed since this run, so upload it again"
+
+fn refinement_shows_worse(id: Str) -> Text {
+  "a refined reference shows the answer to test {id} to be worse than its group says, so upload the run again"
+}
+
+// The message with which a stale group's approval is refused.
+fn reason_for_refusing(team: Team, group: Str) -> Text {
+  refused = waive(team.specialist, group)
+  expect is_refused(refused, 409, "baseline_changed")
+  refused.text_at("message")
+}
+
+test "a refusal names the test whose refined reference shows its answer to be worse"
+    with scenarios {
+  with_team(team => {
+    id = each("root-2", "root-{"2".repeat(59)}")
+    add_short_test(team, id, "1.42")
+    group = upload_one(team, id, "1.41")
+    expect group.ends_with("/closer") and explain(team.developer, group).status() == 200
+
+    set_reference(team, id, "1.4199")
+    expect reason_for_refusing(team, group) == refinement_shows_worse(id)
+    set_reference(team, id, "1.5")
+    expect reason_for_refusing(team, group) == baseline_changed
+  })
+}
+
 // Everyone shares the data, so this only says which routes each role is refused. It sends each
 // route a request that works, for the next two tests to start from.
 fn set_up_people(name: Str) -> Customer {
