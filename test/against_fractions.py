@@ -225,7 +225,15 @@ def sign(group, answers, edits_then, references_then):
     if stale:
         seen["refused" if edited else "belied"] += 1
         assert service.get(group)["status"] == "stale"
-        assert service.explain_and_approve(group, status=409)["error"] == "baseline_changed"
+        refusal = service.explain_and_approve(group, status=409)
+        assert refusal["error"] == "baseline_changed"
+
+        # The reason is a true one, and a refinement is blamed only if nothing else is wrong.
+        message = refusal["message"]
+        named = set(message.split()) & set(centers)
+        assert ("the baseline or the limit has changed" in message) == bool(edited), message
+        assert ("refined reference" in message) == (not edited), message
+        assert named <= stale and len(named) == (0 if edited else 1), message
     else:
         is_refined = any(references[test] != then for test, then in references_then.items())
         seen["approved once refined" if is_refined else "approved"] += 1
