@@ -162,7 +162,8 @@ Log in for a token, and send it as `Authorization: Bearer TOKEN`. Each member ha
 - Send an `idempotency-key` header to make an upload safe to retry.
 - A refusal is `{error, message}`, with `field` if one is at fault. An approval gets 409 with
   `baseline_changed`, `not_explained`, `explanation_changed` or `already_decided`. A waiver that
-  lacks only its comment gets 422 with `comment_required`.
+  lacks only its comment gets 422 with `comment_required`. If only refinements make a group stale,
+  the message of `baseline_changed` says so, and names one test whose answer they show to be worse.
 
 ## Memory
 

@@ -1490,6 +1490,26 @@ test "a refusal names the test whose refined reference shows its answer to be wo
   })
 }
 
+test "a refinement is blamed only if nothing else makes the group stale" with scenarios {
+  with_team(team => {
+    rows: List<Row> = ["f-a", "f-b", "f-c"].map(id => (id, "1.41", some("1.42"), "1.41"))
+    add_tests(team, rows)
+    group = "{upload_rows(team, rows)}/groups/f/closer"
+    expect explain(team.developer, group).status() == 200
+    set_reference(team, "f-a", "1.411")
+    set_reference(team, "f-b", "1.4199")
+    expect reason_for_refusing(team, group) == refinement_shows_worse("f-b")
+
+    match each("correction", "limit", "approval") {
+      "correction" => set_reference(team, "f-c", "1.4")
+      "limit" => expect set_limit(team.specialist, "f").status() == 200
+      else => expect explain_and_approve(team, upload_one(team, "f-c", "1.411")).status() == 200
+    }
+
+    expect reason_for_refusing(team, group) == baseline_changed
+  })
+}
+
 // Everyone shares the data, so this only says which routes each role is refused. It sends each
 // route a request that works, for the next two tests to start from.
 fn set_up_people(name: Str) -> Customer {

@@ -10,6 +10,7 @@ import tasks
 import server/config
 import server/http { Request, Response, SignedIn }
 import ./access { Action }
+import ./refusals
 import ./state { database }
 
 // Approving the largest group takes about this much while it runs, and deleting a run takes less.
@@ -81,5 +82,5 @@ pub fn errors(request: Request, failure: error.Error) -> Response {
     return http.coded_errors(request, refusal())
   }
 
-  http.coded_errors(request, failure)
+  refusals.respond(request, failure)
 }

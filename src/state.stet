@@ -84,6 +84,19 @@ pub fn State.has_newer_limit(self, key: GroupKey, group: Group) -> Bool {
   @limits.get(key.1) != group.limit
 }
 
+// The first test whose refined reference belies its change, unless the group is stale anyway.
+pub fn State.belied_test(self, key: GroupKey, group: Group) -> Text? {
+  if @has_newer_limit(key, group) { return none }
+
+  found = @changes_in(key)
+  if found.any((((_, id), change)) => change.has_new_baseline(@test_of(id))) { return none }
+
+  ((_, belied), _) = try found.first_where(
+    (((_, id), change)) => change.is_belied_by(@test_of(id).reference, group.limit)
+  )
+  belied
+}
+
 pub fn State.status_of(self, key: GroupKey, group: Group) -> Status {
   is_stale =
     group.decision is none and (@has_newer_limit(key, group) or @has_stale_change(key, group.limit))

@@ -9,6 +9,7 @@ import ./answers { Answer }
 import ./kinds { Kind }
 import ./number
 import ./promises
+import ./refusals
 import ./review { Approval, Prose }
 import ./runs { GroupKey }
 import ./state { ChangeKey, State }
@@ -183,10 +184,7 @@ pub fn approve(edit state: State, tx: Tx, key: GroupKey, approval: Approval) {
   state.groups.put(key, group)
 
   if state.has_newer_limit(key, group) or state.has_stale_change(key, group.limit) {
-    fail error.conflict(
-      "the baseline or the limit has changed since this run, so upload it again",
-      code: "baseline_changed",
-    )
+    fail refusals.stale(state.belied_test(key, group))
   }
 
   // This comes last, so that nobody writes a comment for an approval that would fail anyway.
