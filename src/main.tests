@@ -1510,6 +1510,79 @@ test "a refinement is blamed only if nothing else makes the group stale" with sc
   })
 }
 
+// Signs the accepted answers, sets the usual limit on `f`, and returns the new run's path.
+fn upload_under_limit(team: Team, rows: [Row]) -> Text {
+  add_tests(team, rows)
+  expect set_limit(team.specialist, "f").status() == 200
+  upload_rows(team, rows)
+}
+
+fn near_and_far() -> List<Row> {
+  [("f-a", "1", some("1.000000009"), "1.000000002"), ("f-b", "1", some("5.000000001"), "5")]
+}
+
+test "a waiver shows its worst answer, wherever that's listed" with scenarios {
+  with_team(team => {
+    run = upload_under_limit(team, near_and_far())
+    group = "{run}/groups/f/over_limit"
+    listed = team.rig.get("{group}/changes")
+    worst = listed.json_at("changes.1")
+    expect column(listed, "changes", "test") == ["f-a", "f-b"]
+    expect team.rig.get(group).json_at("worst") == worst
+    expect team.rig.get(group).text_at("worst.ulps_off") == "4e9"
+    expect not team.rig.get(run).contains("worst")
+
+    expect explain(team.developer, group).json_at("worst") == worst
+    decided = if each(true, false) {
+      waive(team.specialist, group)
+    } else {
+      reject(team.specialist, group)
+    }
+
+    expect decided.json_at("worst") == worst
+    kill()
+    start([])
+    expect team.rig.get(group).json_at("worst") == worst
+  })
+}
+
+test "distances are ranked as moves are, with ties by test id" with scenarios {
+  with_team(team => {
+    (reference, accepted, answer, worst, is_off_by, ulps_off) = each(
+      ("0", "7.000000001", "7", "f-c", "7e0", "null"),
+      ("100", "500.1", "500", "f-b", "4e0", `"4e9"`),
+      ("1", "6", "5.0000000000000009", "f-b", "4e0", `"4e9"`),  // It differs in the 17th digit.
+      ("1", "6", "5.000000000000001", "f-c", "4.000000000000001e0", `"4.000000000000001e9"`),
+    )
+    var rows = near_and_far()
+    rows.insert(each(0, 2), ("f-c", reference, some(accepted), answer))
+    shown = team.rig.get("{upload_under_limit(team, rows)}/groups/f/over_limit")
+    expect shown.int_at("size") == 3 and shown.text_at("worst.test") == worst
+    expect shown.text_at("worst.is_off_by") == is_off_by
+    expect shown.json_at("worst.ulps_off") == ulps_off
+  })
+}
+
+test "each waiver has its own worst answer, by the references that it was compared with"
+    with scenarios {
+  with_team(team => {
+    others: List<Row> = [
+      ("f-c", "1", some("1"), "1.5"),
+      ("f-d", "1", some("9"), "9.1"),
+      ("f-e", "1", some("2"), "1"),
+    ]
+    groups = "{upload_under_limit(team, near_and_far() + others)}/groups/f"
+    expect team.rig.get("{groups}/farther_over_limit").text_at("worst.test") == "f-d"
+    expect team.rig.get("{groups}/closer").json_at("worst") == "null"
+
+    set_reference(team, "f-b", "5")
+    shown = team.rig.get("{groups}/over_limit")
+    expect shown.json_at("worst")
+      == team.rig.get("{groups}/over_limit/changes").json_at("changes.1")
+    expect shown.text_at("worst.reference") == "1" and shown.json_at("worst.stale") == "true"
+  })
+}
+
 // Everyone shares the data, so this only says which routes each role is refused. It sends each
 // route a request that works, for the next two tests to start from.
 fn set_up_people(name: Str) -> Customer {
