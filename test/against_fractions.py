@@ -169,6 +169,13 @@ def check_changes(listed, answers):
     return order[0][0]
 
 
+def check_worst(group, listed):
+    def distance(change):
+        return size_of(gap(change["answer"], change["reference"]), value(change["reference"])), change["test"]
+
+    assert service.get(group)["worst"] == (min(listed, key=distance) if group.endswith("over_limit") else None)
+
+
 def upload_run():
     """Checks a new run's groups, and returns each one's path, answers and the edits it has seen."""
     answers = {}
@@ -197,6 +204,7 @@ def upload_run():
         listed = service.get_all(f"{group}/changes", "changes")
         assert sorted(change["test"] for change in listed) == sorted(members)
         largest[function, kind] = check_changes(listed, members)
+        check_worst(group, listed)
         edits_then = {edited: edits[edited] for edited in [function, *members]}
         yield group, members, edits_then, {test: references[test] for test in members}
 
@@ -213,6 +221,7 @@ def sign(group, answers, edits_then, references_then):
 
     listed = service.get_all(f"{group}/changes", "changes")
     assert {change["test"]: change["reference"] for change in listed} == references_then
+    check_worst(group, listed)
 
     edited = {name for name, count in edits_then.items() if edits[name] != count}
     stale = {
