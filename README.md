@@ -117,6 +117,10 @@ more than `ulps` units, and also more than `absolute`. A reference of zero has n
   unit or an error.
 - Approving `farther_over_limit` or `over_limit` waives the limit for just those answers, and needs a
   `comment` that says why. `display_only` needs none, since its value is already accepted.
+- Those two kinds are listed by their moves too, so the answer that's farthest off may be on the last
+  page. The group's own reply shows it as `worst`: the change that's farthest from the reference that
+  it was compared with, just as the list shows it. Distances are ranked as moves are, with ties by
+  test id. `worst` is null in other kinds, and in groups that an earlier version saved.
 - A limit shows its values as they were sent, a `version`, and `by`, `by_id` and `at`. It can be
   replaced, but not removed. Sending the values that it has, however they're written, changes nothing.
 - A group shows the `limit` that it was judged by, or null, and keeps it for good. Setting or changing
@@ -140,7 +144,7 @@ Log in for a token, and send it as `Authorization: Bearer TOKEN`. Each member ha
 | `POST /runs` | rig, developer | `{firmware, results: [{test, answer}]}` |
 | `GET /runs` | members | the runs, newest first, with counts of `changed`, `unchanged` and `untested` |
 | `GET /runs/:run` | members | its groups, each `unexplained`, `explained`, `stale`, `approved` or `rejected` |
-| `GET GROUP` | members | its limit, explanation and decision |
+| `GET GROUP` | members | its limit, `worst` answer, explanation and decision |
 | `GET GROUP/changes` | members | its answers and their exact differences |
 | `PUT GROUP/explanation` | developer | `{text}` |
 | `POST GROUP/approve` | specialist | `{explanation_version}`, and a `comment`, which only a waiver needs |
@@ -226,8 +230,8 @@ Proved for every route, and checked again on every save:
 - Only a developer explains, only a specialist decides or sets a reference or a limit, only a rig or
   a developer uploads, and only an admin deletes a run.
 - A limit is never removed, and each change to it raises its version.
-- A run, its changes and its groups' limits are never altered, and a decided group is never altered
-  or deleted.
+- A run, its changes, its groups' limits and which of their answers is `worst` are never altered, and
+  a decided group is never altered or deleted.
 
 Proved for every route, if this version of the program saved all of the data (src/promises.stet).
 Nothing checks these as the server runs, so they take data from an earlier version on trust:
@@ -269,6 +273,7 @@ Checked on every save, but not proved:
 - A new change is filed under its own test's function, and was compared with that test as it is or
   at an earlier revision. A new group holds its function's limit, or one with an earlier version, or
   none. The proofs about the baseline don't rely on these.
+- A group's `worst` is one of its own changes.
 
 The proofs rely on Stet's store, sign-in and big integers. They say nothing of a request that panics
 or reaches a limit, and they stop at the record that a reply is made from. These are only tested:

@@ -68,9 +68,9 @@ pub fn compare(test: Test, answer: Answer, limit: Limit?) -> Change? {
 
   // Where only one of the accepted answer and the reference is a number, it stands for both.
   move = match (was, now, reference) {
-    (some(:number(from)), :number(to), :number(exact)) => measure(from, to, exact)
-    (some(:number(from)), :number(to), _) => measure(from, to, from)
-    (_, :number(to), :number(exact)) => measure(exact, to, exact)
+    (some(:number(from)), :number(to), :number(exact)) => measure(from.distance(to), exact)
+    (some(:number(from)), :number(to), _) => measure(from.distance(to), from)
+    (_, :number(to), :number(exact)) => measure(exact.distance(to), exact)
     else => none
   }
 
@@ -87,17 +87,28 @@ pub fn compare(test: Test, answer: Answer, limit: Limit?) -> Change? {
   }
 }
 
-// Returns none if `from` and `to` are equal. A `scale` of zero counts as 1.
-fn measure(from: Number, to: Number, scale: Number) -> Move? {
-  gap = try from.distance(to).digits()
+// Returns none if the difference is zero. A `scale` of zero counts as 1.
+fn measure(difference: Number, scale: Number) -> Move? {
+  gap = try difference.digits()
   first_place = scale.first_place() else 0
   lead = gap.text.first_bytes(lead_digits).pad_end(lead_digits, '0').to_int()
   Move { digit: first_place - gap.place + 1, lead: lead else panic("these are 16 digits") }
 }
 
-// Sorting by this puts the largest moves first, and changes that have no size last.
-pub fn Change.rank(self) -> (Int, Int) {
-  if @move is some(move) { (move.digit, -move.lead) } else { (Int.max_value(), 0) }
+// Sorting by this puts the largest differences first, and those that have no size last.
+pub type Rank = (Int, Int)
+
+fn rank_of(move: Move?) -> Rank {
+  if move is some(size) { (size.digit, -size.lead) } else { (Int.max_value(), 0) }
+}
+
+pub fn Change.rank(self) -> Rank { rank_of(@move) }
+
+// The rank of the answer's distance from the reference that it was compared with.
+pub fn Change.distance_rank(self) -> Rank {
+  (:number(now), :number(exact)) =
+    (answers.read(@answer), answers.read(@reference)) else return rank_of(none)
+  rank_of(measure(now.rough_distance(exact, lead_digits), exact))
 }
 
 // README's four ways for an answer to be worse than its group says, by another reference.

@@ -49,6 +49,7 @@ data GroupView {
   trend: Trend,
   size: Int,
   limit: LimitView?,
+  worst: ChangeView?,
   status: Status,
   explanation: ExplanationView?,
   decision: DecisionView?,
@@ -90,6 +91,7 @@ fn group_view(state: State, key: GroupKey) -> GroupView {
     trend: kind.trend,
     size: group.size,
     limit: function_routes.limit_view(group.limit),
+    worst: group.worst.map(id => change_view(state, key, group, id, state.change_of(key.0, id))),
     status: state.status_of(key, group),
     explanation: group.explanation.map(explanation => explanation_view(explanation)),
     decision: group.decision.map(decision => decision_view(decision)),

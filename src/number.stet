@@ -114,6 +114,20 @@ pub fn Number.distance(self, other: Number) -> Number {
   Number { coefficient: @in_units(unit).sub(other.in_units(unit)).abs(), exponent: unit }
 }
 
+// A number whose first `count` digits are the distance's, in the same places. It takes no longer
+// for the zeros that lie between two far-apart numbers.
+pub fn Number.rough_distance(self, other: Number, count: Size) -> Number {
+  (high, low) = if @exponent < other.exponent { (other, self) } else { (self, other) }
+  if high.coefficient.is_zero() { return low.abs() }
+
+  // Once `low` is all below those digits, it makes no difference to them how far below.
+  top = low.first_place() else return high.abs()
+  spare = max(high.exponent - count - 1 - top, 0)
+  high.distance(Number { ..low, exponent: low.exponent + spare })
+}
+
+fn Number.abs(self) -> Number { Number { ..self, coefficient: @coefficient.abs() } }
+
 // Whether this number goes on to a smaller place than `other`, which could be it rounded or cut
 // off.
 pub fn Number.refines(self, other: Number) -> Bool {

@@ -93,3 +93,28 @@ test "twice as far is judged exactly, on either side and across the widest gap" 
   expect number("1e-9999").is_over_twice_as_far(number("2e9999"), number("1e9999"))
   expect not number("-1e-9999").is_over_twice_as_far(number("2e9999"), number("1e9999"))
 }
+
+// The place of a number's first digit, and its first `count` digits.
+fn Number.beginning(self, count: Size) -> (Int, Text)? {
+  Digits { text, place } = try @digits()
+  (place, text.first_bytes(count).pad_end(count, '0'))
+}
+
+type Apart = Int where -30 <= it <= 30
+type Count = Int where 1 <= it <= 16
+
+test "a rough distance begins as the true one does" (a: i16, b: i32, apart: Apart, count: Count) {
+  (x, y) = (number("{a}e{apart}"), number("{b}"))
+  expect x.rough_distance(y, count).beginning(count) == x.distance(y).beginning(count)
+}
+
+test "a rough distance is short, even across the widest gap" {
+  (x, y) = (number(each("1e9999", "-1e9999", "0e9999")), number(each("9e-9999", "0e-9999")))
+  expect x.rough_distance(y, 16).beginning(16) == x.distance(y).beginning(16)
+  expect x.rough_distance(y, 16).coefficient.decimal().size < 20
+}
+
+test "a rough distance keeps a borrow that reaches its last digit" {
+  (x, y) = (number("1"), number("{each(1, 9, 10, 11, 99)}e-{each(14..22)}"))
+  expect x.rough_distance(y, 16).beginning(16) == x.distance(y).beginning(16)
+}

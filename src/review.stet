@@ -12,10 +12,13 @@ pub data Explanation { text: Prose, version: Int, by: Stamp }
 pub type Verdict = approved | rejected
 pub data Decision { verdict: Verdict, comment: Prose?, by: Stamp }
 
-// `size` is how many changes it has, and `limit` is the one that they were judged by.
+// `size` is how many changes it has, and `limit` is the one that they were judged by. `worst` is
+// the id of the test whose answer is farthest from its reference. Only a group that needs a waiver
+// has one, and none that an earlier version saved.
 pub data Group {
   size: Size,
   limit: Limit? = none,
+  worst: Text? = none,
   explanation: Explanation? = none,
   decision: Decision? = none,
 }

@@ -43,6 +43,11 @@ pub State is store.Tables
 // The test that a saved change is about.
 pub fn State.test_of(self, id: Str) -> Test { @tests.get(id) else panic("a test is never removed") }
 
+// The change of a test that one of the run's groups names.
+pub fn State.change_of(self, run: Str, id: Str) -> Change {
+  @changes.get((run, id)) else panic("a group's worst answer is one of its own")
+}
+
 // A function exists once it has a test.
 pub fn State.has_function(self, name: Str) -> Bool { @tests.count_by(it => it.function, name) > 0 }
 
@@ -160,7 +165,7 @@ pub State is saved_state.Stored {
       ((run, _), _, _) => before.runs.has(run) != after.runs.has(run),
     )
     groups_fixed = after.groups.all_changes(before.groups, ((run, _, _), was, now) => {
-      (was?.size == now?.size and was?.limit == now?.limit)
+      (was?.size == now?.size and was?.limit == now?.limit and was?.worst == now?.worst)
         or before.runs.has(run) != after.runs.has(run)
     })
 
@@ -189,6 +194,13 @@ pub State is saved_state.Stored {
     })
 
     tx.guard_rule("a group was judged by its own function's limit, as it is or as it was", judged)
+
+    own_worst = after.groups.all_changes(before.groups, (key, _, now) => {
+      now?.worst is not some(id)
+        or (after.changes.get((key.0, id)) is some(change) and runs.group_of(key.0, change) == key)
+    })
+
+    tx.guard_rule("a group's worst answer is one of its own", own_worst)
 
     explained = after.groups.all_changes(before.groups, (_, was, now) => {
       now is none

@@ -257,6 +257,19 @@ test "a new run's change needs its group" {
   })
 }
 
+test "a group's worst answer is one of its own, and is never altered" {
+  worst: Text = each("a", "c", "unknown")
+  is_saved = is_allowed(:rig, state => {
+    upload(edit state, test_c())
+    state.changes.insert(("next", "a"), change_to(state, "a", "1"))
+    state.groups.insert(("next", "f", "closer"), Group { size: 1 })
+    expect state.groups.update(("next", "f", "farther"), group => group.worst = worst)
+  })
+
+  expect is_saved == (worst == "c")
+  expect not is_allowed(each(Role.all), state => edit_group(edit state, group => group.worst = "a"))
+}
+
 test "a new change was compared with its own test" {
   other = each(
     Test { ..test_c(), reference: "1" },

@@ -6,7 +6,7 @@ import ./access
 import ./accuracy { Limit }
 import ./answers { Answer }
 import ./batches
-import ./changes { Change }
+import ./changes { Change, Rank }
 import ./kinds { Kind }
 import ./promises
 import ./review { Group }
@@ -16,10 +16,15 @@ import ./suite { Name }
 
 pub data TestResult is Json { test: Name, answer: Answer }
 
+// For each group that needs a waiver, by its function and its kind's name: the rank of the largest
+// distance from a reference, and the id of the test that has it.
+type WorstTests = Map<(Text, Text), (Rank, Text)>
+
 // `changes` are by test id, and the `limits` that they were judged by are by function.
 pub type Comparison {
   changes: List<(Text, Change)>,
   limits: Map<Text, Limit>,
+  worst: WorstTests,
   unchanged: Size,
   untested: Size,
 }
@@ -93,7 +98,22 @@ pub fn compare_results(state: State, results: [TestResult]) -> Comparison {
 
   proof each_result_covers_one_test(state, results)
   unchanged = results.size - found.size
-  Comparison { changes: found, limits, unchanged, untested: state.tests.size() - results.size }
+  untested = state.tests.size() - results.size
+  worst = worst_tests(found)
+  Comparison { changes: found, limits, worst, unchanged, untested }
+}
+
+fn worst_tests(found: [(Text, Change)]) -> WorstTests {
+  var worst: WorstTests = Map()
+  for (id, change) in found {
+    if not change.kind.needs_waiver() { continue }
+
+    group: (Text, Text) = (change.function, change.kind.name)
+    candidate = (change.distance_rank(), id)
+    if worst.get(group) is not some(so_far) or candidate < so_far { worst[group] = candidate }
+  }
+
+  worst
 }
 
 proof fn each_result_covers_one_test(state: State, results: [TestResult]) {
@@ -151,11 +171,11 @@ pub fn save_run(
   access.permit(tx.role, :upload_run)
 
   id = tx.new_id()
-  Comparison { changes: found, limits, unchanged, untested } = comparison
+  Comparison { changes: found, limits, worst, unchanged, untested } = comparison
   run = Run { firmware, uploaded: runs.stamp(tx), unchanged, changed: found.size, untested }
   state.runs.insert(id, run)
 
-  save_groups(edit state, id, found, limits)
+  save_groups(edit state, id, found, limits, worst)
   save_changes(edit state, id, found)
   (id, run)
 }
@@ -165,7 +185,13 @@ spec fn count_for(group: GroupKey, run: Str, found: [(Text, Change)]) -> Int {
   found.count(((_, change)) => runs.group_of(run, change) == group)
 }
 
-fn save_groups(edit state: State, run: Str, found: [(Text, Change)], limits: Map<Text, Limit>) {
+fn save_groups(
+  edit state: State,
+  run: Str,
+  found: [(Text, Change)],
+  limits: Map<Text, Limit>,
+  worst: WorstTests,
+) {
   claim every key: GroupKey {
     if count_for(key, run, found) == 0 {
       identical(state.groups.row(key), (old state).groups.row(key))
@@ -182,7 +208,11 @@ fn save_groups(edit state: State, run: Str, found: [(Text, Change)], limits: Map
 
   sizes = group_sizes(run, found)
   for key, size in sizes {
-    state.groups.insert(key, Group { size, limit: limits.get(key.1) })
+    state.groups.insert(key, Group {
+      size,
+      limit: limits.get(key.1),
+      worst: worst.get((key.1, key.2))?.1,
+    })
   }
 }
 

@@ -82,3 +82,4 @@ with Service(has_members=True, DATA="before_worst/data") as service:
     assert [service.get(f"{group}/changes")["changes"][0]["stale"] for group in groups] == [False, True]
     waiver = {"explanation_version": 1, "comment": "It's a known flaw."}
     assert service.call("specialist", "POST", f"{explained}/approve", waiver, 409)["error"] == "baseline_changed"
+    assert [service.get(group)["worst"] for group in groups] == [None, None]
