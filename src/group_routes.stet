@@ -77,6 +77,8 @@ fn group_view(state: State, key: GroupKey) -> GroupView {
     function_routes.shows_limit(result.limit, state.groups.row(key)?.limit)
   }
 
+  claim if succeeds { result.worst?.test == state.groups.row(key)?.worst }
+
   // The harm: one member's words or signature are shown as another's.
   claim if succeeds {
     result.explanation?.by_id == state.groups.row(key)?.explanation?.by.member

@@ -65,6 +65,8 @@ pub fn compare_results(state: State, results: [TestResult]) -> Comparison {
     }
   }
 
+  claim if succeeds { are_worst(result.worst, result.changes) }
+
   // A batch is refused only for a test that's unknown or comes twice.
   claim succeeds
     == (results.all_distinct(sent => sent.test)
@@ -103,7 +105,27 @@ pub fn compare_results(state: State, results: [TestResult]) -> Comparison {
   Comparison { changes: found, limits, worst, unchanged, untested }
 }
 
+// Each group that needs a waiver has a worst test, and no other does. It's one of the group's own,
+// and no answer there ranks before it.
+spec fn are_worst(worst: WorstTests, found: [(Text, Change)]) -> Bool {
+  (every (id, change) in found {
+    if change.kind is :over_limit | :farther_over_limit {
+      worst.get((change.function, change.kind.name)) is some(first)
+        and first <= (change.distance_rank(), id)
+    }
+  })
+    and every group, first in worst {
+      any (id, change) in found {
+        change.kind is :over_limit | :farther_over_limit
+          and group == (change.function, change.kind.name)
+          and first == (change.distance_rank(), id)
+      }
+    }
+}
+
 fn worst_tests(found: [(Text, Change)]) -> WorstTests {
+  claim are_worst(result, found)
+
   var worst: WorstTests = Map()
   for (id, change) in found {
     if not change.kind.needs_waiver() { continue }
@@ -152,6 +174,7 @@ pub fn save_run(
     every (_, change) in comparison.changes {
       state.groups.row(runs.group_of(result.0, change)) is some(group)
         and group.limit == comparison.limits.get(change.function)
+        and group.worst == comparison.worst.get((change.function, change.kind.name))?.1
     }
   }
 
@@ -201,6 +224,7 @@ fn save_groups(
         and state.groups.row(key) is some(group)
         and group.size == count_for(key, run, found)
         and group.limit == limits.get(key.1)
+        and group.worst == worst.get((key.1, key.2))?.1
         and group.explanation is none
         and group.decision is none
     }
