@@ -9,7 +9,7 @@ from support.service import Service
 BATCH = 20_000
 
 
-def review(name, reference, refined, accepted, answer, kind="closer", **limit):
+def review(name, reference, refined, accepted, answer, kind="closer", belying=None, **limit):
     def timed(what, call):
         began = time.monotonic()
         result = call()
@@ -36,6 +36,12 @@ def review(name, reference, refined, accepted, answer, kind="closer", **limit):
 
     timed("explain", lambda: service.call("developer", "PUT", f"{group}/explanation", {"text": "x" * 10_000}))
     approval = {"explanation_version": 1, "comment": "It's a known flaw." if kind == "over_limit" else None}
+    if belying:
+        service.define([{"id": ids[-1], "function": name, "input": "9" * 500, "reference": belying}])
+        refusal = timed("refuse", lambda: service.call("specialist", "POST", f"{group}/approve", approval, 409))
+        assert ids[-1] in refusal["message"].split()
+        return
+
     timed("approve", lambda: service.call("specialist", "POST", f"{group}/approve", approval))
     test = service.get(f"/tests/{ids[-1]}")
     assert (test["accepted"], test["reference"]) == (answer, refined)
@@ -56,3 +62,6 @@ with Service() as service:
     waived = {"kind": "over_limit", "digits": 100, "ulps": "0"}
     review("longest-waiver", digits + "3", digits + "34", "2" + digits[1:] + "10", "2" + digits[1:] + "00", **waived)
     review("widest-waiver", "0", least, "-" + most[1:], "9" * 190 + "e9999", **waived)
+
+    # Only the group's last test is at fault, so every answer is judged before that one is named.
+    review("refused", digits, digits + "4", digits + "9", digits + "0", belying=digits + "45", digits=1, ulps="1")
