@@ -210,6 +210,7 @@ fn change_view(state: State, key: GroupKey, group: Group, id: Str, change: Chang
     and result.accepted == change.accepted
     and result.answer == change.answer
     and result.reference == change.reference
+    and result.moved_at_digit == change.move?.digit
 
   claim shows_gap(result.moved, change.accepted, change.answer)
   claim shows_gap(result.was_off_by, change.accepted, change.reference)
