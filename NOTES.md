@@ -1,15 +1,7 @@
 # Notes
 
 ## Open questions
-- **May a refinement make a group stale?** The ticket says that groups carry on, but the new digits
-  can show that an answer is worse than its group says. From `1.42` to `1.41` is `closer` to `1.41`,
-  and farther from `1.4199`. Signing that would break rules 2 and 7, and a like case breaks rule 13.
-  So those rules win, and such a group is `stale` (README.md, "Lengthening a reference"). Two more
-  cases are stale though no numbered rule needs it, and the owner may want to let them through:
-  - An `equally_far` or `over_limit` answer that's now farther, since a regression is accepted only
-    by signing its own group.
-  - A `closer` answer that's now only equally far, since README.md promises that a signed
-    improvement is strictly closer.
+None.
 
 ## Rules that must always hold
 1. Differences are exact. No digit is rounded away, however small it is beside the others.
@@ -50,13 +42,20 @@
   - A reference is exact as it's written, and none is marked as rounded.
   - A run with a decision is kept for good. Nothing expires, and no rig has a quota.
   - A batch is limited to 32 MiB, even if its JSON's escapes put a full one over that.
+  - A refinement may make a group stale, even for a tie that's now farther, or a `closer` answer
+    that's now a tie.
+  - A run is compared only once, so its `unchanged` tests aren't looked at again.
+  - A rejection binds only its own group, so the same answer can be approved in another run.
+  - A reference doesn't record who set it.
+  - Errors stay out of the `over_limit` lists.
 - A test's baseline has changed once it has a newly accepted answer or a corrected reference, even
   if it later changed back.
 - A group that's stale only by what a refinement shows carries on if a further one puts that right.
 - An answer that a refinement shows to be better than its group says is signed with that group, and
   a waiver still needs its comment.
-- Each refinement is judged against the reference just before it, so several in a row may end more
-  than 1 from the first in its last place.
+- Each refinement is judged against the reference just before it.
+- A refusal that blames a refinement names the first such test in the group's list. If the limit or
+  any of the group's baselines has changed too, it gives that reason alone.
 - A reference that an earlier version of the program lengthened counts as corrected.
 - When a function's limit is set or changed, every change in its undecided groups shows `stale`,
   whether or not the new limit would judge it differently.
@@ -66,8 +65,7 @@
 - A limit's `ulps` or `absolute` may be `-0`, which isn't below zero, but not null.
 - Functions are listed in the order of their names' bytes, so capitals come first.
 - Each group is decided by itself. Approving one doesn't wait for the others in its run.
-- A rejection is final for that group and needs no explanation. It doesn't stop the same answer from
-  being reviewed in a later run.
+- A rejection is final for that group and needs no explanation.
 - A test is never removed, and its function and input never change. Give a new question a new id.
 - A test's id and a function's name are 1 to 64 letters, digits or `_.-`, and don't begin with a
   dot. Their case matters. An input has up to 500 bytes, a firmware's name 200, and an explanation
@@ -76,8 +74,8 @@
   test. A run may leave tests out, and they're counted as `untested`.
 - An error's name is any text, even an empty one. Two errors are the same only if their texts are.
 - A number with no earlier number to move from is sorted by its distance from the reference.
-- Moves that agree in `moved_at_digit` and their first 16 digits are listed by test id. Changes with
-  no size, such as errors, come last.
+- Moves that agree in `moved_at_digit` and their first 16 digits are listed by test id, and groups
+  that tie are listed by function. Changes with no size, such as errors, come last.
 - A page of very long differences may have fewer items than its `limit`.
 - A token lasts 30 days, and a member's 21st login ends the one that was used least recently. A
   password has at least 8 characters, and a forgotten one can't be reset.

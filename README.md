@@ -46,6 +46,10 @@ The last reply lists this change:
  "was_off_by":"3.730950488e-10","is_off_by":"6.269049512e-10","ulps_off":null,"stale":false}
 ```
 
+**A run is compared only once,** as it's uploaded. An answer that was `unchanged` then may be worse
+than one that has been accepted since. So if other runs have been approved in the meantime, upload
+yours again before you ship it.
+
 ## Answers and kinds
 
 An answer or a reference is a JSON string of up to 200 bytes: a number such as `-0.50` or `6.02E+23`,
@@ -209,6 +213,7 @@ Proved about numbers and kinds, starting from the text:
 - A number is read as its exact value. Every number that's written within the limits is read, and no
   other text is taken for one. src/notation.stet says what a text means.
 - Differences are exact, and `moved`, `was_off_by` and `is_off_by` are printed with every digit.
+- A new change's `moved_at_digit` is worked out by the rule above.
 - Whether a number is over a limit is judged exactly, by the rule above, and a change's `ulps_off` is
   printed with every digit.
 - Each change gets the one kind that the table above gives it, errors and limits included. So with no
@@ -251,6 +256,9 @@ are about the step that changes the data. That a request gets as far as that ste
   others. Each is judged by its function's limit, which its group holds. `unchanged` and `untested`
   are true counts. All of that is as the baseline and the limits stood when the run was compared,
   just before it was saved, so an `unchanged` answer may be worse than one that's accepted later.
+- An upload gives each group that needs a waiver a `worst`, and gives none to the others. It's one of
+  the group's own tests, none ranks before it, and it's the test that the group's reply shows. Working
+  out each distance's rank is only tested.
 - Setting a limit saves the values that were sent, at the next version, unless the limit already has
   them. It changes nothing else, and is refused only for the wrong role or a function that isn't
   found. Finding the function is only tested.
@@ -277,18 +285,19 @@ Checked on every save, but not proved:
 
 The proofs rely on Stet's store, sign-in and big integers. They say nothing of a request that panics
 or reaches a limit, and they stop at the record that a reply is made from. These are only tested:
-- `moved_at_digit`, the order of groups and changes, paging, statuses and `stale`, the names, times
-  and comments that are shown beside signatures and limits, and the JSON that's read and sent. A
-  script checks the built server's changes, their order and its `over_limit` lists against Python's
-  exact fractions.
+- The order of groups and changes, a group's `moved_at_digit`, paging, statuses and `stale`, the
+  names, times and comments that are shown beside signatures and limits, and the JSON that's read
+  and sent. A script checks the built server's changes, their order, each group's `worst` and the
+  `over_limit` lists against Python's exact fractions.
 - That every kind of regression is shown with the `trend` `regression`.
 - What `GET /tests` shows of a test, and the counts in the reply to `POST /tests`.
 - That a group's pages list all of its changes, and no others, and work out `ulps_off` by that
   group's limit.
 - That every function is listed, and that an `over_limit` list goes through all of its function's
   tests, with today's limit. The judging of each one is proved.
-- Which refusal a request gets, when it has several faults.
-- That data from earlier versions opens, with each group's status as it was.
+- Which refusal a request gets, when it has several faults, and the reason that its message gives.
+- That data from earlier versions opens with its figures, its order and its statuses as they were,
+  except that an undecided waiver is stale if a refinement has put it over twice as far off.
 - The values of the limits on sizes, and that requests as large as they allow go through.
 - That a route which writes reports its outcome, and that a fair request of any kind goes through
   from start to finish.
