@@ -5,148 +5,16 @@ import tasks
 import time
 import server/access_test { Customer }
 import server/request_search
-import server/scenarios {
-  Reply, TestClient, anonymous, as_user, kill, power_loss, start, stored_rows, wait,
+import server/scenarios { Reply, as_user, kill, power_loss, start, stored_rows, wait }
+import ./scenes/helpers {
+  Row, Team, add_short_test, add_tests, approve, column, define, explain, explain_and_approve,
+  groups_of, id_of, is_refused, is_stale, log_in, new_member, new_team, reject, roots, send_run,
+  set_limit, set_reference, sqrt_over_limit, status_of, upload, upload_one, upload_rows, waive,
+  with_baseline, with_team,
 }
 
-fn with_server(scene: fn()) {
+pub fn with_server(scene: fn()) {
   scenarios.run(main, settings: ["ADMIN_NAME=root", "ADMIN_PASSWORD=root password"], scene)
-}
-
-fn log_in(name: Str) -> TestClient {
-  form = "name={name.percent_encode()}&password={name.percent_encode()}+password"
-  as_user(name).with_login(anonymous().post("/login", form, :form))
-}
-
-test "only a member who is logged in sees the tests" with scenarios {
-  with_server(() => {
-    expect anonymous().get("/tests").status() == 401
-    admin = log_in("root")
-    expect admin.get("/tests").body == `{"tests":[],"next":null}`
-    expect admin.post("/logout", "").status() == 204
-    expect admin.get("/tests").status() == 401
-  })
-}
-
-fn add_member(admin: TestClient, name: Str, role: Str) -> Reply {
-  member = json.object().put("name", name).put("password", "{name} password").put("role", role)
-  admin.post("/members", member.finish())
-}
-
-fn new_member(admin: TestClient, name: Str, role: Str) -> TestClient {
-  expect add_member(admin, name, role).status() == 201
-  log_in(name)
-}
-
-test "logging in gives the role by its name" with scenarios {
-  with_server(() => {
-    admin = log_in("root")
-    for role in ["reader", "rig", "developer", "specialist", "admin"] {
-      id = add_member(admin, role, role).text_at("id")
-      login = json.object().put("name", role).put("password", "{role} password")
-      reply = anonymous().post("/login", login.finish())
-      expected = json.object()
-        .put("id", id)
-        .put("name", role)
-        .put("role", role)
-        .put("disabled", false)
-        .put("invited", false)
-        .put("guest", false)
-        .put("unconfirmed", false)
-        .put("token", reply.text_at("token"))
-
-      expect reply.body == expected.finish()
-      expect as_user(role).with_login(reply).get("/tests").status() == 200
-    }
-  })
-}
-
-test "only an admin adds and disables members" with scenarios {
-  with_server(() => {
-    admin = log_in("root")
-    sam = new_member(admin, "sam", "specialist")
-    expect add_member(sam, "eve", "specialist").status() == 403
-    expect add_member(admin, "sam", "developer").status() == 409
-    expect add_member(admin, "eve", "boss").status() == 400
-    expect sam.get("/members").status() == 403
-
-    listed = admin.get("/members")
-    expect listed.int_at("members.size") == 2 and listed.text_at("members.1.role") == "specialist"
-
-    disable = "/members/{listed.text_at("members.1.id")}/disable"
-    expect sam.post(disable, "").status() == 403
-    expect admin.post(disable, "").status() == 204
-    expect sam.get("/tests").status() == 401
-  })
-}
-
-test "admins can disable each other, but one of them is always left" with scenarios {
-  with_server(() => {
-    first = log_in("root")
-    admins = [first, new_member(first, "ada", "admin")]
-    listed = first.get("/members")
-    disable = [0, 1].map(i => "/members/{listed.text_at("members.{i}.id")}/disable")
-    expect is_refused(first.post(disable[0], ""), 403, "own_account")
-    expect first.post("/members/nobody/disable", "").status() == 404
-
-    _ = simulate(only: [], () => tasks.map_index(2, i => admins[i].post(disable[1 - i], "")))
-    expect admins.map(admin => admin.get("/members").status()).sorted() == [200, 401]
-  })
-}
-
-test "a member can replace the password that the admin chose" with scenarios {
-  with_server(() => {
-    sam = new_member(log_in("root"), "sam", "specialist")
-    changed = sam.put("/me/password", `{"password":"sam password","new_password":"only sam knows"}`)
-    expect as_user("sam").with_login(changed).get("/tests").status() == 200
-    expect anonymous().post("/login", "name=sam&password=sam+password", :form).status() == 401
-  })
-}
-
-data Team { admin: TestClient, rig: TestClient, developer: TestClient, specialist: TestClient }
-
-fn new_team() -> Team {
-  admin = log_in("root")
-  Team {
-    rig: new_member(admin, "rig", "rig"),
-    developer: new_member(admin, "dev", "developer"),
-    specialist: new_member(admin, "sam", "specialist"),
-    admin,
-  }
-}
-
-// Starts a server whose suite has three tests of `sqrt` and one of `ln`, with no accepted answers.
-fn with_team(scene: fn(Team)) {
-  with_server(() => {
-    team = new_team()
-    suite = [
-      ("sqrt-2", "1.41421356237309504880"),
-      ("sqrt-3", "1.73205080756887729353"),
-      ("sqrt-5", "2.23606797749978969641"),
-      ("ln-1", "0"),
-    ]
-    expect define(team.specialist, suite).int_at("added") == 4
-    scene(team)
-  })
-}
-
-// Each test is an id, which is its function and its input, and a reference.
-fn define(client: TestClient, tests: [(Str, Str)]) -> Reply {
-  objects = tests.map(((id, reference)) => {
-    (function, input) = id.cut('-')
-    json.object()
-      .put("id", id)
-      .put("function", function)
-      .put("input", input else "")
-      .put("reference", reference)
-      .finish()
-  })
-
-  client.post("/tests", "\{\"tests\":[{objects.join(",")}]}")
-}
-
-fn is_refused(reply: Reply, status: Int, code: Str) -> Bool {
-  reply.status() == status and reply.text_at("error") == code
 }
 
 test "a specialist adds tests and corrects references" with scenarios {
@@ -186,31 +54,6 @@ test "a batch of tests with one mistake saves nothing" with scenarios {
     expect is_refused(sam.post("/tests", "\{\"tests\":[{new},{moved}]}"), 409, "test_redefined")
     expect sam.get("/tests").int_at("tests.size") == 4
   })
-}
-
-// Each result is a test's id and its answer.
-fn send_run(client: TestClient, results: [(Str, Str)]) -> Reply {
-  objects =
-    results.map(((id, answer)) => json.object().put("test", id).put("answer", answer).finish())
-  client.post("/runs", "\{\"firmware\":\"2.1\",\"results\":[{objects.join(",")}]}")
-}
-
-// Returns the new run's path.
-fn upload(team: Team, results: [(Str, Str)]) -> Text {
-  reply = send_run(team.rig, results)
-  expect reply.status() == 201
-  "/runs/{reply.text_at("id")}"
-}
-
-// A run's groups in order, as in "sqrt/closer 2, ln/closer 1".
-fn groups_of(team: Team, run: Str) -> Text {
-  reply = team.rig.get(run)
-  lines = List.filled_by(reply.int_at("groups.size"), i => {
-    group = "groups.{i}"
-    "{reply.text_at("{group}.function")}/{reply.text_at("{group}.kind")} {reply.int_at("{group}.size")}"
-  })
-
-  lines.join(", ")
 }
 
 test "a run's differences are grouped by function and kind, with regressions first" with scenarios {
@@ -261,10 +104,6 @@ test "a group lists its changes in pages, with the largest first" with scenarios
   })
 }
 
-fn explain(client: TestClient, group: Str, text: Str = "The rounding changed.") -> Reply {
-  client.put("{group}/explanation", json.object().put("text", text).finish())
-}
-
 test "a developer explains a group, and can rewrite the explanation" with scenarios {
   with_team(team => {
     run = upload(team, [("ln-1", "0")])
@@ -283,37 +122,6 @@ test "a developer explains a group, and can rewrite the explanation" with scenar
     expect shown.text_at("explanation.text") == "It's a new test."
     expect shown.text_at("explanation.by") == "dev"
     expect team.rig.get(run).text_at("groups.0.status") == "explained"
-  })
-}
-
-fn approve(client: TestClient, group: Str, version: Int = 1) -> Reply {
-  client.post("{group}/approve", json.object().put("explanation_version", version).finish())
-}
-
-fn explain_and_approve(team: Team, group: Str) -> Reply {
-  expect explain(team.developer, group).status() == 200
-  approve(team.specialist, group)
-}
-
-// The accepted answers of sqrt-2, sqrt-3 and sqrt-5.
-fn roots(team: Team) -> List<Text> {
-  ["sqrt-2", "sqrt-3", "sqrt-5"].map(id => team.rig.get("/tests/{id}").text_at("accepted"))
-}
-
-// Like `with_team`, once these answers have been accepted.
-fn with_baseline(scene: fn(Team)) {
-  with_team(team => {
-    run = upload(team, [
-      ("sqrt-2", "1.415"),
-      ("sqrt-3", "1.732"),
-      ("sqrt-5", "2.237"),
-      ("ln-1", "0"),
-    ])
-    for function in ["sqrt", "ln"] {
-      expect explain_and_approve(team, "{run}/groups/{function}/first_answer").status() == 200
-    }
-
-    scene(team)
   })
 }
 
@@ -407,10 +215,6 @@ test "a new reference, or a baseline that changed and changed back, also stops a
   })
 }
 
-fn reject(client: TestClient, group: Str) -> Reply {
-  client.post("{group}/reject", `{"comment":"Fix the guard digit."}`)
-}
-
 test "a rejected group stays out of the baseline for good" with scenarios {
   with_baseline(team => {
     group = "{upload(team, [("sqrt-3", "1.733")])}/groups/sqrt/farther"
@@ -422,42 +226,6 @@ test "a rejected group stays out of the baseline for good" with scenarios {
     expect is_refused(explain(team.developer, group), 409, "already_decided")
     expect is_refused(approve(team.specialist, group), 409, "already_decided")
     expect roots(team)[1] == "1.732"
-  })
-}
-
-fn id_of(team: Team, name: Str) -> Text {
-  listed = team.admin.get("/members")
-  for i in 0..listed.int_at("members.size") {
-    if listed.text_at("members.{i}.name") == name { return listed.text_at("members.{i}.id") }
-  }
-
-  panic("no member has that name")
-}
-
-test "ids show who uploaded, explained and signed, even if names look alike" with scenarios {
-  with_team(team => {
-    names = ["specialist", "speci\u{430}list"]
-    signers = names.map(name => new_member(team.admin, name, "specialist"))
-    ids = names.map(name => id_of(team, name))
-    expect ids[0] != ids[1]
-
-    uploaded = send_run(team.rig, [("sqrt-2", "1.414"), ("ln-1", "0")])
-    run = "/runs/{uploaded.text_at("id")}"
-    expect uploaded.text_at("uploaded_by_id") == id_of(team, "rig")
-    expect team.developer.get("/runs").text_at("runs.0.uploaded_by_id") == id_of(team, "rig")
-    expect team.developer.get(run).text_at("uploaded_by_id") == id_of(team, "rig")
-
-    groups = ["{run}/groups/sqrt/first_answer", "{run}/groups/ln/first_answer"]
-    expect explain(team.developer, groups[0]).text_at("explanation.by_id") == id_of(team, "dev")
-    expect approve(signers[0], groups[0]).text_at("decision.by_id") == ids[0]
-    expect reject(signers[1], groups[1]).text_at("decision.by_id") == ids[1]
-
-    expect team.admin.post("/members/{ids[0]}/disable", "").status() == 204
-    expect team.rig.get(groups[0]).text_at("explanation.by_id") == id_of(team, "dev")
-    for i, group in groups {
-      shown = team.rig.get(group)
-      expect shown.text_at("decision.by") == names[i] and shown.text_at("decision.by_id") == ids[i]
-    }
   })
 }
 
@@ -658,10 +426,6 @@ test "uploads that have to wait for their turn are all saved" with scenarios {
   })
 }
 
-fn set_limit(client: TestClient, function: Str, body: Str = `{"digits":10,"ulps":"1"}`) -> Reply {
-  client.put("/functions/{function}/limit", body)
-}
-
 test "a limit is shown as it was sent, and gets a new version only for new values" with scenarios {
   with_team(team => {
     expect team.rig.get("/functions").body
@@ -735,11 +499,6 @@ test "a bad limit, an unknown function or another role changes nothing" with sce
 
     expect set_limit(sam, "sqrt", exact).int_at("limit.version") == 2
   })
-}
-
-// The text at `field` in each item of a reply's list.
-fn column(reply: Reply, list: Str, field: Str) -> List<Text> {
-  List.filled_by(reply.int_at("{list}.size"), i => reply.text_at("{list}.{i}.{field}"))
 }
 
 test "the functions come in pages, by name, and each comes once" with scenarios {
@@ -864,11 +623,6 @@ test "a run that's uploaded as a limit is set is judged by it, or else is stale"
   })
 }
 
-fn waive(client: TestClient, group: Str, comment: Str = "It's a known flaw.") -> Reply {
-  approval = json.object().put("explanation_version", 1).put("comment", comment)
-  client.post("{group}/approve", approval.finish())
-}
-
 test "a waiver needs a comment, which is asked for only once nothing else is wrong" with scenarios {
   with_baseline(team => {
     sam = team.specialist
@@ -961,10 +715,6 @@ const release: [(Str, Str, Str, Str)] = [
   ("sqrt-11", "3.31662479035539984911", "3.316624788", "3.316624790"),
   ("sqrt-13", "3.60555127546398929311", "3.6", "3.60"),
 ]
-
-fn sqrt_over_limit(team: Team, field: Str = "id") -> List<Text> {
-  column(team.rig.get("/functions/sqrt/over_limit"), "tests", field)
-}
 
 // A run's changes in order, each as its kind, its test and its `ulps_off`.
 fn judgments(team: Team, run: Str) -> List<Text> {
@@ -1074,21 +824,6 @@ const lengthened: [(Str, Str, Str, Str, Str)] = [
   ("sqrt-5", "2.23606797749978969641", "2.236067977", "2.236067987", "2.2360679774997896964091737"),
 ]
 
-fn set_reference(team: Team, id: Str, reference: Str) {
-  expect define(team.specialist, [(id, reference)]).int_at("updated") == 1
-}
-
-fn status_of(team: Team, group: Str) -> Text { team.rig.get(group).text_at("status") }
-
-// The group shows that it's stale, and even with an explanation it isn't approved.
-fn is_stale(team: Team, group: Str) -> Bool {
-  version = explain(team.developer, group).int_at("explanation.version")
-  approval = json.object().put("explanation_version", version).put("comment", "Checked.")
-  is_refused(team.specialist.post("{group}/approve", approval.finish()), 409, "baseline_changed")
-    and status_of(team, group) == "stale"
-    and team.rig.get("{group}/changes").contains(`"stale":true`)
-}
-
 test "a release's references gain digits, and its reviews carry on" with scenarios {
   with_server(() => {
     team = new_team()
@@ -1185,18 +920,6 @@ test "a refinement leaves a group as it was, and any other reference makes it st
       expect status_of(team, "{run}/groups/{id.cut('-').0}/{kind}") == status
     }
   })
-}
-
-// Uploads one changed answer, and returns its group's path.
-fn upload_one(team: Team, id: Str, answer: Str) -> Text {
-  run = upload(team, [(id, answer)])
-  "{run}/groups/{id.cut('-').0}/{team.rig.get(run).text_at("groups.0.kind")}"
-}
-
-// Adds a test with the reference 1.41 and this accepted answer.
-fn add_short_test(team: Team, id: Str, accepted: Str) {
-  expect define(team.specialist, [(id, "1.41")]).int_at("added") == 1
-  expect explain_and_approve(team, upload_one(team, id, accepted)).status() == 200
 }
 
 test "a refinement stops an approval only if it shows an answer to be worse than its group says"
@@ -1309,32 +1032,6 @@ test "whatever fails, a refinement is never saved as a correction" with scenario
       or reply.end is not :status(200)
     expect explain_and_approve(team, group).status() == 200
   })
-}
-
-// Each row is a test's id, its reference, its accepted answer if it has one, and a new answer.
-type Row = (Text, Text, Text?, Text)
-
-// Adds the tests, and signs their accepted answers.
-fn add_tests(team: Team, rows: [Row]) {
-  expect define(team.specialist, rows.map(row => (row.0[..], row.1[..]))).status() == 200
-
-  var answers = List<(Str, Str)>()
-  for row in rows {
-    if row.2 is some(accepted) { answers.push((row.0, accepted)) }
-  }
-
-  if answers.is_empty() { return }
-
-  run = upload(team, answers)
-  shown = team.rig.get(run)
-  for i, function in column(shown, "groups", "function") {
-    group = "{run}/groups/{function}/{shown.text_at("groups.{i}.kind")}"
-    expect explain_and_approve(team, group).status() == 200
-  }
-}
-
-fn upload_rows(team: Team, rows: [Row]) -> Text {
-  upload(team, rows.map(row => (row.0[..], row.3[..])))
 }
 
 // A list's items in order, each as its `name` and its `moved_at_digit`.

@@ -1,0 +1,214 @@
+// What the scenes in this folder share. Each runs the real server on a simulated network, disk and
+// clock.
+import json
+import server/scenarios { Reply, TestClient, anonymous, as_user }
+import ../main { with_server }
+
+pub fn log_in(name: Str) -> TestClient {
+  form = "name={name.percent_encode()}&password={name.percent_encode()}+password"
+  as_user(name).with_login(anonymous().post("/login", form, :form))
+}
+
+pub fn add_member(admin: TestClient, name: Str, role: Str) -> Reply {
+  member = json.object().put("name", name).put("password", "{name} password").put("role", role)
+  admin.post("/members", member.finish())
+}
+
+pub fn new_member(admin: TestClient, name: Str, role: Str) -> TestClient {
+  expect add_member(admin, name, role).status() == 201
+  log_in(name)
+}
+
+pub data Team { admin: TestClient, rig: TestClient, developer: TestClient, specialist: TestClient }
+
+pub fn new_team() -> Team {
+  admin = log_in("root")
+  Team {
+    rig: new_member(admin, "rig", "rig"),
+    developer: new_member(admin, "dev", "developer"),
+    specialist: new_member(admin, "sam", "specialist"),
+    admin,
+  }
+}
+
+// Starts a server whose suite has three tests of `sqrt` and one of `ln`, with no accepted answers.
+pub fn with_team(scene: fn(Team)) {
+  with_server(() => {
+    team = new_team()
+    suite = [
+      ("sqrt-2", "1.41421356237309504880"),
+      ("sqrt-3", "1.73205080756887729353"),
+      ("sqrt-5", "2.23606797749978969641"),
+      ("ln-1", "0"),
+    ]
+    expect define(team.specialist, suite).int_at("added") == 4
+    scene(team)
+  })
+}
+
+// Like `with_team`, once these answers have been accepted.
+pub fn with_baseline(scene: fn(Team)) {
+  with_team(team => {
+    run = upload(team, [
+      ("sqrt-2", "1.415"),
+      ("sqrt-3", "1.732"),
+      ("sqrt-5", "2.237"),
+      ("ln-1", "0"),
+    ])
+    for function in ["sqrt", "ln"] {
+      expect explain_and_approve(team, "{run}/groups/{function}/first_answer").status() == 200
+    }
+
+    scene(team)
+  })
+}
+
+// Adds a test with the reference 1.41 and this accepted answer.
+pub fn add_short_test(team: Team, id: Str, accepted: Str) {
+  expect define(team.specialist, [(id, "1.41")]).int_at("added") == 1
+  expect explain_and_approve(team, upload_one(team, id, accepted)).status() == 200
+}
+
+// Each row is a test's id, its reference, its accepted answer if it has one, and a new answer.
+pub type Row = (Text, Text, Text?, Text)
+
+// Adds the tests, and signs their accepted answers.
+pub fn add_tests(team: Team, rows: [Row]) {
+  expect define(team.specialist, rows.map(row => (row.0[..], row.1[..]))).status() == 200
+
+  var answers = List<(Str, Str)>()
+  for row in rows {
+    if row.2 is some(accepted) { answers.push((row.0, accepted)) }
+  }
+
+  if answers.is_empty() { return }
+
+  run = upload(team, answers)
+  shown = team.rig.get(run)
+  for i, function in column(shown, "groups", "function") {
+    group = "{run}/groups/{function}/{shown.text_at("groups.{i}.kind")}"
+    expect explain_and_approve(team, group).status() == 200
+  }
+}
+
+pub fn id_of(team: Team, name: Str) -> Text {
+  listed = team.admin.get("/members")
+  for i in 0..listed.int_at("members.size") {
+    if listed.text_at("members.{i}.name") == name { return listed.text_at("members.{i}.id") }
+  }
+
+  panic("no member has that name")
+}
+
+// Each test is an id, which is its function and its input, and a reference.
+pub fn define(client: TestClient, tests: [(Str, Str)]) -> Reply {
+  objects = tests.map(((id, reference)) => {
+    (function, input) = id.cut('-')
+    json.object()
+      .put("id", id)
+      .put("function", function)
+      .put("input", input else "")
+      .put("reference", reference)
+      .finish()
+  })
+
+  client.post("/tests", "\{\"tests\":[{objects.join(",")}]}")
+}
+
+pub fn set_reference(team: Team, id: Str, reference: Str) {
+  expect define(team.specialist, [(id, reference)]).int_at("updated") == 1
+}
+
+pub fn set_limit(
+  client: TestClient,
+  function: Str,
+  body: Str = `{"digits":10,"ulps":"1"}`,
+) -> Reply {
+  client.put("/functions/{function}/limit", body)
+}
+
+// Each result is a test's id and its answer.
+pub fn send_run(client: TestClient, results: [(Str, Str)]) -> Reply {
+  objects =
+    results.map(((id, answer)) => json.object().put("test", id).put("answer", answer).finish())
+  client.post("/runs", "\{\"firmware\":\"2.1\",\"results\":[{objects.join(",")}]}")
+}
+
+// Returns the new run's path.
+pub fn upload(team: Team, results: [(Str, Str)]) -> Text {
+  reply = send_run(team.rig, results)
+  expect reply.status() == 201
+  "/runs/{reply.text_at("id")}"
+}
+
+// Uploads one changed answer, and returns its group's path.
+pub fn upload_one(team: Team, id: Str, answer: Str) -> Text {
+  run = upload(team, [(id, answer)])
+  "{run}/groups/{id.cut('-').0}/{team.rig.get(run).text_at("groups.0.kind")}"
+}
+
+pub fn upload_rows(team: Team, rows: [Row]) -> Text {
+  upload(team, rows.map(row => (row.0[..], row.3[..])))
+}
+
+pub fn explain(client: TestClient, group: Str, text: Str = "The rounding changed.") -> Reply {
+  client.put("{group}/explanation", json.object().put("text", text).finish())
+}
+
+pub fn approve(client: TestClient, group: Str, version: Int = 1) -> Reply {
+  client.post("{group}/approve", json.object().put("explanation_version", version).finish())
+}
+
+pub fn waive(client: TestClient, group: Str, comment: Str = "It's a known flaw.") -> Reply {
+  approval = json.object().put("explanation_version", 1).put("comment", comment)
+  client.post("{group}/approve", approval.finish())
+}
+
+pub fn reject(client: TestClient, group: Str) -> Reply {
+  client.post("{group}/reject", `{"comment":"Fix the guard digit."}`)
+}
+
+pub fn explain_and_approve(team: Team, group: Str) -> Reply {
+  expect explain(team.developer, group).status() == 200
+  approve(team.specialist, group)
+}
+
+pub fn is_refused(reply: Reply, status: Int, code: Str) -> Bool {
+  reply.status() == status and reply.text_at("error") == code
+}
+
+// The text at `field` in each item of a reply's list.
+pub fn column(reply: Reply, list: Str, field: Str) -> List<Text> {
+  List.filled_by(reply.int_at("{list}.size"), i => reply.text_at("{list}.{i}.{field}"))
+}
+
+// A run's groups in order, as in "sqrt/closer 2, ln/closer 1".
+pub fn groups_of(team: Team, run: Str) -> Text {
+  reply = team.rig.get(run)
+  lines = List.filled_by(reply.int_at("groups.size"), i => {
+    group = "groups.{i}"
+    "{reply.text_at("{group}.function")}/{reply.text_at("{group}.kind")} {reply.int_at("{group}.size")}"
+  })
+
+  lines.join(", ")
+}
+
+pub fn status_of(team: Team, group: Str) -> Text { team.rig.get(group).text_at("status") }
+
+// The accepted answers of sqrt-2, sqrt-3 and sqrt-5.
+pub fn roots(team: Team) -> List<Text> {
+  ["sqrt-2", "sqrt-3", "sqrt-5"].map(id => team.rig.get("/tests/{id}").text_at("accepted"))
+}
+
+pub fn sqrt_over_limit(team: Team, field: Str = "id") -> List<Text> {
+  column(team.rig.get("/functions/sqrt/over_limit"), "tests", field)
+}
+
+// The group shows that it's stale, and even with an explanation it isn't approved.
+pub fn is_stale(team: Team, group: Str) -> Bool {
+  version = explain(team.developer, group).int_at("explanation.version")
+  approval = json.object().put("explanation_version", version).put("comment", "Checked.")
+  is_refused(team.specialist.post("{group}/approve", approval.finish()), 409, "baseline_changed")
+    and status_of(team, group) == "stale"
+    and team.rig.get("{group}/changes").contains(`"stale":true`)
+}
