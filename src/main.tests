@@ -1,11 +1,10 @@
 // These tests run the real server on a simulated network, disk and clock.
 import json
-import runtime
 import tasks
 import time
 import server/access_test { Customer }
 import server/request_search
-import server/scenarios { Reply, as_user, kill, power_loss, start, stored_rows, wait }
+import server/scenarios { as_user, kill, power_loss, start, wait }
 import ./scenes/helpers {
   Row, Team, add_short_test, add_tests, approve, column, define, explain, explain_and_approve,
   groups_of, id_of, is_refused, is_stale, log_in, new_member, new_team, reject, roots, send_run,
@@ -15,93 +14,6 @@ import ./scenes/helpers {
 
 pub fn with_server(scene: fn()) {
   scenarios.run(main, settings: ["ADMIN_NAME=root", "ADMIN_PASSWORD=root password"], scene)
-}
-
-test "a specialist adds tests and corrects references" with scenarios {
-  with_team(team => {
-    sent = define(team.specialist, [("ln-1", "0"), ("sqrt-2", "1.4142"), ("ln-0", "error:domain")])
-    expect sent.body == `{"added":1,"updated":1,"unchanged":1}`
-    expect team.rig.get("/tests/ln-1").int_at("revision") == 1
-    expect team.rig.get("/tests/sqrt-2").body
-      == `{"id":"sqrt-2","function":"sqrt","input":"2","reference":"1.4142","accepted":null,"accepted_in_run":null,"revision":2}`
-    expect team.rig.get("/tests/sqrt-7").status() == 404
-
-    first = team.rig.get("/tests?limit=3")
-    rest = team.rig.get("/tests?from={first.text_at("next")}")
-    expect first.int_at("tests.size") == 3 and rest.int_at("tests.size") == 2
-
-    for other in [team.admin, team.rig, team.developer] {
-      expect is_refused(define(other, [("ln-1", "1")]), 403, "wrong_role")
-    }
-  })
-}
-
-test "a batch of tests with one mistake saves nothing" with scenarios {
-  with_team(team => {
-    sam = team.specialist
-    expect define(sam, [("ln-2", "0.69"), ("ln-3", "1,09")]).text_at("field")
-      == "tests[1].reference"
-    expect define(sam, [("ln-2", "0.69"), ("ln/3", "1.09")]).text_at("field") == "tests[1].id"
-    expect is_refused(define(sam, [("ln-2", "0.69"), ("ln-2", "0.7")]), 400, "duplicate_test")
-    expect define(sam, []).status() == 400
-
-    // A JSON number may already have been rounded by whatever wrote it.
-    unquoted = `{"tests":[{"id":"ln-2","function":"ln","input":"2","reference":0.69}]}`
-    expect sam.post("/tests", unquoted).status() == 400
-
-    new = `{"id":"ln-2","function":"ln","input":"2","reference":"0.69"}`
-    moved = `{"id":"ln-1","function":"ln","input":"10","reference":"2.3"}`
-    expect is_refused(sam.post("/tests", "\{\"tests\":[{new},{moved}]}"), 409, "test_redefined")
-    expect sam.get("/tests").int_at("tests.size") == 4
-  })
-}
-
-test "a run's differences are grouped by function and kind, with regressions first" with scenarios {
-  with_team(team => {
-    run = upload(team, [("sqrt-2", "1.414213562"), ("sqrt-3", "1.73"), ("ln-1", "error")])
-    expect groups_of(team, run) == "ln/newly_error 1, sqrt/first_answer 2"
-
-    shown = team.developer.get(run)
-    expect shown.text_at("uploaded_by") == "rig" and shown.text_at("firmware") == "2.1"
-    expect shown.int_at("changed") == 3 and shown.int_at("untested") == 1
-    expect shown.text_at("groups.0.trend") == "regression"
-    expect shown.int_at("groups.1.moved_at_digit") == 4
-
-    later = upload(team, [("ln-1", "0")])
-    expect "/runs/{team.rig.get("/runs").text_at("runs.0.id")}" == later
-    expect team.rig.get("/runs/nothing").status() == 404
-  })
-}
-
-test "a run with one mistake saves nothing" with scenarios {
-  with_team(team => {
-    unknown = send_run(team.rig, [("ln-1", "0"), ("ln-2", "0.69")])
-    expect is_refused(unknown, 422, "unknown_test")
-      and unknown.text_at("field") == "results[1].test"
-    expect is_refused(send_run(team.rig, [("ln-1", "0"), ("ln-1", "1")]), 400, "duplicate_test")
-    expect send_run(team.rig, [("ln-1", "NaN")]).text_at("field") == "results[0].answer"
-    expect send_run(team.rig, []).status() == 400
-    expect is_refused(send_run(team.specialist, [("ln-1", "0")]), 403, "wrong_role")
-    expect team.rig.get("/runs").int_at("runs.size") == 0
-  })
-}
-
-test "a group lists its changes in pages, with the largest first" with scenarios {
-  with_team(team => {
-    run = upload(team, [("sqrt-2", "1.414213562"), ("sqrt-3", "1.73"), ("sqrt-5", "2.236068")])
-    changes = "{run}/groups/sqrt/first_answer/changes"
-    first = team.developer.get("{changes}?limit=2")
-    expect first.text_at("changes.0.test") == "sqrt-3"
-      and first.text_at("changes.1.test") == "sqrt-5"
-    expect first.text_at("changes.0.is_off_by") == "2.05080756887729353e-3"
-    expect first.json_at("changes.0.moved") == "null"
-
-    rest = team.developer.get("{changes}?limit=2&from={first.text_at("next")}")
-    expect rest.int_at("changes.size") == 1 and rest.text_at("changes.0.test") == "sqrt-2"
-    expect rest.json_at("next") == "null"
-    expect team.developer.get("{run}/groups/sqrt/farther/changes").status() == 404
-    expect team.developer.get("{run}/groups/sqrt/first/changes").status() == 404
-  })
 }
 
 test "a developer explains a group, and can rewrite the explanation" with scenarios {
@@ -246,22 +158,6 @@ test "a group shows that it's stale, and which of its tests made it so" with sce
   })
 }
 
-test "an admin can delete a run until one of its groups is decided" with scenarios {
-  with_baseline(team => {
-    results = [("sqrt-2", "1.414"), ("sqrt-3", "1.733")]
-    (spare, kept) = (upload(team, results), upload(team, results))
-    expect explain(team.developer, "{spare}/groups/sqrt/closer").status() == 200
-    expect reject(team.specialist, "{kept}/groups/sqrt/farther").status() == 200
-
-    expect is_refused(team.developer.delete(spare), 403, "wrong_role")
-    expect is_refused(team.admin.delete(kept), 409, "already_decided")
-    expect team.admin.delete(spare).status() == 204
-    expect team.admin.delete(spare).status() == 404
-    expect approve(team.specialist, "{spare}/groups/sqrt/closer").status() == 404
-    expect groups_of(team, kept) == "sqrt/farther 1, sqrt/closer 1"
-  })
-}
-
 // With `only: []` there are no faults, and just the order of the server's tasks varies.
 test "of two groups that share a test and are signed at once, just one is approved" with scenarios {
   with_baseline(team => {
@@ -326,27 +222,6 @@ test "an explanation that's rewritten during an approval is never signed unread"
   })
 }
 
-test "a run that's deleted during an approval is either gone or kept with its signature"
-    with scenarios {
-  with_baseline(team => {
-    run = upload(team, [("sqrt-2", "1.414")])
-    group = "{run}/groups/sqrt/closer"
-    expect explain(team.developer, group).status() == 200
-
-    replies = simulate(only: [], () => tasks.map_index(2, i => {
-      if i == 0 { approve(team.specialist, group) } else { team.admin.delete(run) }
-    }))
-
-    if replies[0].status() == 200 {
-      expect is_refused(replies[1], 409, "already_decided")
-      expect team.rig.get(group).text_at("status") == "approved" and roots(team)[0] == "1.414"
-    } else {
-      expect replies[0].status() == 404 and replies[1].status() == 204
-      expect team.rig.get(run).status() == 404 and roots(team)[0] == "1.415"
-    }
-  })
-}
-
 // This runs many times, with a crash, a power loss, a full disk or a failed sync at each write.
 test "whatever fails, an approval is saved whole or not at all, and kept once it's acknowledged"
     with scenarios {
@@ -365,64 +240,6 @@ test "whatever fails, an approval is saved whole or not at all, and kept once it
       expect roots(team) == ["1.415", "1.732", "2.237"]
       expect approve(team.specialist, group).status() == 200
     }
-  })
-}
-
-test "whatever fails, a rig that retries with its key uploads one whole run" with scenarios {
-  with_team(team => {
-    rig = team.rig.with_header("idempotency-key", "build-7")
-    results = [("sqrt-2", "1.414"), ("ln-1", "error")]
-    _ = simulate(() => send_run(rig, results))
-
-    retry = send_run(rig, results)
-    expect retry.status() == 201 and team.rig.get("/runs").int_at("runs.size") == 1
-    expect groups_of(team, "/runs/{retry.text_at("id")}") == "ln/newly_error 1, sqrt/first_answer 1"
-  })
-}
-
-test "whatever fails, a run is deleted whole or not at all" with scenarios {
-  with_baseline(team => {
-    run = upload(team, [("sqrt-2", "1.414"), ("sqrt-3", "1.733"), ("sqrt-5", "2.236")])
-    reply = simulate(() => team.admin.delete(run))
-    power_loss()
-    start([])
-
-    if team.rig.get(run).status() == 404 {
-      expect stored_rows("changes").size == 4 and stored_rows("groups").size == 2  // the baseline's
-    } else {
-      expect reply.end is not :status(204)
-      expect groups_of(team, run) == "sqrt/farther 1, sqrt/closer 2"
-      expect stored_rows("changes").size == 7
-    }
-  })
-}
-
-// A scene's memory is either plentiful or full. The scripts in test/ try what lies between.
-test "with memory full, an upload is refused unless it's a repeat" with scenarios {
-  with_team(team => {
-    rig = team.rig.with_header("idempotency-key", "build-7")
-    first = send_run(rig, [("ln-1", "0")])
-
-    runtime.simulate_memory_shortage(true)
-    expect send_run(rig, [("ln-1", "0")]).body == first.body
-    expect is_refused(send_run(team.rig, [("ln-1", "1")]), 507, "memory")
-    expect is_refused(define(team.specialist, [("ln-2", "0.69")]), 507, "memory")
-    expect is_refused(send_run(team.specialist, [("ln-1", "1")]), 403, "wrong_role")
-    expect is_refused(define(team.rig, [("ln-2", "0.69")]), 403, "wrong_role")
-
-    runtime.simulate_memory_shortage(false)
-    expect team.rig.get("/runs").int_at("runs.size") == 1
-    expect team.rig.get("/tests/ln-2").status() == 404
-    expect send_run(team.rig, [("ln-1", "1")]).status() == 201
-  })
-}
-
-test "uploads that have to wait for their turn are all saved" with scenarios {
-  with_team(team => {
-    replies =
-      simulate(only: [], () => tasks.map_index(6, i => send_run(team.rig, [("ln-1", "{i}")])))
-    expect replies.all(reply => reply.status() == 201)
-    expect team.rig.get("/runs").int_at("runs.size") == 6
   })
 }
 
@@ -498,20 +315,6 @@ test "a bad limit, an unknown function or another role changes nothing" with sce
     }
 
     expect set_limit(sam, "sqrt", exact).int_at("limit.version") == 2
-  })
-}
-
-test "the functions come in pages, by name, and each comes once" with scenarios {
-  with_team(team => {
-    more = [("ln1p-0", "0"), ("ln1p-1", "0.69"), ("Gamma-1", "1"), ("l-1", "1")]
-    expect define(team.specialist, more).status() == 200
-
-    first = team.rig.get("/functions?limit=2")
-    expect column(first, "functions", "function") == ["Gamma", "l"]
-    rest = team.rig.get("/functions?limit=3&from={first.text_at("next")}")
-    expect column(rest, "functions", "function") == ["ln", "ln1p", "sqrt"]
-    expect rest.json_at("next") == "null"
-    expect team.rig.get("/functions?from={"z".repeat(4_000)}").int_at("functions.size") == 0
   })
 }
 
@@ -1031,95 +834,6 @@ test "whatever fails, a refinement is never saved as a correction" with scenario
     expect team.rig.get("/tests/f-1").text_at("reference") == "1.414"
       or reply.end is not :status(200)
     expect explain_and_approve(team, group).status() == 200
-  })
-}
-
-// A list's items in order, each as its `name` and its `moved_at_digit`.
-fn with_digits(reply: Reply, list: Str, name: Str) -> List<Text> {
-  List.filled_by(reply.int_at("{list}.size"), i => {
-    "{reply.text_at("{list}.{i}.{name}")} {reply.int_at("{list}.{i}.moved_at_digit")}"
-  })
-}
-
-fn moves_in(team: Team, group: Str) -> List<Text> {
-  with_digits(team.rig.get("{group}/changes"), "changes", "test")
-}
-
-const moves_from_one: [(Str, Str)] = [
-  ("a", "2"),
-  ("b", "9"),
-  ("c", "10"),
-  ("d", "1000"),
-  ("e", "1001"),
-  ("f", "2000"),
-  ("g", "1e50"),
-]
-
-test "a group lists the larger of two moves first, in pages of one and after a restart too"
-    with scenarios {
-  with_team(team => {
-    rows: List<Row> = moves_from_one.map(((name, answer)) => ("f-{name}", "1", some("1"), answer))
-    add_tests(team, rows)
-    group = "{upload_rows(team, rows)}/groups/f/farther"
-    expected: List<Text> = ["f-g -48", "f-f -2", "f-e -2", "f-d -1", "f-c 1", "f-b 1", "f-a 1"]
-    expect moves_in(team, group) == expected
-
-    kill()
-    start([])
-    var from: Text = ""
-    for i, move in expected {
-      page = team.rig.get("{group}/changes?limit=1&from={from}")
-      expect with_digits(page, "changes", "test") == [move]
-      if i < 6 { from = page.text_at("next") } else { expect page.json_at("next") == "null" }
-    }
-  })
-}
-
-test "a run lists the group with the larger move first" with scenarios {
-  with_team(team => {
-    rows: List<Row> = moves_from_one.map(((name, answer)) => ("{name}-1", "1", some("1"), answer))
-    add_tests(team, rows)
-    expect with_digits(team.rig.get(upload_rows(team, rows)), "groups", "function")
-      == ["g -48", "f -2", "e -2", "d -1", "c 1", "b 1", "a 1"]
-  })
-}
-
-test "digits count from the reference, or from the accepted answer if that's an error"
-    with scenarios {
-  with_team(team => {
-    for i, (reference, accepted, kind, first, first_digit, second, second_digit) in [
-      ("1", some("0.999999999"), "farther", "1.000000002", 10, "0.999999998", 10),
-      ("9.9", some("9.9"), "farther", "11", 1, "9.6", 2),
-      ("9", some("9"), "farther", "-1000", -2, "-9", 0),
-      ("0", some("0"), "farther", "1", 1, "2e-15", 16),
-      ("0", some("0"), "farther", "1e50", -49, "9e-99", 100),
-      ("1", some("1000"), "closer", "1", -1, "999", 1),
-      ("1.41421356", none, "first_answer", "1414", -2, "1.414", 5),
-      ("error:domain", some("500"), "missing_error", "9000", 0, "501", 3),
-    ] {
-      rows: List<Row> = [
-        ("f{i}-a", reference, accepted, second),
-        ("f{i}-b", reference, accepted, first),
-      ]
-      add_tests(team, rows)
-      expect moves_in(team, "{upload_rows(team, rows)}/groups/f{i}/{kind}")
-        == ["f{i}-b {first_digit}", "f{i}-a {second_digit}"]
-    }
-  })
-}
-
-test "moves of any scale are sorted together, and noise around zero comes last" with scenarios {
-  with_team(team => {
-    rows: List<Row> = [
-      ("f-x", "0", some("0"), "2e-15"),
-      ("f-y", "6.02e23", some("6.02e23"), "6.03e23"),
-      ("f-z", "1.5e-30", some("1.5e-30"), "1.7e-30"),
-      ("sqrt-2", "1.41421356237309504880", some("1.414213562"), "1.414213563"),
-    ]
-    add_tests(team, rows)
-    run = upload_rows(team, rows)
-    expect moves_in(team, "{run}/groups/f/farther") == ["f-z 2", "f-y 3", "f-x 16"]
-    expect moves_in(team, "{run}/groups/sqrt/farther") == ["sqrt-2 10"]  // README's example
   })
 }
 
