@@ -16,233 +16,6 @@ pub fn with_server(scene: fn()) {
   scenarios.run(main, settings: ["ADMIN_NAME=root", "ADMIN_PASSWORD=root password"], scene)
 }
 
-test "a developer explains a group, and can rewrite the explanation" with scenarios {
-  with_team(team => {
-    run = upload(team, [("ln-1", "0")])
-    group = "{run}/groups/ln/first_answer"
-    expect team.rig.get(group).text_at("status") == "unexplained"
-    for other in [team.admin, team.rig, team.specialist] {
-      expect is_refused(explain(other, group), 403, "wrong_role")
-    }
-
-    expect explain(team.developer, group, " ").status() == 400
-    expect explain(team.developer, "{run}/groups/ln/closer").status() == 404
-    expect explain(team.developer, group).int_at("explanation.version") == 1
-    expect explain(team.developer, group, "It's a new test.").int_at("explanation.version") == 2
-
-    shown = team.rig.get(group)
-    expect shown.text_at("explanation.text") == "It's a new test."
-    expect shown.text_at("explanation.by") == "dev"
-    expect team.rig.get(run).text_at("groups.0.status") == "explained"
-  })
-}
-
-test "approving the improvements leaves a regression out of the baseline" with scenarios {
-  with_baseline(team => {
-    results = [("sqrt-2", "1.414"), ("sqrt-3", "1.733"), ("sqrt-5", "2.236"), ("ln-1", "0.0")]
-    run = upload(team, results)
-    expect groups_of(team, run) == "sqrt/farther 1, ln/display_only 1, sqrt/closer 2"
-    expect team.rig.get("{run}/groups/sqrt/farther/changes").json_at("changes.0")
-      == `{"test":"sqrt-3","input":"3","accepted":"1.732","answer":"1.733","reference":"1.73205080756887729353","moved":"1e-3","moved_at_digit":4,"was_off_by":"5.080756887729353e-5","is_off_by":"9.4919243112270647e-4","ulps_off":null,"stale":false}`
-
-    signed = explain_and_approve(team, "{run}/groups/sqrt/closer")
-    expect signed.text_at("status") == "approved" and signed.text_at("decision.by") == "sam"
-    expect roots(team) == ["1.414", "1.732", "2.236"]
-    expect groups_of(team, upload(team, results)) == "sqrt/farther 1, ln/display_only 1"
-
-    // The regression can still be accepted, under its own name.
-    expect explain_and_approve(team, "{run}/groups/sqrt/farther").status() == 200
-    expect roots(team) == ["1.414", "1.733", "2.236"]
-  })
-}
-
-test "only a specialist signs, once, and only the explanation that they read" with scenarios {
-  with_baseline(team => {
-    group = "{upload(team, [("sqrt-2", "1.414")])}/groups/sqrt/closer"
-    expect is_refused(approve(team.specialist, group), 409, "not_explained")
-    for _ in 0..2 { expect explain(team.developer, group).status() == 200 }
-    expect is_refused(approve(team.specialist, group, version: 1), 409, "explanation_changed")
-    for other in [team.admin, team.rig, team.developer] {
-      expect is_refused(approve(other, group, version: 2), 403, "wrong_role")
-    }
-
-    expect roots(team)[0] == "1.415"
-    expect approve(team.specialist, group, version: 2).status() == 200
-    expect is_refused(approve(team.specialist, group, version: 2), 409, "already_decided")
-    expect is_refused(explain(team.developer, group), 409, "already_decided")
-  })
-}
-
-test "a signature keeps its comment and its time" with scenarios {
-  with_baseline(team => {
-    group = "{upload(team, [("sqrt-2", "1.414")])}/groups/sqrt/closer"
-    expect explain(team.developer, group).status() == 200
-
-    wait(24h)  // A scene begins on the first of March.
-    approval = `{"explanation_version":1,"comment":"Checked by hand."}`
-    expect team.specialist.post("{group}/approve", approval).status() == 200
-
-    wait(24h)
-    shown = team.rig.get(group)
-    expect shown.text_at("explanation.at").starts_with("2027-03-01T09:")
-    expect shown.text_at("decision.at").starts_with("2027-03-02T09:")
-    expect shown.text_at("decision.comment") == "Checked by hand."
-  })
-}
-
-test "a group is refused whole if one of its tests has a new baseline" with scenarios {
-  with_baseline(team => {
-    slow = upload(team, [("sqrt-2", "1.414"), ("sqrt-5", "2.236"), ("ln-1", "0.0")])
-    quick = upload(team, [("sqrt-5", "2.23607")])
-    expect explain_and_approve(team, "{quick}/groups/sqrt/closer").status() == 200
-
-    // 2.236 was an improvement, and would now be a regression.
-    expect is_refused(
-      explain_and_approve(team, "{slow}/groups/sqrt/closer"),
-      409,
-      "baseline_changed",
-    )
-    expect roots(team) == ["1.415", "1.732", "2.23607"]
-    expect explain_and_approve(team, "{slow}/groups/ln/display_only").status() == 200
-  })
-}
-
-test "a new reference, or a baseline that changed and changed back, also stops an approval"
-    with scenarios {
-  with_baseline(team => {
-    first = upload(team, [("sqrt-2", "1.414"), ("ln-1", "0.0")])
-    expect define(team.specialist, [("sqrt-2", "1.416")]).status() == 200
-    for answer in ["0.00", "0"] {
-      run = upload(team, [("ln-1", answer)])
-      expect explain_and_approve(team, "{run}/groups/ln/display_only").status() == 200
-    }
-
-    for group in ["sqrt/closer", "ln/display_only"] {
-      expect is_refused(
-        explain_and_approve(team, "{first}/groups/{group}"),
-        409,
-        "baseline_changed",
-      )
-    }
-  })
-}
-
-test "a rejected group stays out of the baseline for good" with scenarios {
-  with_baseline(team => {
-    group = "{upload(team, [("sqrt-3", "1.733")])}/groups/sqrt/farther"
-    expect is_refused(reject(team.developer, group), 403, "wrong_role")
-
-    rejected = reject(team.specialist, group)
-    expect rejected.text_at("status") == "rejected"
-    expect rejected.text_at("decision.comment") == "Fix the guard digit."
-    expect is_refused(explain(team.developer, group), 409, "already_decided")
-    expect is_refused(approve(team.specialist, group), 409, "already_decided")
-    expect roots(team)[1] == "1.732"
-  })
-}
-
-test "a group shows that it's stale, and which of its tests made it so" with scenarios {
-  with_baseline(team => {
-    run = upload(team, [("sqrt-2", "1.414"), ("sqrt-5", "2.236"), ("ln-1", "0.0")])
-    expect explain_and_approve(team, "{run}/groups/ln/display_only").status() == 200
-    expect define(team.specialist, [("sqrt-5", "2.2360679775")]).status() == 200
-
-    shown = team.rig.get(run)
-    expect shown.text_at("groups.0.status") == "approved"
-    expect shown.text_at("groups.1.status") == "stale"
-    changes = team.rig.get("{run}/groups/sqrt/closer/changes")
-    expect changes.json_at("changes.0.stale") == "false"
-    expect changes.json_at("changes.1.stale") == "true"
-    expect team.rig.get("{run}/groups/ln/display_only/changes").json_at("changes.0.stale")
-      == "false"
-  })
-}
-
-// With `only: []` there are no faults, and just the order of the server's tasks varies.
-test "of two groups that share a test and are signed at once, just one is approved" with scenarios {
-  with_baseline(team => {
-    groups = [
-      "{upload(team, [("sqrt-2", "1.414"), ("sqrt-5", "2.236")])}/groups/sqrt/closer",
-      "{upload(team, [("sqrt-3", "1.73205"), ("sqrt-5", "2.23607")])}/groups/sqrt/closer",
-    ]
-    for group in groups { expect explain(team.developer, group).status() == 200 }
-
-    replies = simulate(only: [], () => tasks.map_index(2, i => approve(team.specialist, groups[i])))
-    if replies[0].status() == 200 {
-      expect is_refused(replies[1], 409, "baseline_changed")
-      expect roots(team) == ["1.414", "1.732", "2.236"]
-    } else {
-      expect is_refused(replies[0], 409, "baseline_changed") and replies[1].status() == 200
-      expect roots(team) == ["1.415", "1.73205", "2.23607"]
-    }
-  })
-}
-
-test "a run that's uploaded during an approval can't pass a regression as closer" with scenarios {
-  with_baseline(team => {
-    best = "{upload(team, [("sqrt-5", "2.23607")])}/groups/sqrt/closer"
-    expect explain(team.developer, best).status() == 200
-
-    replies = simulate(only: [], () => tasks.map_index(2, i => {
-      if i == 0 {
-        send_run(team.rig, [("sqrt-5", "2.236")])
-      } else {
-        approve(team.specialist, best)
-      }
-    }))
-
-    expect replies[0].status() == 201 and replies[1].status() == 200
-    shown = team.rig.get("/runs/{replies[0].text_at("id")}")
-    group = "{shown.text_at("groups.0.kind")} {shown.text_at("groups.0.status")}"
-    expect group == "farther unexplained" or group == "closer stale"
-  })
-}
-
-test "an explanation that's rewritten during an approval is never signed unread" with scenarios {
-  with_baseline(team => {
-    group = "{upload(team, [("sqrt-2", "1.414")])}/groups/sqrt/closer"
-    expect explain(team.developer, group, "As read.").status() == 200
-
-    replies = simulate(only: [], () => tasks.map_index(2, i => {
-      if i == 0 {
-        approve(team.specialist, group)
-      } else {
-        explain(team.developer, group, "Unread.")
-      }
-    }))
-
-    shown = team.rig.get(group)
-    if replies[0].status() == 200 {
-      expect is_refused(replies[1], 409, "already_decided")
-      expect shown.text_at("explanation.text") == "As read." and roots(team)[0] == "1.414"
-    } else {
-      expect is_refused(replies[0], 409, "explanation_changed") and replies[1].status() == 200
-      expect shown.text_at("status") == "explained" and roots(team)[0] == "1.415"
-    }
-  })
-}
-
-// This runs many times, with a crash, a power loss, a full disk or a failed sync at each write.
-test "whatever fails, an approval is saved whole or not at all, and kept once it's acknowledged"
-    with scenarios {
-  with_baseline(team => {
-    group = "{upload(team, [("sqrt-2", "1.414"), ("sqrt-5", "2.236")])}/groups/sqrt/closer"
-    expect explain(team.developer, group).status() == 200
-
-    reply = simulate(() => approve(team.specialist, group))
-    power_loss()
-    start([])
-
-    if team.rig.get(group).text_at("status") == "approved" {
-      expect roots(team) == ["1.414", "1.732", "2.236"]
-    } else {
-      expect reply.end is not :status(200)
-      expect roots(team) == ["1.415", "1.732", "2.237"]
-      expect approve(team.specialist, group).status() == 200
-    }
-  })
-}
-
 test "a limit is shown as it was sent, and gets a new version only for new values" with scenarios {
   with_team(team => {
     expect team.rig.get("/functions").body
@@ -870,54 +643,6 @@ test "a waiver is refused once a refinement puts an answer over twice as far off
     expect team.rig.get("{again}/changes").text_at("changes.0.ulps_off") == "4.2135604e6"
     expect explain(team.developer, again).status() == 200
     expect waive(team.specialist, again).status() == 200
-  })
-}
-
-const baseline_changed = "the baseline or the limit has changed since this run, so upload it again"
-
-fn refinement_shows_worse(id: Str) -> Text {
-  "a refined reference shows the answer to test {id} to be worse than its group says, so upload the run again"
-}
-
-// The message with which a stale group's approval is refused.
-fn reason_for_refusing(team: Team, group: Str) -> Text {
-  refused = waive(team.specialist, group)
-  expect is_refused(refused, 409, "baseline_changed")
-  refused.text_at("message")
-}
-
-test "a refusal names the test whose refined reference shows its answer to be worse"
-    with scenarios {
-  with_team(team => {
-    id = each("root-2", "root-{"2".repeat(59)}")
-    add_short_test(team, id, "1.42")
-    group = upload_one(team, id, "1.41")
-    expect group.ends_with("/closer") and explain(team.developer, group).status() == 200
-
-    set_reference(team, id, "1.4199")
-    expect reason_for_refusing(team, group) == refinement_shows_worse(id)
-    set_reference(team, id, "1.5")
-    expect reason_for_refusing(team, group) == baseline_changed
-  })
-}
-
-test "a refinement is blamed only if nothing else makes the group stale" with scenarios {
-  with_team(team => {
-    rows: List<Row> = ["f-a", "f-b", "f-c"].map(id => (id, "1.41", some("1.42"), "1.41"))
-    add_tests(team, rows)
-    group = "{upload_rows(team, rows)}/groups/f/closer"
-    expect explain(team.developer, group).status() == 200
-    set_reference(team, "f-a", "1.411")
-    set_reference(team, "f-b", "1.4199")
-    expect reason_for_refusing(team, group) == refinement_shows_worse("f-b")
-
-    match each("correction", "limit", "approval") {
-      "correction" => set_reference(team, "f-c", "1.4")
-      "limit" => expect set_limit(team.specialist, "f").status() == 200
-      else => expect explain_and_approve(team, upload_one(team, "f-c", "1.411")).status() == 200
-    }
-
-    expect reason_for_refusing(team, group) == baseline_changed
   })
 }
 

@@ -1,0 +1,150 @@
+// Groups whose baseline has changed, and the reason that a stale group's refusal gives.
+import tasks
+import server/scenarios
+import ./helpers {
+  Row, Team, add_short_test, add_tests, approve, define, explain, explain_and_approve, is_refused,
+  roots, send_run, set_limit, set_reference, upload, upload_one, upload_rows, waive, with_baseline,
+  with_team,
+}
+
+const baseline_changed = "the baseline or the limit has changed since this run, so upload it again"
+
+fn refinement_shows_worse(id: Str) -> Text {
+  "a refined reference shows the answer to test {id} to be worse than its group says, so upload the run again"
+}
+
+// The message with which a stale group's approval is refused.
+fn reason_for_refusing(team: Team, group: Str) -> Text {
+  refused = waive(team.specialist, group)
+  expect is_refused(refused, 409, "baseline_changed")
+  refused.text_at("message")
+}
+
+test "a group is refused whole if one of its tests has a new baseline" with scenarios {
+  with_baseline(team => {
+    slow = upload(team, [("sqrt-2", "1.414"), ("sqrt-5", "2.236"), ("ln-1", "0.0")])
+    quick = upload(team, [("sqrt-5", "2.23607")])
+    expect explain_and_approve(team, "{quick}/groups/sqrt/closer").status() == 200
+
+    // 2.236 was an improvement, and would now be a regression.
+    expect is_refused(
+      explain_and_approve(team, "{slow}/groups/sqrt/closer"),
+      409,
+      "baseline_changed",
+    )
+    expect roots(team) == ["1.415", "1.732", "2.23607"]
+    expect explain_and_approve(team, "{slow}/groups/ln/display_only").status() == 200
+  })
+}
+
+test "a new reference, or a baseline that changed and changed back, also stops an approval"
+    with scenarios {
+  with_baseline(team => {
+    first = upload(team, [("sqrt-2", "1.414"), ("ln-1", "0.0")])
+    expect define(team.specialist, [("sqrt-2", "1.416")]).status() == 200
+    for answer in ["0.00", "0"] {
+      run = upload(team, [("ln-1", answer)])
+      expect explain_and_approve(team, "{run}/groups/ln/display_only").status() == 200
+    }
+
+    for group in ["sqrt/closer", "ln/display_only"] {
+      expect is_refused(
+        explain_and_approve(team, "{first}/groups/{group}"),
+        409,
+        "baseline_changed",
+      )
+    }
+  })
+}
+
+test "a group shows that it's stale, and which of its tests made it so" with scenarios {
+  with_baseline(team => {
+    run = upload(team, [("sqrt-2", "1.414"), ("sqrt-5", "2.236"), ("ln-1", "0.0")])
+    expect explain_and_approve(team, "{run}/groups/ln/display_only").status() == 200
+    expect define(team.specialist, [("sqrt-5", "2.2360679775")]).status() == 200
+
+    shown = team.rig.get(run)
+    expect shown.text_at("groups.0.status") == "approved"
+    expect shown.text_at("groups.1.status") == "stale"
+    changes = team.rig.get("{run}/groups/sqrt/closer/changes")
+    expect changes.json_at("changes.0.stale") == "false"
+    expect changes.json_at("changes.1.stale") == "true"
+    expect team.rig.get("{run}/groups/ln/display_only/changes").json_at("changes.0.stale")
+      == "false"
+  })
+}
+
+// With `only: []` there are no faults, and just the order of the server's tasks varies.
+test "of two groups that share a test and are signed at once, just one is approved" with scenarios {
+  with_baseline(team => {
+    groups = [
+      "{upload(team, [("sqrt-2", "1.414"), ("sqrt-5", "2.236")])}/groups/sqrt/closer",
+      "{upload(team, [("sqrt-3", "1.73205"), ("sqrt-5", "2.23607")])}/groups/sqrt/closer",
+    ]
+    for group in groups { expect explain(team.developer, group).status() == 200 }
+
+    replies = simulate(only: [], () => tasks.map_index(2, i => approve(team.specialist, groups[i])))
+    if replies[0].status() == 200 {
+      expect is_refused(replies[1], 409, "baseline_changed")
+      expect roots(team) == ["1.414", "1.732", "2.236"]
+    } else {
+      expect is_refused(replies[0], 409, "baseline_changed") and replies[1].status() == 200
+      expect roots(team) == ["1.415", "1.73205", "2.23607"]
+    }
+  })
+}
+
+test "a run that's uploaded during an approval can't pass a regression as closer" with scenarios {
+  with_baseline(team => {
+    best = "{upload(team, [("sqrt-5", "2.23607")])}/groups/sqrt/closer"
+    expect explain(team.developer, best).status() == 200
+
+    replies = simulate(only: [], () => tasks.map_index(2, i => {
+      if i == 0 {
+        send_run(team.rig, [("sqrt-5", "2.236")])
+      } else {
+        approve(team.specialist, best)
+      }
+    }))
+
+    expect replies[0].status() == 201 and replies[1].status() == 200
+    shown = team.rig.get("/runs/{replies[0].text_at("id")}")
+    group = "{shown.text_at("groups.0.kind")} {shown.text_at("groups.0.status")}"
+    expect group == "farther unexplained" or group == "closer stale"
+  })
+}
+
+test "a refusal names the test whose refined reference shows its answer to be worse"
+    with scenarios {
+  with_team(team => {
+    id = each("root-2", "root-{"2".repeat(59)}")
+    add_short_test(team, id, "1.42")
+    group = upload_one(team, id, "1.41")
+    expect group.ends_with("/closer") and explain(team.developer, group).status() == 200
+
+    set_reference(team, id, "1.4199")
+    expect reason_for_refusing(team, group) == refinement_shows_worse(id)
+    set_reference(team, id, "1.5")
+    expect reason_for_refusing(team, group) == baseline_changed
+  })
+}
+
+test "a refinement is blamed only if nothing else makes the group stale" with scenarios {
+  with_team(team => {
+    rows: List<Row> = ["f-a", "f-b", "f-c"].map(id => (id, "1.41", some("1.42"), "1.41"))
+    add_tests(team, rows)
+    group = "{upload_rows(team, rows)}/groups/f/closer"
+    expect explain(team.developer, group).status() == 200
+    set_reference(team, "f-a", "1.411")
+    set_reference(team, "f-b", "1.4199")
+    expect reason_for_refusing(team, group) == refinement_shows_worse("f-b")
+
+    match each("correction", "limit", "approval") {
+      "correction" => set_reference(team, "f-c", "1.4")
+      "limit" => expect set_limit(team.specialist, "f").status() == 200
+      else => expect explain_and_approve(team, upload_one(team, "f-c", "1.411")).status() == 200
+    }
+
+    expect reason_for_refusing(team, group) == baseline_changed
+  })
+}
