@@ -1,6 +1,7 @@
 // What the scenes in this folder share. Each runs the real server on a simulated network, disk and
 // clock.
 import json
+import tasks
 import server/scenarios { Reply, TestClient, anonymous, as_user }
 import ../main { with_server }
 
@@ -171,6 +172,17 @@ pub fn reject(client: TestClient, group: Str) -> Reply {
 pub fn explain_and_approve(team: Team, group: Str) -> Reply {
   expect explain(team.developer, group).status() == 200
   approve(team.specialist, group)
+}
+
+// Sends two requests together. The test runs many times, with the server's tasks in different
+// orders and no faults.
+pub fn at_once(
+  first: concurrent fn() -> Reply,
+  second: concurrent fn() -> Reply,
+) -> (Reply, Reply) {
+  replies =
+    simulate(only: [], () => tasks.map_index(2, i => if i == 0 { first() } else { second() }))
+  (replies[0], replies[1])
 }
 
 pub fn is_refused(reply: Reply, status: Int, code: Str) -> Bool {

@@ -5,9 +5,9 @@ import time
 import server/scenarios { kill, power_loss, start, wait }
 import ../main { with_server }
 import ./helpers {
-  Team, approve, column, define, explain, explain_and_approve, groups_of, id_of, is_refused,
-  new_member, new_team, reject, roots, send_run, set_limit, sqrt_over_limit, upload, waive,
-  with_baseline, with_team,
+  Team, approve, at_once, column, define, explain, explain_and_approve, groups_of, id_of,
+  is_refused, new_member, new_team, reject, roots, send_run, set_limit, sqrt_over_limit, upload,
+  waive, with_baseline, with_team,
 }
 
 // Each test's id, its reference, its accepted answer and run A's answer.
@@ -220,16 +220,13 @@ test "a function's first limit makes its undecided groups stale, and no others" 
 
 test "a run that's uploaded as a limit is set is judged by it, or else is stale" with scenarios {
   with_baseline(team => {
-    replies = simulate(only: [], () => tasks.map_index(2, i => {
-      if i == 0 {
-        send_run(team.rig, [("sqrt-2", "1.414")])
-      } else {
-        set_limit(team.specialist, "sqrt")
-      }
-    }))
+    (uploaded, limited) = at_once(
+      () => send_run(team.rig, [("sqrt-2", "1.414")]),
+      () => set_limit(team.specialist, "sqrt"),
+    )
 
-    expect replies[0].status() == 201 and replies[1].status() == 200
-    shown = team.rig.get("/runs/{replies[0].text_at("id")}")
+    expect uploaded.status() == 201 and limited.status() == 200
+    shown = team.rig.get("/runs/{uploaded.text_at("id")}")
     group = "{shown.text_at("groups.0.kind")} {shown.text_at("groups.0.status")}"
     if shown.json_at("groups.0.limit") == "null" {
       expect group == "closer stale"
@@ -244,18 +241,17 @@ test "a limit that's set during an approval comes after it, or else stops it" wi
     group = "{upload(team, [("sqrt-2", "1.414")])}/groups/sqrt/closer"
     expect explain(team.developer, group).status() == 200
 
-    replies = simulate(only: [], () => tasks.map_index(2, i => {
-      if i == 0 { approve(team.specialist, group) } else { set_limit(team.specialist, "sqrt") }
-    }))
+    (approved, limited) =
+      at_once(() => approve(team.specialist, group), () => set_limit(team.specialist, "sqrt"))
 
-    expect replies[1].status() == 200
-    if replies[0].status() == 200 {
-      expect time.parse(replies[0].text_at("decision.at")) is some(signed)
-        and time.parse(replies[1].text_at("limit.at")) is some(set)
+    expect limited.status() == 200
+    if approved.status() == 200 {
+      expect time.parse(approved.text_at("decision.at")) is some(signed)
+        and time.parse(limited.text_at("limit.at")) is some(set)
         and signed <= set
       expect roots(team)[0] == "1.414"
     } else {
-      expect is_refused(replies[0], 409, "baseline_changed") and roots(team)[0] == "1.415"
+      expect is_refused(approved, 409, "baseline_changed") and roots(team)[0] == "1.415"
     }
   })
 }

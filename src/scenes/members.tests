@@ -1,10 +1,10 @@
 // Logging in, managing members, and telling who did what.
 import json
-import tasks
 import server/scenarios { anonymous, as_user }
 import ../main { with_server }
 import ./helpers {
-  add_member, approve, explain, id_of, is_refused, log_in, new_member, reject, send_run, with_team,
+  add_member, approve, at_once, explain, id_of, is_refused, log_in, new_member, reject, send_run,
+  with_team,
 }
 
 test "only a member who is logged in sees the tests" with scenarios {
@@ -68,7 +68,7 @@ test "admins can disable each other, but one of them is always left" with scenar
     expect is_refused(first.post(disable[0], ""), 403, "own_account")
     expect first.post("/members/nobody/disable", "").status() == 404
 
-    _ = simulate(only: [], () => tasks.map_index(2, i => admins[i].post(disable[1 - i], "")))
+    _ = at_once(() => admins[0].post(disable[1], ""), () => admins[1].post(disable[0], ""))
     expect admins.map(admin => admin.get("/members").status()).sorted() == [200, 401]
   })
 }

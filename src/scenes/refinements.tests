@@ -1,11 +1,10 @@
 // References that gain digits while their reviews carry on.
-import tasks
 import server/scenarios { kill, power_loss, start }
 import ../main { with_server }
 import ./helpers {
-  add_short_test, approve, column, define, explain, explain_and_approve, groups_of, is_refused,
-  is_stale, new_team, roots, send_run, set_limit, set_reference, sqrt_over_limit, status_of, upload,
-  upload_one, waive, with_team,
+  add_short_test, approve, at_once, column, define, explain, explain_and_approve, groups_of,
+  is_refused, is_stale, new_team, roots, send_run, set_limit, set_reference, sqrt_over_limit,
+  status_of, upload, upload_one, waive, with_team,
 }
 
 // Each test's id, its reference, its accepted answer, run A's answer and its longer reference.
@@ -106,20 +105,17 @@ test "a refinement that's sent during an approval is kept, and stops it only if 
     expect explain(team.developer, group).status() == 200
 
     (refined, belies) = each(("1.414", false), ("1.419", true))
-    replies = simulate(only: [], () => tasks.map_index(2, i => {
-      if i == 0 {
-        approve(team.specialist, group)
-      } else {
-        define(team.specialist, [("f-1", refined)])
-      }
-    }))
+    (approved, defined) = at_once(
+      () => approve(team.specialist, group),
+      () => define(team.specialist, [("f-1", refined)]),
+    )
 
     shown = team.rig.get("/tests/f-1")
-    expect replies[1].int_at("updated") == 1 and shown.text_at("reference") == refined
-    if replies[0].status() == 200 {
+    expect defined.int_at("updated") == 1 and shown.text_at("reference") == refined
+    if approved.status() == 200 {
       expect shown.text_at("accepted") == "1.41"
     } else {
-      expect belies and is_refused(replies[0], 409, "baseline_changed")
+      expect belies and is_refused(approved, 409, "baseline_changed")
       expect shown.text_at("accepted") == "1.42"
     }
   })
@@ -128,16 +124,13 @@ test "a refinement that's sent during an approval is kept, and stops it only if 
 test "a run that's uploaded during a refinement can be signed" with scenarios {
   with_team(team => {
     add_short_test(team, "f-1", "1.42")
-    replies = simulate(only: [], () => tasks.map_index(2, i => {
-      if i == 0 {
-        send_run(team.rig, [("f-1", "1.41")])
-      } else {
-        define(team.specialist, [("f-1", "1.414")])
-      }
-    }))
+    (uploaded, defined) = at_once(
+      () => send_run(team.rig, [("f-1", "1.41")]),
+      () => define(team.specialist, [("f-1", "1.414")]),
+    )
 
-    expect replies[1].int_at("updated") == 1
-    expect explain_and_approve(team, "/runs/{replies[0].text_at("id")}/groups/f/closer").status()
+    expect defined.int_at("updated") == 1
+    expect explain_and_approve(team, "/runs/{uploaded.text_at("id")}/groups/f/closer").status()
       == 200
   })
 }

@@ -1,8 +1,7 @@
 // Explaining, approving and rejecting a group.
-import tasks
 import server/scenarios { power_loss, start, wait }
 import ./helpers {
-  approve, explain, explain_and_approve, groups_of, is_refused, reject, roots, upload,
+  approve, at_once, explain, explain_and_approve, groups_of, is_refused, reject, roots, upload,
   with_baseline, with_team,
 }
 
@@ -99,20 +98,17 @@ test "an explanation that's rewritten during an approval is never signed unread"
     group = "{upload(team, [("sqrt-2", "1.414")])}/groups/sqrt/closer"
     expect explain(team.developer, group, "As read.").status() == 200
 
-    replies = simulate(only: [], () => tasks.map_index(2, i => {
-      if i == 0 {
-        approve(team.specialist, group)
-      } else {
-        explain(team.developer, group, "Unread.")
-      }
-    }))
+    (approved, rewritten) = at_once(
+      () => approve(team.specialist, group),
+      () => explain(team.developer, group, "Unread."),
+    )
 
     shown = team.rig.get(group)
-    if replies[0].status() == 200 {
-      expect is_refused(replies[1], 409, "already_decided")
+    if approved.status() == 200 {
+      expect is_refused(rewritten, 409, "already_decided")
       expect shown.text_at("explanation.text") == "As read." and roots(team)[0] == "1.414"
     } else {
-      expect is_refused(replies[0], 409, "explanation_changed") and replies[1].status() == 200
+      expect is_refused(approved, 409, "explanation_changed") and rewritten.status() == 200
       expect shown.text_at("status") == "explained" and roots(team)[0] == "1.415"
     }
   })

@@ -3,8 +3,8 @@ import runtime
 import tasks
 import server/scenarios { power_loss, start, stored_rows }
 import ./helpers {
-  approve, define, explain, groups_of, is_refused, reject, roots, send_run, upload, with_baseline,
-  with_team,
+  approve, at_once, define, explain, groups_of, is_refused, reject, roots, send_run, upload,
+  with_baseline, with_team,
 }
 
 test "a run's differences are grouped by function and kind, with regressions first" with scenarios {
@@ -101,15 +101,14 @@ test "a run that's deleted during an approval is either gone or kept with its si
     group = "{run}/groups/sqrt/closer"
     expect explain(team.developer, group).status() == 200
 
-    replies = simulate(only: [], () => tasks.map_index(2, i => {
-      if i == 0 { approve(team.specialist, group) } else { team.admin.delete(run) }
-    }))
+    (approved, deleted) =
+      at_once(() => approve(team.specialist, group), () => team.admin.delete(run))
 
-    if replies[0].status() == 200 {
-      expect is_refused(replies[1], 409, "already_decided")
+    if approved.status() == 200 {
+      expect is_refused(deleted, 409, "already_decided")
       expect team.rig.get(group).text_at("status") == "approved" and roots(team)[0] == "1.414"
     } else {
-      expect replies[0].status() == 404 and replies[1].status() == 204
+      expect approved.status() == 404 and deleted.status() == 204
       expect team.rig.get(run).status() == 404 and roots(team)[0] == "1.415"
     }
   })

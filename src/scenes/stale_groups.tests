@@ -1,10 +1,9 @@
 // Groups whose baseline has changed, and the reason that a stale group's refusal gives.
-import tasks
 import server/scenarios
 import ./helpers {
-  Row, Team, add_short_test, add_tests, approve, define, explain, explain_and_approve, is_refused,
-  roots, send_run, set_limit, set_reference, upload, upload_one, upload_rows, waive, with_baseline,
-  with_team,
+  Row, Team, add_short_test, add_tests, approve, at_once, define, explain, explain_and_approve,
+  is_refused, roots, send_run, set_limit, set_reference, upload, upload_one, upload_rows, waive,
+  with_baseline, with_team,
 }
 
 const baseline_changed = "the baseline or the limit has changed since this run, so upload it again"
@@ -74,7 +73,6 @@ test "a group shows that it's stale, and which of its tests made it so" with sce
   })
 }
 
-// With `only: []` there are no faults, and just the order of the server's tasks varies.
 test "of two groups that share a test and are signed at once, just one is approved" with scenarios {
   with_baseline(team => {
     groups = [
@@ -83,12 +81,14 @@ test "of two groups that share a test and are signed at once, just one is approv
     ]
     for group in groups { expect explain(team.developer, group).status() == 200 }
 
-    replies = simulate(only: [], () => tasks.map_index(2, i => approve(team.specialist, groups[i])))
-    if replies[0].status() == 200 {
-      expect is_refused(replies[1], 409, "baseline_changed")
+    (first, second) =
+      at_once(() => approve(team.specialist, groups[0]), () => approve(team.specialist, groups[1]))
+
+    if first.status() == 200 {
+      expect is_refused(second, 409, "baseline_changed")
       expect roots(team) == ["1.414", "1.732", "2.236"]
     } else {
-      expect is_refused(replies[0], 409, "baseline_changed") and replies[1].status() == 200
+      expect is_refused(first, 409, "baseline_changed") and second.status() == 200
       expect roots(team) == ["1.415", "1.73205", "2.23607"]
     }
   })
@@ -99,16 +99,11 @@ test "a run that's uploaded during an approval can't pass a regression as closer
     best = "{upload(team, [("sqrt-5", "2.23607")])}/groups/sqrt/closer"
     expect explain(team.developer, best).status() == 200
 
-    replies = simulate(only: [], () => tasks.map_index(2, i => {
-      if i == 0 {
-        send_run(team.rig, [("sqrt-5", "2.236")])
-      } else {
-        approve(team.specialist, best)
-      }
-    }))
+    (uploaded, approved) =
+      at_once(() => send_run(team.rig, [("sqrt-5", "2.236")]), () => approve(team.specialist, best))
 
-    expect replies[0].status() == 201 and replies[1].status() == 200
-    shown = team.rig.get("/runs/{replies[0].text_at("id")}")
+    expect uploaded.status() == 201 and approved.status() == 200
+    shown = team.rig.get("/runs/{uploaded.text_at("id")}")
     group = "{shown.text_at("groups.0.kind")} {shown.text_at("groups.0.status")}"
     expect group == "farther unexplained" or group == "closer stale"
   })
