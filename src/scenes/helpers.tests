@@ -156,12 +156,9 @@ pub fn explain(client: TestClient, group: Str, text: Str = "The rounding changed
   client.put("{group}/explanation", json.object().put("text", text).finish())
 }
 
-pub fn approve(client: TestClient, group: Str, version: Int = 1) -> Reply {
-  client.post("{group}/approve", json.object().put("explanation_version", version).finish())
-}
-
-pub fn waive(client: TestClient, group: Str, comment: Str = "It's a known flaw.") -> Reply {
-  approval = json.object().put("explanation_version", 1).put("comment", comment)
+pub fn approve(client: TestClient, group: Str, version: Int = 1, comment: Str? = none) -> Reply {
+  var approval = json.object().put("explanation_version", version)
+  if comment is some(text) { approval = approval.put("comment", text) }
   client.post("{group}/approve", approval.finish())
 }
 
@@ -216,11 +213,18 @@ pub fn sqrt_over_limit(team: Team, field: Str = "id") -> List<Text> {
   column(team.rig.get("/functions/sqrt/over_limit"), "tests", field)
 }
 
-// The group shows that it's stale, and even with an explanation it isn't approved.
-pub fn is_stale(team: Team, group: Str) -> Bool {
-  version = explain(team.developer, group).int_at("explanation.version")
-  approval = json.object().put("explanation_version", version).put("comment", "Checked.")
-  is_refused(team.specialist.post("{group}/approve", approval.finish()), 409, "baseline_changed")
-    and status_of(team, group) == "stale"
-    and team.rig.get("{group}/changes").contains(`"stale":true`)
+pub const baseline_changed =
+  "the baseline or the limit has changed since this run, so upload it again"
+
+pub fn refinement_shows_worse(id: Str) -> Text {
+  "a refined reference shows the answer to test {id} to be worse than its group says, so upload the run again"
+}
+
+// Expects an explained group to show that it's stale, and a fair approval of it to be refused.
+pub fn expect_stale(team: Team, group: Str, message: Str) {
+  version = team.rig.get(group).int_at("explanation.version")
+  refused = approve(team.specialist, group, version, comment: "Checked.")
+  expect is_refused(refused, 409, "baseline_changed") and refused.text_at("message") == message
+  expect status_of(team, group) == "stale"
+  expect team.rig.get("{group}/changes").contains(`"stale":true`)
 }

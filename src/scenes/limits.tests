@@ -6,8 +6,8 @@ import server/scenarios { kill, power_loss, start, wait }
 import ../main { with_server }
 import ./helpers {
   Team, approve, at_once, column, define, explain, explain_and_approve, groups_of, id_of,
-  is_refused, new_member, new_team, reject, roots, send_run, set_limit, sqrt_over_limit, upload,
-  waive, with_baseline, with_team,
+  is_refused, new_member, new_team, reject, roots, send_run, set_limit, sqrt_over_limit, status_of,
+  upload, with_baseline, with_team,
 }
 
 // Each test's id, its reference, its accepted answer and run A's answer.
@@ -265,7 +265,7 @@ test "whatever fails, a limit and the staleness that it brings are saved togethe
 
     is_set = team.rig.get("/functions").json_at("functions.1.limit") != "null"
     expect is_set or reply.end is not :status(200)
-    expect team.rig.get(group).text_at("status") == if is_set { "stale" } else { "unexplained" }
+    expect status_of(team, group) == if is_set { "stale" } else { "unexplained" }
     expect set_limit(team.specialist, "sqrt").int_at("limit.version") == 1
   })
 }
@@ -314,7 +314,7 @@ test "a release is reviewed under a limit, and again once the limit has changed"
     expect is_refused(approve(sam, "{groups}/over_limit"), 422, "comment_required")
     expect team.rig.get("/tests/sqrt-5").text_at("accepted") == "5e9"
     decided = [
-      waive(sam, "{groups}/over_limit"),
+      approve(sam, "{groups}/over_limit", comment: "A known flaw."),
       approve(sam, "{groups}/closer"),
       reject(sam, "{groups}/farther_over_limit"),
     ]
@@ -324,12 +324,12 @@ test "a release is reviewed under a limit, and again once the limit has changed"
     // Only new values make the undecided groups stale, and changing back doesn't cure that.
     same = set_limit(sam, "sqrt", `{"digits":10,"ulps":"1.0","absolute":"0e5"}`)
     expect same.body == first.body
-    expect team.rig.get("{groups}/farther").text_at("status") == "explained"
+    expect status_of(team, "{groups}/farther") == "explained"
     expect set_limit(sam, "sqrt", `{"digits":10,"ulps":"2"}`).int_at("limit.version") == 2
     expect sqrt_over_limit(team) == ["sqrt-13", "sqrt-5"]
     expect set_limit(sam, "sqrt").int_at("limit.version") == 3
     for kind in ["farther", "display_only"] {
-      expect team.rig.get("{groups}/{kind}").text_at("status") == "stale"
+      expect status_of(team, "{groups}/{kind}") == "stale"
       expect is_refused(approve(sam, "{groups}/{kind}"), 409, "baseline_changed")
     }
 

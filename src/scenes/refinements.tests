@@ -2,9 +2,9 @@
 import server/scenarios { kill, power_loss, start }
 import ../main { with_server }
 import ./helpers {
-  add_short_test, approve, at_once, column, define, explain, explain_and_approve, groups_of,
-  is_refused, is_stale, new_team, roots, send_run, set_limit, set_reference, sqrt_over_limit,
-  status_of, upload, upload_one, waive, with_team,
+  add_short_test, approve, at_once, baseline_changed, column, define, expect_stale, explain,
+  explain_and_approve, groups_of, is_refused, new_team, refinement_shows_worse, roots, send_run,
+  set_limit, set_reference, sqrt_over_limit, status_of, upload, upload_one, with_team,
 }
 
 // Each test's id, its reference, its accepted answer, run A's answer and its longer reference.
@@ -71,12 +71,13 @@ test "a refinement stops an approval only if it shows an answer to be worse than
 
       set_reference(team, id, refined)
       if is_worse {
-        expect is_stale(team, group)
+        expect explain(team.developer, group).status() == 200
+        expect_stale(team, group, refinement_shows_worse(id))
       } else {
         expect explain(team.developer, group).text_at("status") == "explained"
         expect team.rig.get("{group}/changes").json_at("changes.0.stale") == "false"
         if kind.ends_with("over_limit") { expect approve(team.specialist, group).status() == 422 }
-        expect waive(team.specialist, group).status() == 200
+        expect approve(team.specialist, group, comment: "A known flaw.").status() == 200
       }
 
       expect team.rig.get("/tests/{id}").text_at("accepted")
@@ -91,7 +92,8 @@ test "a group that one refinement made stale carries on if the next puts that ri
     add_short_test(team, "f-1", "1.42")
     group = upload_one(team, "f-1", "1.41")
     set_reference(team, "f-1", "1.415")
-    expect is_stale(team, group)
+    expect explain(team.developer, group).status() == 200
+    expect_stale(team, group, refinement_shows_worse("f-1"))
     set_reference(team, "f-1", "1.4149")
     expect approve(team.specialist, group).text_at("status") == "approved"
   })
@@ -193,12 +195,13 @@ test "a release's references gain digits, and its reviews carry on" with scenari
     expect sam.get("/tests/sqrt-2").text_at("reference") == "1.414213562373095048801688724210"
     expect status_of(team, "{b}/groups/sqrt/closer") == "stale"
     set_reference(team, "sqrt-2", "1.4142135623730950488016887242097")
-    expect is_stale(team, "{b}/groups/sqrt/closer")
+    expect explain(team.developer, "{b}/groups/sqrt/closer").status() == 200
+    expect_stale(team, "{b}/groups/sqrt/closer", baseline_changed)
     expect sam.get(groups[0]).body == signed.body
 
     // A change is measured by the reference that it had, and the list by the newest.
     expect is_refused(approve(sam, groups[2]), 422, "comment_required")
-    expect waive(sam, groups[2]).status() == 200
+    expect approve(sam, groups[2], comment: "A known flaw.").status() == 200
     expect sam.get("{groups[2]}/changes").text_at("changes.0.ulps_off") == "9.50021030359e0"
     expect sqrt_over_limit(team) == ["sqrt-5"]
     expect sqrt_over_limit(team, "ulps_off") == ["9.5002103035908263e0"]
@@ -206,7 +209,8 @@ test "a release's references gain digits, and its reviews carry on" with scenari
     // No refinement undoes a correction or a new limit.
     set_reference(team, "sqrt-3", "1.7320508")
     set_reference(team, "sqrt-3", "1.7320508075688772935274463")
-    expect is_stale(team, groups[1])
+    expect explain(team.developer, groups[1]).status() == 200
+    expect_stale(team, groups[1], baseline_changed)
 
     again = upload(team, results)
     farther = "{again}/groups/sqrt/farther"
@@ -214,6 +218,7 @@ test "a release's references gain digits, and its reviews carry on" with scenari
     expect sam.get("{farther}/changes").text_at("changes.0.is_off_by") == "5.688772935274463e-10"
     expect set_limit(sam, "sqrt", `{"digits":10,"ulps":"2"}`).status() == 200
     set_reference(team, "sqrt-3", "1.732050807568877293527446341506")
-    expect is_stale(team, farther)
+    expect explain(team.developer, farther).status() == 200
+    expect_stale(team, farther, baseline_changed)
   })
 }

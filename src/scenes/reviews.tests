@@ -1,15 +1,15 @@
 // Explaining, approving and rejecting a group.
 import server/scenarios { power_loss, start, wait }
 import ./helpers {
-  approve, at_once, explain, explain_and_approve, groups_of, is_refused, reject, roots, upload,
-  with_baseline, with_team,
+  approve, at_once, explain, explain_and_approve, groups_of, is_refused, reject, roots, status_of,
+  upload, with_baseline, with_team,
 }
 
 test "a developer explains a group, and can rewrite the explanation" with scenarios {
   with_team(team => {
     run = upload(team, [("ln-1", "0")])
     group = "{run}/groups/ln/first_answer"
-    expect team.rig.get(group).text_at("status") == "unexplained"
+    expect status_of(team, group) == "unexplained"
     for other in [team.admin, team.rig, team.specialist] {
       expect is_refused(explain(other, group), 403, "wrong_role")
     }
@@ -68,8 +68,7 @@ test "a signature keeps its comment and its time" with scenarios {
     expect explain(team.developer, group).status() == 200
 
     wait(24h)  // A scene begins on the first of March.
-    approval = `{"explanation_version":1,"comment":"Checked by hand."}`
-    expect team.specialist.post("{group}/approve", approval).status() == 200
+    expect approve(team.specialist, group, comment: "Checked by hand.").status() == 200
 
     wait(24h)
     shown = team.rig.get(group)
@@ -125,7 +124,7 @@ test "whatever fails, an approval is saved whole or not at all, and kept once it
     power_loss()
     start([])
 
-    if team.rig.get(group).text_at("status") == "approved" {
+    if status_of(team, group) == "approved" {
       expect roots(team) == ["1.414", "1.732", "2.236"]
     } else {
       expect reply.end is not :status(200)

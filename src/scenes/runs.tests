@@ -3,8 +3,8 @@ import runtime
 import tasks
 import server/scenarios { power_loss, start, stored_rows }
 import ./helpers {
-  approve, at_once, define, explain, groups_of, is_refused, reject, roots, send_run, upload,
-  with_baseline, with_team,
+  approve, at_once, define, explain, groups_of, is_refused, reject, roots, send_run, status_of,
+  upload, with_baseline, with_team,
 }
 
 test "a run's differences are grouped by function and kind, with regressions first" with scenarios {
@@ -106,7 +106,7 @@ test "a run that's deleted during an approval is either gone or kept with its si
 
     if approved.status() == 200 {
       expect is_refused(deleted, 409, "already_decided")
-      expect team.rig.get(group).text_at("status") == "approved" and roots(team)[0] == "1.414"
+      expect status_of(team, group) == "approved" and roots(team)[0] == "1.414"
     } else {
       expect approved.status() == 404 and deleted.status() == 204
       expect team.rig.get(run).status() == 404 and roots(team)[0] == "1.415"

@@ -1,22 +1,9 @@
 // Groups whose baseline has changed, and the reason that a stale group's refusal gives.
 import server/scenarios
 import ./helpers {
-  Row, Team, add_short_test, add_tests, approve, at_once, define, explain, explain_and_approve,
-  is_refused, roots, send_run, set_limit, set_reference, upload, upload_one, upload_rows, waive,
-  with_baseline, with_team,
-}
-
-const baseline_changed = "the baseline or the limit has changed since this run, so upload it again"
-
-fn refinement_shows_worse(id: Str) -> Text {
-  "a refined reference shows the answer to test {id} to be worse than its group says, so upload the run again"
-}
-
-// The message with which a stale group's approval is refused.
-fn reason_for_refusing(team: Team, group: Str) -> Text {
-  refused = waive(team.specialist, group)
-  expect is_refused(refused, 409, "baseline_changed")
-  refused.text_at("message")
+  Row, add_short_test, add_tests, approve, at_once, baseline_changed, define, expect_stale, explain,
+  explain_and_approve, is_refused, refinement_shows_worse, roots, send_run, set_limit,
+  set_reference, upload, upload_one, upload_rows, with_baseline, with_team,
 }
 
 test "a group is refused whole if one of its tests has a new baseline" with scenarios {
@@ -118,9 +105,9 @@ test "a refusal names the test whose refined reference shows its answer to be wo
     expect group.ends_with("/closer") and explain(team.developer, group).status() == 200
 
     set_reference(team, id, "1.4199")
-    expect reason_for_refusing(team, group) == refinement_shows_worse(id)
+    expect_stale(team, group, refinement_shows_worse(id))
     set_reference(team, id, "1.5")
-    expect reason_for_refusing(team, group) == baseline_changed
+    expect_stale(team, group, baseline_changed)
   })
 }
 
@@ -132,7 +119,7 @@ test "a refinement is blamed only if nothing else makes the group stale" with sc
     expect explain(team.developer, group).status() == 200
     set_reference(team, "f-a", "1.411")
     set_reference(team, "f-b", "1.4199")
-    expect reason_for_refusing(team, group) == refinement_shows_worse("f-b")
+    expect_stale(team, group, refinement_shows_worse("f-b"))
 
     match each("correction", "limit", "approval") {
       "correction" => set_reference(team, "f-c", "1.4")
@@ -140,6 +127,6 @@ test "a refinement is blamed only if nothing else makes the group stale" with sc
       else => expect explain_and_approve(team, upload_one(team, "f-c", "1.411")).status() == 200
     }
 
-    expect reason_for_refusing(team, group) == baseline_changed
+    expect_stale(team, group, baseline_changed)
   })
 }

@@ -2,8 +2,7 @@
 import server/scenarios { kill, start }
 import ./helpers {
   Row, Team, add_tests, approve, column, explain, explain_and_approve, is_refused, reject, roots,
-  set_limit, set_reference, status_of, upload, upload_one, upload_rows, waive, with_baseline,
-  with_team,
+  set_limit, set_reference, status_of, upload, upload_one, upload_rows, with_baseline, with_team,
 }
 
 // Signs the accepted answers, sets the usual limit on `f`, and returns the new run's path.
@@ -30,10 +29,11 @@ test "a waiver needs a comment, which is asked for only once nothing else is wro
     expect approve(sam, group).text_at("field") == "comment"
     expect is_refused(approve(sam, group, version: 2), 409, "explanation_changed")
     expect is_refused(approve(team.developer, group), 403, "wrong_role")
-    expect waive(sam, group, " ").status() == 400
-    expect team.rig.get(group).text_at("status") == "explained" and roots(team)[0] == "1.415"
+    expect approve(sam, group, comment: " ").status() == 400
+    expect status_of(team, group) == "explained" and roots(team)[0] == "1.415"
 
-    expect waive(sam, group).text_at("decision.comment") == "It's a known flaw."
+    expect approve(sam, group, comment: "A known flaw.").text_at("decision.comment")
+      == "A known flaw."
     expect roots(team)[0] == answer
     expect is_refused(approve(sam, group), 409, "already_decided")
     expect is_refused(explain_and_approve(team, rival), 409, "baseline_changed")
@@ -63,7 +63,7 @@ test "a waiver is refused once a refinement puts an answer over twice as far off
       set_reference(team, id, refined)
       expect status_of(team, group) == if is_worse { "stale" } else { "explained" }
       expect team.rig.get("{group}/changes").json_at("changes.0.stale") == "{is_worse}"
-      signed = waive(team.specialist, group)
+      signed = approve(team.specialist, group, comment: "A known flaw.")
       expect if is_worse {
         is_refused(signed, 409, "baseline_changed")
       } else {
@@ -76,7 +76,7 @@ test "a waiver is refused once a refinement puts an answer over twice as far off
     again = upload_one(team, "f3-1", "1.410000002")
     expect team.rig.get("{again}/changes").text_at("changes.0.ulps_off") == "4.2135604e6"
     expect explain(team.developer, again).status() == 200
-    expect waive(team.specialist, again).status() == 200
+    expect approve(team.specialist, again, comment: "A known flaw.").status() == 200
   })
 }
 
@@ -93,7 +93,7 @@ test "a waiver shows its worst answer, wherever that's listed" with scenarios {
 
     expect explain(team.developer, group).json_at("worst") == worst
     decided = if each(true, false) {
-      waive(team.specialist, group)
+      approve(team.specialist, group, comment: "A known flaw.")
     } else {
       reject(team.specialist, group)
     }
