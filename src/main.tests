@@ -4,7 +4,7 @@ import server/access_test { Customer }
 import server/request_search
 import server/scenarios { as_user }
 import ./scenes/helpers {
-  Team, define, explain, explain_and_approve, log_in, new_member, reject, set_limit, upload,
+  Case, Team, add_tests, explain, log_in, new_member, reject, set_limit, upload,
 }
 
 pub fn with_server(scene: fn()) {
@@ -28,10 +28,7 @@ fn set_up_people(name: Str) -> Customer {
   reader = as_user("{name}-reader").with_login(changed)
 
   test = "{name}-1"
-  expect define(team.specialist, [(test, "1")]).status() == 200
-  expect explain_and_approve(team, "{upload(team, [(test, "3")])}/groups/{name}/first_answer")
-      .status()
-    == 200
+  add_tests(team, [Case { id: test, reference: "1", accepted: "3" }])
   expect reject(team.specialist, "{upload(team, [(test, "4")])}/groups/{name}/farther").status()
     == 200
   expect set_limit(team.specialist, name, `{"digits":1,"ulps":"1"}`).status() == 200

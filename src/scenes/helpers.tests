@@ -22,72 +22,47 @@ pub fn new_member(admin: TestClient, name: Str, role: Str) -> TestClient {
 
 pub data Team { admin: TestClient, rig: TestClient, developer: TestClient, specialist: TestClient }
 
-pub fn new_team() -> Team {
-  admin = log_in("root")
-  Team {
-    rig: new_member(admin, "rig", "rig"),
-    developer: new_member(admin, "dev", "developer"),
-    specialist: new_member(admin, "sam", "specialist"),
-    admin,
-  }
-}
+// A test, its accepted answer if it has one, and its answer in the run that `upload_cases` sends.
+pub data Case { id: Text, reference: Text, accepted: Text? = none, answer: Text? = none }
 
-// Starts a server whose suite has three tests of `sqrt` and one of `ln`, with no accepted answers.
-pub fn with_team(scene: fn(Team)) {
+pub const signed_suite: List<Case> = [
+  Case { id: "sqrt-2", reference: "1.41421356237309504880", accepted: "1.415" },
+  Case { id: "sqrt-3", reference: "1.73205080756887729353", accepted: "1.732" },
+  Case { id: "sqrt-5", reference: "2.23606797749978969641", accepted: "2.237" },
+  Case { id: "ln-1", reference: "0", accepted: "0" },
+]
+
+pub const new_suite: List<Case> = signed_suite.map(case => Case { ..case, accepted: none })
+
+// Starts a server that has these tests.
+pub fn with_team(suite: [Case], scene: fn(Team)) {
   with_server(() => {
-    team = new_team()
-    suite = [
-      ("sqrt-2", "1.41421356237309504880"),
-      ("sqrt-3", "1.73205080756887729353"),
-      ("sqrt-5", "2.23606797749978969641"),
-      ("ln-1", "0"),
-    ]
-    expect define(team.specialist, suite).int_at("added") == 4
-    scene(team)
-  })
-}
-
-// Like `with_team`, once these answers have been accepted.
-pub fn with_baseline(scene: fn(Team)) {
-  with_team(team => {
-    run = upload(team, [
-      ("sqrt-2", "1.415"),
-      ("sqrt-3", "1.732"),
-      ("sqrt-5", "2.237"),
-      ("ln-1", "0"),
-    ])
-    for function in ["sqrt", "ln"] {
-      expect explain_and_approve(team, "{run}/groups/{function}/first_answer").status() == 200
+    admin = log_in("root")
+    team = Team {
+      rig: new_member(admin, "rig", "rig"),
+      developer: new_member(admin, "dev", "developer"),
+      specialist: new_member(admin, "sam", "specialist"),
+      admin,
     }
 
+    if not suite.is_empty() { add_tests(team, suite) }
     scene(team)
   })
 }
 
-// Adds a test with the reference 1.41 and this accepted answer.
-pub fn add_short_test(team: Team, id: Str, accepted: Str) {
-  expect define(team.specialist, [(id, "1.41")]).int_at("added") == 1
-  expect explain_and_approve(team, upload_one(team, id, accepted)).status() == 200
-}
-
-// Each row is a test's id, its reference, its accepted answer if it has one, and a new answer.
-pub type Row = (Text, Text, Text?, Text)
-
 // Adds the tests, and signs their accepted answers.
-pub fn add_tests(team: Team, rows: [Row]) {
-  expect define(team.specialist, rows.map(row => (row.0[..], row.1[..]))).status() == 200
+pub fn add_tests(team: Team, cases: [Case]) {
+  defined = define(team.specialist, cases.map(case => (case.id[..], case.reference[..])))
+  expect defined.int_at("added") == cases.size
 
-  var answers = List<(Str, Str)>()
-  for row in rows {
-    if row.2 is some(accepted) { answers.push((row.0, accepted)) }
+  var results = List<(Str, Str)>()
+  for case in cases {
+    if case.accepted is some(accepted) { results.push((case.id, accepted)) }
   }
 
-  if answers.is_empty() { return }
+  if results.is_empty() { return }
 
-  run = upload(team, answers)
-  shown = team.rig.get(run)
-  for i, function in column(shown, "groups", "function") {
-    group = "{run}/groups/{function}/{shown.text_at("groups.{i}.kind")}"
+  for group in group_paths(team, upload(team, results)) {
     expect explain_and_approve(team, group).status() == 200
   }
 }
@@ -142,14 +117,24 @@ pub fn upload(team: Team, results: [(Str, Str)]) -> Text {
   "/runs/{reply.text_at("id")}"
 }
 
-// Uploads one changed answer, and returns its group's path.
-pub fn upload_one(team: Team, id: Str, answer: Str) -> Text {
-  run = upload(team, [(id, answer)])
-  "{run}/groups/{id.cut('-').0}/{team.rig.get(run).text_at("groups.0.kind")}"
+pub fn upload_cases(team: Team, cases: [Case]) -> Text {
+  var results = List<(Str, Str)>()
+  for case in cases {
+    if case.answer is some(answer) { results.push((case.id, answer)) }
+  }
+
+  upload(team, results)
 }
 
-pub fn upload_rows(team: Team, rows: [Row]) -> Text {
-  upload(team, rows.map(row => (row.0[..], row.3[..])))
+// Uploads one changed answer, and returns its group's path.
+pub fn upload_one(team: Team, id: Str, answer: Str) -> Text {
+  group_paths(team, upload(team, [(id, answer)]))[0]
+}
+
+fn group_paths(team: Team, run: Str) -> List<Text> {
+  shown = team.rig.get(run)
+  (functions, kinds) = (column(shown, "groups", "function"), column(shown, "groups", "kind"))
+  List.filled_by(kinds.size, i => "{run}/groups/{functions[i]}/{kinds[i]}")
 }
 
 pub fn explain(client: TestClient, group: Str, text: Str = "The rounding changed.") -> Reply {

@@ -3,21 +3,34 @@ import json
 import tasks
 import time
 import server/scenarios { kill, power_loss, start, wait }
-import ../main { with_server }
 import ./helpers {
-  Team, approve, at_once, column, define, explain, explain_and_approve, groups_of, id_of,
-  is_refused, new_member, new_team, reject, roots, send_run, set_limit, sqrt_over_limit, status_of,
-  upload, with_baseline, with_team,
+  Case, Team, add_tests, approve, at_once, column, define, explain, explain_and_approve, groups_of,
+  id_of, is_refused, new_member, new_suite, reject, roots, send_run, set_limit, signed_suite,
+  sqrt_over_limit, status_of, upload, upload_cases, with_team,
 }
 
-// Each test's id, its reference, its accepted answer and run A's answer.
-const release: [(Str, Str, Str, Str)] = [
-  ("sqrt-2", "1.41421356237309504880", "1.414213562", "1.414213563"),
-  ("sqrt-3", "1.73205080756887729352", "1.732050808", "0"),
-  ("sqrt-5", "2.23606797749978969640", "5e9", "-4e9"),
-  ("sqrt-7", "2.64575131106459059050", "error:domain", "2.645751313"),
-  ("sqrt-11", "3.31662479035539984911", "3.316624788", "3.316624790"),
-  ("sqrt-13", "3.60555127546398929311", "3.6", "3.60"),
+const release: List<Case> = [
+  Case {
+    id: "sqrt-2",
+    reference: "1.41421356237309504880",
+    accepted: "1.414213562",
+    answer: "1.414213563",
+  },
+  Case { id: "sqrt-3", reference: "1.73205080756887729352", accepted: "1.732050808", answer: "0" },
+  Case { id: "sqrt-5", reference: "2.23606797749978969640", accepted: "5e9", answer: "-4e9" },
+  Case {
+    id: "sqrt-7",
+    reference: "2.64575131106459059050",
+    accepted: "error:domain",
+    answer: "2.645751313",
+  },
+  Case {
+    id: "sqrt-11",
+    reference: "3.31662479035539984911",
+    accepted: "3.316624788",
+    answer: "3.316624790",
+  },
+  Case { id: "sqrt-13", reference: "3.60555127546398929311", accepted: "3.6", answer: "3.60" },
 ]
 
 // A run's changes in order, each as its kind, its test and its `ulps_off`.
@@ -36,7 +49,7 @@ fn limit_versions(team: Team, run: Str) -> List<Int> {
 }
 
 test "a limit is shown as it was sent, and gets a new version only for new values" with scenarios {
-  with_team(team => {
+  with_team(new_suite, team => {
     expect team.rig.get("/functions").body
       == `{"functions":[{"function":"ln","limit":null},{"function":"sqrt","limit":null}],"next":null}`
 
@@ -75,7 +88,7 @@ test "a limit is shown as it was sent, and gets a new version only for new value
 }
 
 test "a bad limit, an unknown function or another role changes nothing" with scenarios {
-  with_team(team => {
+  with_team(new_suite, team => {
     sam = team.specialist
     first = set_limit(sam, "sqrt")
     for (field, body) in [
@@ -111,7 +124,7 @@ test "a bad limit, an unknown function or another role changes nothing" with sce
 }
 
 test "limits that are set at once get a version each" with scenarios {
-  with_team(team => {
+  with_team(new_suite, team => {
     replies = simulate(only: [], () => tasks.map_index(3, i => {
       set_limit(team.specialist, "ln", "\{\"digits\":10,\"ulps\":\"{i}\"}")
     }))
@@ -123,8 +136,8 @@ test "limits that are set at once get a version each" with scenarios {
 }
 
 test "a limit is judged exactly, at zero and at a power of ten too" with scenarios {
-  with_team(team => {
-    cases = [
+  with_team([], team => {
+    edges = [
       ("edge-1", "1", "0.9999999995", "first_answer", `"5e-1"`),
       (
         "edge-2",
@@ -141,15 +154,16 @@ test "a limit is judged exactly, at zero and at a power of ten too" with scenari
       ("edge-8", "error", "1", "missing_error", "null"),
       ("edge-9", "1", "error", "newly_error", "null"),
     ]
-    expect define(team.specialist, cases.map(case => (case.0, case.1))).status() == 200
+    cases = edges.map(((id, reference, answer, _, _)) => Case { id, reference, answer })
+    add_tests(team, cases)
     limit = `{"digits":10,"ulps":"0.5","absolute":"1e-15"}`
     expect set_limit(team.specialist, "edge", limit).status() == 200
 
-    run = upload(team, cases.map(case => (case.0, case.2)))
+    run = upload_cases(team, cases)
     expect groups_of(team, run)
       == "edge/newly_error 1, edge/missing_error 1, edge/over_limit 3, edge/first_answer 4"
 
-    for (id, _, _, kind, ulps_off) in cases {
+    for (id, _, _, kind, ulps_off) in edges {
       listed = team.rig.get("{run}/groups/edge/{kind}/changes")
       at = column(listed, "changes", "test").find(id) else panic("it's in another group")
       expect listed.json_at("changes.{at}.ulps_off") == ulps_off
@@ -158,7 +172,7 @@ test "a limit is judged exactly, at zero and at a power of ten too" with scenari
 }
 
 test "a group keeps the limit that it was judged by, and its changes' `ulps_off`" with scenarios {
-  with_baseline(team => {
+  with_team(signed_suite, team => {
     limit = set_limit(team.specialist, "sqrt", `{"digits":3,"ulps":"1"}`).json_at("limit")
     run = upload(team, [("sqrt-2", "1.414")])
     group = "{run}/groups/sqrt/closer"
@@ -173,7 +187,7 @@ test "a group keeps the limit that it was judged by, and its changes' `ulps_off`
 }
 
 test "accepted answers are listed by today's limit and reference, in pages" with scenarios {
-  with_baseline(team => {
+  with_team(signed_suite, team => {
     list = "/functions/sqrt/over_limit"
     expect team.rig.get(list).body == `{"tests":[],"next":null}`
     expect define(team.specialist, [("sqrt-1", "1"), ("ln-1", "1")]).status() == 200
@@ -194,7 +208,7 @@ test "accepted answers are listed by today's limit and reference, in pages" with
 }
 
 test "a function's first limit makes its undecided groups stale, and no others" with scenarios {
-  with_baseline(team => {
+  with_team(signed_suite, team => {
     results = [("sqrt-2", "1.414"), ("sqrt-3", "1.7320"), ("sqrt-5", "2.238"), ("ln-1", "0.0")]
     run = upload(team, results)
     expect explain_and_approve(team, "{run}/groups/sqrt/display_only").status() == 200
@@ -219,7 +233,7 @@ test "a function's first limit makes its undecided groups stale, and no others" 
 }
 
 test "a run that's uploaded as a limit is set is judged by it, or else is stale" with scenarios {
-  with_baseline(team => {
+  with_team(signed_suite, team => {
     (uploaded, limited) = at_once(
       () => send_run(team.rig, [("sqrt-2", "1.414")]),
       () => set_limit(team.specialist, "sqrt"),
@@ -237,7 +251,7 @@ test "a run that's uploaded as a limit is set is judged by it, or else is stale"
 }
 
 test "a limit that's set during an approval comes after it, or else stops it" with scenarios {
-  with_baseline(team => {
+  with_team(signed_suite, team => {
     group = "{upload(team, [("sqrt-2", "1.414")])}/groups/sqrt/closer"
     expect explain(team.developer, group).status() == 200
 
@@ -257,7 +271,7 @@ test "a limit that's set during an approval comes after it, or else stops it" wi
 }
 
 test "whatever fails, a limit and the staleness that it brings are saved together" with scenarios {
-  with_baseline(team => {
+  with_team(signed_suite, team => {
     group = "{upload(team, [("sqrt-2", "1.414")])}/groups/sqrt/closer"
     reply = simulate(() => set_limit(team.specialist, "sqrt"))
     power_loss()
@@ -271,14 +285,10 @@ test "whatever fails, a limit and the staleness that it brings are saved togethe
 }
 
 test "a release is reviewed under a limit, and again once the limit has changed" with scenarios {
-  with_server(() => {
-    team = new_team()
+  with_team(release, team => {
     sam = team.specialist
-    expect define(sam, release.map(row => (row.0, row.1))).status() == 200
-    baseline = upload(team, release.map(row => (row.0, row.2)))
-    for kind in ["first_answer", "newly_error"] {
-      expect explain_and_approve(team, "{baseline}/groups/sqrt/{kind}").status() == 200
-    }
+    baseline = "/runs/{sam.get("/runs").text_at("runs.0.id")}"
+    expect groups_of(team, baseline) == "sqrt/newly_error 1, sqrt/first_answer 5"
 
     // Setting a limit shows up what's already accepted.
     expect team.rig.get("/functions").json_at("functions") == `[{"function":"sqrt","limit":null}]`
@@ -291,7 +301,7 @@ test "a release is reviewed under a limit, and again once the limit has changed"
       == ["2.35539984911e0", "5.55127546398929311e6", "4.9999999977639320225002103036e18"]
 
     // The wild answers are kept apart from the slips and the fixes.
-    run = upload(team, release.map(row => (row.0, row.3)))
+    run = upload_cases(team, release)
     judged = judgments(team, run)
     expect judged == [
       "farther_over_limit sqrt-3 1.73205080756887729352e9",
@@ -342,8 +352,10 @@ test "a release is reviewed under a limit, and again once the limit has changed"
     // The next run is judged by the limit as it now stands.
     kill()
     start([])
-    results = release.map(row => (row.0, if row.0 == "sqrt-7" { "2.6457513125" } else { row.3 }))
-    again = upload(team, results)
+    again = upload_cases(team, release.map(case => {
+      if case.id == "sqrt-7" { Case { ..case, answer: "2.6457513125" } } else { case }
+    }))
+
     expect judgments(team, again) == [
       "farther_over_limit sqrt-3 1.73205080756887729352e9",
       "over_limit sqrt-7 1.4354094095e0",

@@ -3,8 +3,8 @@ import json
 import server/scenarios { anonymous, as_user }
 import ../main { with_server }
 import ./helpers {
-  add_member, approve, at_once, explain, id_of, is_refused, log_in, new_member, reject, send_run,
-  with_team,
+  add_member, approve, at_once, explain, id_of, is_refused, log_in, new_member, new_suite, reject,
+  send_run, with_team,
 }
 
 test "only a member who is logged in sees the tests" with scenarios {
@@ -83,7 +83,7 @@ test "a member can replace the password that the admin chose" with scenarios {
 }
 
 test "ids show who uploaded, explained and signed, even if names look alike" with scenarios {
-  with_team(team => {
+  with_team(new_suite, team => {
     names = ["specialist", "speci\u{430}list"]
     signers = names.map(name => new_member(team.admin, name, "specialist"))
     ids = names.map(name => id_of(team, name))

@@ -1,6 +1,6 @@
 // The order of a run's groups, and of a group's changes.
 import server/scenarios { Reply, kill, start }
-import ./helpers { Row, Team, add_tests, upload, upload_rows, with_team }
+import ./helpers { Case, Team, add_tests, new_suite, upload, upload_cases, with_team }
 
 // A list's items in order, each as its `name` and its `moved_at_digit`.
 fn with_digits(reply: Reply, list: Str, name: Str) -> List<Text> {
@@ -24,7 +24,7 @@ const moves_from_one: [(Str, Str)] = [
 ]
 
 test "a group lists its changes in pages, with the largest first" with scenarios {
-  with_team(team => {
+  with_team(new_suite, team => {
     run = upload(team, [("sqrt-2", "1.414213562"), ("sqrt-3", "1.73"), ("sqrt-5", "2.236068")])
     changes = "{run}/groups/sqrt/first_answer/changes"
     first = team.developer.get("{changes}?limit=2")
@@ -43,10 +43,16 @@ test "a group lists its changes in pages, with the largest first" with scenarios
 
 test "a group lists the larger of two moves first, in pages of one and after a restart too"
     with scenarios {
-  with_team(team => {
-    rows: List<Row> = moves_from_one.map(((name, answer)) => ("f-{name}", "1", some("1"), answer))
-    add_tests(team, rows)
-    group = "{upload_rows(team, rows)}/groups/f/farther"
+  with_team([], team => {
+    cases = moves_from_one.map(((name, answer)) => Case {
+      id: "f-{name}",
+      reference: "1",
+      accepted: "1",
+      answer,
+    })
+
+    add_tests(team, cases)
+    group = "{upload_cases(team, cases)}/groups/f/farther"
     expected: List<Text> = ["f-g -48", "f-f -2", "f-e -2", "f-d -1", "f-c 1", "f-b 1", "f-a 1"]
     expect moves_in(team, group) == expected
 
@@ -62,17 +68,23 @@ test "a group lists the larger of two moves first, in pages of one and after a r
 }
 
 test "a run lists the group with the larger move first" with scenarios {
-  with_team(team => {
-    rows: List<Row> = moves_from_one.map(((name, answer)) => ("{name}-1", "1", some("1"), answer))
-    add_tests(team, rows)
-    expect with_digits(team.rig.get(upload_rows(team, rows)), "groups", "function")
+  with_team([], team => {
+    cases = moves_from_one.map(((name, answer)) => Case {
+      id: "{name}-1",
+      reference: "1",
+      accepted: "1",
+      answer,
+    })
+
+    add_tests(team, cases)
+    expect with_digits(team.rig.get(upload_cases(team, cases)), "groups", "function")
       == ["g -48", "f -2", "e -2", "d -1", "c 1", "b 1", "a 1"]
   })
 }
 
 test "digits count from the reference, or from the accepted answer if that's an error"
     with scenarios {
-  with_team(team => {
+  with_team([], team => {
     for i, (reference, accepted, kind, first, first_digit, second, second_digit) in [
       ("1", some("0.999999999"), "farther", "1.000000002", 10, "0.999999998", 10),
       ("9.9", some("9.9"), "farther", "11", 1, "9.6", 2),
@@ -83,27 +95,32 @@ test "digits count from the reference, or from the accepted answer if that's an 
       ("1.41421356", none, "first_answer", "1414", -2, "1.414", 5),
       ("error:domain", some("500"), "missing_error", "9000", 0, "501", 3),
     ] {
-      rows: List<Row> = [
-        ("f{i}-a", reference, accepted, second),
-        ("f{i}-b", reference, accepted, first),
+      cases = [
+        Case { id: "f{i}-a", reference, accepted, answer: second },
+        Case { id: "f{i}-b", reference, accepted, answer: first },
       ]
-      add_tests(team, rows)
-      expect moves_in(team, "{upload_rows(team, rows)}/groups/f{i}/{kind}")
+      add_tests(team, cases)
+      expect moves_in(team, "{upload_cases(team, cases)}/groups/f{i}/{kind}")
         == ["f{i}-b {first_digit}", "f{i}-a {second_digit}"]
     }
   })
 }
 
 test "moves of any scale are sorted together, and noise around zero comes last" with scenarios {
-  with_team(team => {
-    rows: List<Row> = [
-      ("f-x", "0", some("0"), "2e-15"),
-      ("f-y", "6.02e23", some("6.02e23"), "6.03e23"),
-      ("f-z", "1.5e-30", some("1.5e-30"), "1.7e-30"),
-      ("sqrt-2", "1.41421356237309504880", some("1.414213562"), "1.414213563"),
+  with_team([], team => {
+    cases = [
+      Case { id: "f-x", reference: "0", accepted: "0", answer: "2e-15" },
+      Case { id: "f-y", reference: "6.02e23", accepted: "6.02e23", answer: "6.03e23" },
+      Case { id: "f-z", reference: "1.5e-30", accepted: "1.5e-30", answer: "1.7e-30" },
+      Case {
+        id: "sqrt-2",
+        reference: "1.41421356237309504880",
+        accepted: "1.414213562",
+        answer: "1.414213563",
+      },
     ]
-    add_tests(team, rows)
-    run = upload_rows(team, rows)
+    add_tests(team, cases)
+    run = upload_cases(team, cases)
     expect moves_in(team, "{run}/groups/f/farther") == ["f-z 2", "f-y 3", "f-x 16"]
     expect moves_in(team, "{run}/groups/sqrt/farther") == ["sqrt-2 10"]  // README's example
   })

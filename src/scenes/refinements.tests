@@ -1,23 +1,15 @@
 // References that gain digits while their reviews carry on.
 import server/scenarios { kill, power_loss, start }
-import ../main { with_server }
 import ./helpers {
-  add_short_test, approve, at_once, baseline_changed, column, define, expect_stale, explain,
-  explain_and_approve, groups_of, is_refused, new_team, refinement_shows_worse, roots, send_run,
-  set_limit, set_reference, sqrt_over_limit, status_of, upload, upload_one, with_team,
+  Case, add_tests, approve, at_once, baseline_changed, column, define, expect_stale, explain,
+  explain_and_approve, groups_of, is_refused, refinement_shows_worse, roots, send_run, set_limit,
+  set_reference, sqrt_over_limit, status_of, upload_cases, upload_one, with_team,
 }
-
-// Each test's id, its reference, its accepted answer, run A's answer and its longer reference.
-const lengthened: [(Str, Str, Str, Str, Str)] = [
-  ("sqrt-2", "1.41421356237309504880", "1.414213561", "1.414213562", "1.4142135623730950488016887"),
-  ("sqrt-3", "1.73205080756887729353", "1.732050808", "1.732050807", "1.7320508075688772935274463"),
-  ("sqrt-5", "2.23606797749978969641", "2.236067977", "2.236067987", "2.2360679774997896964091737"),
-]
 
 test "a refinement leaves a group as it was, and any other reference makes it stale"
     with scenarios {
-  with_team(team => {
-    cases = [
+  with_team([], team => {
+    edits = [
       ("a-1", "1.41", "1.4199", "unexplained"),
       ("b-1", "1.42", "1.414", "unexplained"),
       ("c-1", "1.5", "1.50", "unexplained"),
@@ -32,11 +24,13 @@ test "a refinement leaves a group as it was, and any other reference makes it st
       ("l-1", "1.41", "141e-2", "stale"),
       ("m-1", "error:domain", "error:domain2", "stale"),
     ]
-    expect define(team.specialist, cases.map(case => (case.0, case.1))).status() == 200
-    run = upload(team, cases.map(case => (case.0, "7")))
-    expect define(team.specialist, cases.map(case => (case.0, case.2))).int_at("updated") == 13
+    cases = edits.map(((id, reference, _, _)) => Case { id, reference, answer: "7" })
+    add_tests(team, cases)
+    run = upload_cases(team, cases)
+    replaced = define(team.specialist, edits.map(((id, _, replacement, _)) => (id, replacement)))
+    expect replaced.int_at("updated") == 13
 
-    for (id, reference, _, status) in cases {
+    for (id, reference, _, status) in edits {
       kind = if reference == "error:domain" { "missing_error" } else { "first_answer" }
       expect status_of(team, "{run}/groups/{id.cut('-').0}/{kind}") == status
     }
@@ -45,7 +39,7 @@ test "a refinement leaves a group as it was, and any other reference makes it st
 
 test "a refinement stops an approval only if it shows an answer to be worse than its group says"
     with scenarios {
-  with_team(team => {
+  with_team([], team => {
     // The limit allows a distance of 0.01.
     for i, (accepted, answer, kind, refined, is_worse) in [
       ("1.413", "1.411", "closer", "1.4119", false),
@@ -64,7 +58,7 @@ test "a refinement stops an approval only if it shows an answer to be worse than
       ("1.405", "1.421", "farther_over_limit", "1.419", false),  // closer, and within it
     ] {
       id = "f{i}-1"
-      add_short_test(team, id, accepted)
+      add_tests(team, [Case { id, reference: "1.41", accepted }])
       expect set_limit(team.specialist, "f{i}", `{"digits":3,"ulps":"1"}`).status() == 200
       group = upload_one(team, id, answer)
       expect group.ends_with("/{kind}")
@@ -88,8 +82,8 @@ test "a refinement stops an approval only if it shows an answer to be worse than
 
 test "a group that one refinement made stale carries on if the next puts that right"
     with scenarios {
-  with_team(team => {
-    add_short_test(team, "f-1", "1.42")
+  with_team([], team => {
+    add_tests(team, [Case { id: "f-1", reference: "1.41", accepted: "1.42" }])
     group = upload_one(team, "f-1", "1.41")
     set_reference(team, "f-1", "1.415")
     expect explain(team.developer, group).status() == 200
@@ -101,8 +95,8 @@ test "a group that one refinement made stale carries on if the next puts that ri
 
 test "a refinement that's sent during an approval is kept, and stops it only if it belies it"
     with scenarios {
-  with_team(team => {
-    add_short_test(team, "f-1", "1.42")
+  with_team([], team => {
+    add_tests(team, [Case { id: "f-1", reference: "1.41", accepted: "1.42" }])
     group = upload_one(team, "f-1", "1.41")
     expect explain(team.developer, group).status() == 200
 
@@ -124,8 +118,8 @@ test "a refinement that's sent during an approval is kept, and stops it only if 
 }
 
 test "a run that's uploaded during a refinement can be signed" with scenarios {
-  with_team(team => {
-    add_short_test(team, "f-1", "1.42")
+  with_team([], team => {
+    add_tests(team, [Case { id: "f-1", reference: "1.41", accepted: "1.42" }])
     (uploaded, defined) = at_once(
       () => send_run(team.rig, [("f-1", "1.41")]),
       () => define(team.specialist, [("f-1", "1.414")]),
@@ -138,8 +132,8 @@ test "a run that's uploaded during a refinement can be signed" with scenarios {
 }
 
 test "whatever fails, a refinement is never saved as a correction" with scenarios {
-  with_team(team => {
-    add_short_test(team, "f-1", "1.42")
+  with_team([], team => {
+    add_tests(team, [Case { id: "f-1", reference: "1.41", accepted: "1.42" }])
     group = upload_one(team, "f-1", "1.41")
     reply = simulate(() => define(team.specialist, [("f-1", "1.414")]))
     power_loss()
@@ -151,28 +145,51 @@ test "whatever fails, a refinement is never saved as a correction" with scenario
   })
 }
 
+const release: List<Case> = [
+  Case {
+    id: "sqrt-2",
+    reference: "1.41421356237309504880",
+    accepted: "1.414213561",
+    answer: "1.414213562",
+  },
+  Case {
+    id: "sqrt-3",
+    reference: "1.73205080756887729353",
+    accepted: "1.732050808",
+    answer: "1.732050807",
+  },
+  Case {
+    id: "sqrt-5",
+    reference: "2.23606797749978969641",
+    accepted: "2.236067977",
+    answer: "2.236067987",
+  },
+]
+
+const longer_references: [(Str, Str)] = [
+  ("sqrt-2", "1.4142135623730950488016887"),
+  ("sqrt-3", "1.7320508075688772935274463"),
+  ("sqrt-5", "2.2360679774997896964091737"),
+]
+
 test "a release's references gain digits, and its reviews carry on" with scenarios {
-  with_server(() => {
-    team = new_team()
+  with_team(release, team => {
     sam = team.specialist
-    expect define(sam, lengthened.map(row => (row.0, row.1))).status() == 200
-    baseline = upload(team, lengthened.map(row => (row.0, row.2)))
-    expect explain_and_approve(team, "{baseline}/groups/sqrt/first_answer").status() == 200
     expect set_limit(sam, "sqrt").status() == 200
 
     // Nothing that a run shows is touched.
-    results = lengthened.map(row => (row.0, row.3))
-    (a, b) = (upload(team, results), upload(team, results))
+    (a, b) = (upload_cases(team, release), upload_cases(team, release))
     groups = ["closer", "farther", "farther_over_limit"].map(kind => "{a}/groups/sqrt/{kind}")
     explained = groups.map(group => explain(team.developer, group))
     changes = groups.map(group => team.rig.get("{group}/changes"))
-    expect column(sam.get("/tests"), "tests", "reference") == lengthened.map(row => copy row.1)
-    for row in lengthened { expect sam.get("/tests/{row.0}").int_at("revision") == 2 }
+    expect column(sam.get("/tests"), "tests", "reference") == release.map(case => case.reference)
+    for case in release { expect sam.get("/tests/{case.id}").int_at("revision") == 2 }
 
-    expect define(sam, lengthened.map(row => (row.0, row.4))).int_at("updated") == 3
-    for row in lengthened { expect sam.get("/tests/{row.0}").int_at("revision") == 3 }
-    expect column(sam.get("/tests"), "tests", "reference") == lengthened.map(row => copy row.4)
-    expect roots(team) == lengthened.map(row => copy row.2)
+    expect define(sam, longer_references).int_at("updated") == 3
+    for case in release { expect sam.get("/tests/{case.id}").int_at("revision") == 3 }
+    expect column(sam.get("/tests"), "tests", "reference")
+      == longer_references.map(((_, reference)) => copy reference)
+    expect roots(team) == release.filter_map(case => case.accepted)
     expect column(sam.get(a), "groups", "status") == ["explained", "explained", "explained"]
     expect column(sam.get(b), "groups", "status") == ["unexplained", "unexplained", "unexplained"]
     for i, group in groups {
@@ -212,7 +229,7 @@ test "a release's references gain digits, and its reviews carry on" with scenari
     expect explain(team.developer, groups[1]).status() == 200
     expect_stale(team, groups[1], baseline_changed)
 
-    again = upload(team, results)
+    again = upload_cases(team, release)
     farther = "{again}/groups/sqrt/farther"
     expect groups_of(team, again) == "sqrt/farther 1" and status_of(team, farther) == "unexplained"
     expect sam.get("{farther}/changes").text_at("changes.0.is_off_by") == "5.688772935274463e-10"

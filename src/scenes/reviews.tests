@@ -1,12 +1,12 @@
 // Explaining, approving and rejecting a group.
 import server/scenarios { power_loss, start, wait }
 import ./helpers {
-  approve, at_once, explain, explain_and_approve, groups_of, is_refused, reject, roots, status_of,
-  upload, with_baseline, with_team,
+  approve, at_once, explain, explain_and_approve, groups_of, is_refused, new_suite, reject, roots,
+  signed_suite, status_of, upload, with_team,
 }
 
 test "a developer explains a group, and can rewrite the explanation" with scenarios {
-  with_team(team => {
+  with_team(new_suite, team => {
     run = upload(team, [("ln-1", "0")])
     group = "{run}/groups/ln/first_answer"
     expect status_of(team, group) == "unexplained"
@@ -27,7 +27,7 @@ test "a developer explains a group, and can rewrite the explanation" with scenar
 }
 
 test "approving the improvements leaves a regression out of the baseline" with scenarios {
-  with_baseline(team => {
+  with_team(signed_suite, team => {
     results = [("sqrt-2", "1.414"), ("sqrt-3", "1.733"), ("sqrt-5", "2.236"), ("ln-1", "0.0")]
     run = upload(team, results)
     expect groups_of(team, run) == "sqrt/farther 1, ln/display_only 1, sqrt/closer 2"
@@ -46,7 +46,7 @@ test "approving the improvements leaves a regression out of the baseline" with s
 }
 
 test "only a specialist signs, once, and only the explanation that they read" with scenarios {
-  with_baseline(team => {
+  with_team(signed_suite, team => {
     group = "{upload(team, [("sqrt-2", "1.414")])}/groups/sqrt/closer"
     expect is_refused(approve(team.specialist, group), 409, "not_explained")
     for _ in 0..2 { expect explain(team.developer, group).status() == 200 }
@@ -63,7 +63,7 @@ test "only a specialist signs, once, and only the explanation that they read" wi
 }
 
 test "a signature keeps its comment and its time" with scenarios {
-  with_baseline(team => {
+  with_team(signed_suite, team => {
     group = "{upload(team, [("sqrt-2", "1.414")])}/groups/sqrt/closer"
     expect explain(team.developer, group).status() == 200
 
@@ -79,7 +79,7 @@ test "a signature keeps its comment and its time" with scenarios {
 }
 
 test "a rejected group stays out of the baseline for good" with scenarios {
-  with_baseline(team => {
+  with_team(signed_suite, team => {
     group = "{upload(team, [("sqrt-3", "1.733")])}/groups/sqrt/farther"
     expect is_refused(reject(team.developer, group), 403, "wrong_role")
 
@@ -93,7 +93,7 @@ test "a rejected group stays out of the baseline for good" with scenarios {
 }
 
 test "an explanation that's rewritten during an approval is never signed unread" with scenarios {
-  with_baseline(team => {
+  with_team(signed_suite, team => {
     group = "{upload(team, [("sqrt-2", "1.414")])}/groups/sqrt/closer"
     expect explain(team.developer, group, "As read.").status() == 200
 
@@ -116,7 +116,7 @@ test "an explanation that's rewritten during an approval is never signed unread"
 // This runs many times, with a crash, a power loss, a full disk or a failed sync at each write.
 test "whatever fails, an approval is saved whole or not at all, and kept once it's acknowledged"
     with scenarios {
-  with_baseline(team => {
+  with_team(signed_suite, team => {
     group = "{upload(team, [("sqrt-2", "1.414"), ("sqrt-5", "2.236")])}/groups/sqrt/closer"
     expect explain(team.developer, group).status() == 200
 

@@ -3,12 +3,12 @@ import runtime
 import tasks
 import server/scenarios { power_loss, start, stored_rows }
 import ./helpers {
-  approve, at_once, define, explain, groups_of, is_refused, reject, roots, send_run, status_of,
-  upload, with_baseline, with_team,
+  approve, at_once, define, explain, groups_of, is_refused, new_suite, reject, roots, send_run,
+  signed_suite, status_of, upload, with_team,
 }
 
 test "a run's differences are grouped by function and kind, with regressions first" with scenarios {
-  with_team(team => {
+  with_team(new_suite, team => {
     run = upload(team, [("sqrt-2", "1.414213562"), ("sqrt-3", "1.73"), ("ln-1", "error")])
     expect groups_of(team, run) == "ln/newly_error 1, sqrt/first_answer 2"
 
@@ -25,7 +25,7 @@ test "a run's differences are grouped by function and kind, with regressions fir
 }
 
 test "a run with one mistake saves nothing" with scenarios {
-  with_team(team => {
+  with_team(new_suite, team => {
     unknown = send_run(team.rig, [("ln-1", "0"), ("ln-2", "0.69")])
     expect is_refused(unknown, 422, "unknown_test")
       and unknown.text_at("field") == "results[1].test"
@@ -38,7 +38,7 @@ test "a run with one mistake saves nothing" with scenarios {
 }
 
 test "whatever fails, a rig that retries with its key uploads one whole run" with scenarios {
-  with_team(team => {
+  with_team(new_suite, team => {
     rig = team.rig.with_header("idempotency-key", "build-7")
     results = [("sqrt-2", "1.414"), ("ln-1", "error")]
     _ = simulate(() => send_run(rig, results))
@@ -51,7 +51,7 @@ test "whatever fails, a rig that retries with its key uploads one whole run" wit
 
 // A scene's memory is either plentiful or full. The scripts in test/ try what lies between.
 test "with memory full, an upload is refused unless it's a repeat" with scenarios {
-  with_team(team => {
+  with_team(new_suite, team => {
     rig = team.rig.with_header("idempotency-key", "build-7")
     first = send_run(rig, [("ln-1", "0")])
 
@@ -70,7 +70,7 @@ test "with memory full, an upload is refused unless it's a repeat" with scenario
 }
 
 test "uploads that have to wait for their turn are all saved" with scenarios {
-  with_team(team => {
+  with_team(new_suite, team => {
     replies =
       simulate(only: [], () => tasks.map_index(6, i => send_run(team.rig, [("ln-1", "{i}")])))
     expect replies.all(reply => reply.status() == 201)
@@ -79,7 +79,7 @@ test "uploads that have to wait for their turn are all saved" with scenarios {
 }
 
 test "an admin can delete a run until one of its groups is decided" with scenarios {
-  with_baseline(team => {
+  with_team(signed_suite, team => {
     results = [("sqrt-2", "1.414"), ("sqrt-3", "1.733")]
     (spare, kept) = (upload(team, results), upload(team, results))
     expect explain(team.developer, "{spare}/groups/sqrt/closer").status() == 200
@@ -96,7 +96,7 @@ test "an admin can delete a run until one of its groups is decided" with scenari
 
 test "a run that's deleted during an approval is either gone or kept with its signature"
     with scenarios {
-  with_baseline(team => {
+  with_team(signed_suite, team => {
     run = upload(team, [("sqrt-2", "1.414")])
     group = "{run}/groups/sqrt/closer"
     expect explain(team.developer, group).status() == 200
@@ -115,7 +115,7 @@ test "a run that's deleted during an approval is either gone or kept with its si
 }
 
 test "whatever fails, a run is deleted whole or not at all" with scenarios {
-  with_baseline(team => {
+  with_team(signed_suite, team => {
     run = upload(team, [("sqrt-2", "1.414"), ("sqrt-3", "1.733"), ("sqrt-5", "2.236")])
     reply = simulate(() => team.admin.delete(run))
     power_loss()

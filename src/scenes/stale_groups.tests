@@ -1,13 +1,13 @@
 // Groups whose baseline has changed, and the reason that a stale group's refusal gives.
 import server/scenarios
 import ./helpers {
-  Row, add_short_test, add_tests, approve, at_once, baseline_changed, define, expect_stale, explain,
+  Case, add_tests, approve, at_once, baseline_changed, define, expect_stale, explain,
   explain_and_approve, is_refused, refinement_shows_worse, roots, send_run, set_limit,
-  set_reference, upload, upload_one, upload_rows, with_baseline, with_team,
+  set_reference, signed_suite, upload, upload_cases, upload_one, with_team,
 }
 
 test "a group is refused whole if one of its tests has a new baseline" with scenarios {
-  with_baseline(team => {
+  with_team(signed_suite, team => {
     slow = upload(team, [("sqrt-2", "1.414"), ("sqrt-5", "2.236"), ("ln-1", "0.0")])
     quick = upload(team, [("sqrt-5", "2.23607")])
     expect explain_and_approve(team, "{quick}/groups/sqrt/closer").status() == 200
@@ -25,7 +25,7 @@ test "a group is refused whole if one of its tests has a new baseline" with scen
 
 test "a new reference, or a baseline that changed and changed back, also stops an approval"
     with scenarios {
-  with_baseline(team => {
+  with_team(signed_suite, team => {
     first = upload(team, [("sqrt-2", "1.414"), ("ln-1", "0.0")])
     expect define(team.specialist, [("sqrt-2", "1.416")]).status() == 200
     for answer in ["0.00", "0"] {
@@ -44,7 +44,7 @@ test "a new reference, or a baseline that changed and changed back, also stops a
 }
 
 test "a group shows that it's stale, and which of its tests made it so" with scenarios {
-  with_baseline(team => {
+  with_team(signed_suite, team => {
     run = upload(team, [("sqrt-2", "1.414"), ("sqrt-5", "2.236"), ("ln-1", "0.0")])
     expect explain_and_approve(team, "{run}/groups/ln/display_only").status() == 200
     expect define(team.specialist, [("sqrt-5", "2.2360679775")]).status() == 200
@@ -61,7 +61,7 @@ test "a group shows that it's stale, and which of its tests made it so" with sce
 }
 
 test "of two groups that share a test and are signed at once, just one is approved" with scenarios {
-  with_baseline(team => {
+  with_team(signed_suite, team => {
     groups = [
       "{upload(team, [("sqrt-2", "1.414"), ("sqrt-5", "2.236")])}/groups/sqrt/closer",
       "{upload(team, [("sqrt-3", "1.73205"), ("sqrt-5", "2.23607")])}/groups/sqrt/closer",
@@ -82,7 +82,7 @@ test "of two groups that share a test and are signed at once, just one is approv
 }
 
 test "a run that's uploaded during an approval can't pass a regression as closer" with scenarios {
-  with_baseline(team => {
+  with_team(signed_suite, team => {
     best = "{upload(team, [("sqrt-5", "2.23607")])}/groups/sqrt/closer"
     expect explain(team.developer, best).status() == 200
 
@@ -98,9 +98,9 @@ test "a run that's uploaded during an approval can't pass a regression as closer
 
 test "a refusal names the test whose refined reference shows its answer to be worse"
     with scenarios {
-  with_team(team => {
+  with_team([], team => {
     id = each("root-2", "root-{"2".repeat(59)}")
-    add_short_test(team, id, "1.42")
+    add_tests(team, [Case { id, reference: "1.41", accepted: "1.42" }])
     group = upload_one(team, id, "1.41")
     expect group.ends_with("/closer") and explain(team.developer, group).status() == 200
 
@@ -112,10 +112,16 @@ test "a refusal names the test whose refined reference shows its answer to be wo
 }
 
 test "a refinement is blamed only if nothing else makes the group stale" with scenarios {
-  with_team(team => {
-    rows: List<Row> = ["f-a", "f-b", "f-c"].map(id => (id, "1.41", some("1.42"), "1.41"))
-    add_tests(team, rows)
-    group = "{upload_rows(team, rows)}/groups/f/closer"
+  with_team([], team => {
+    cases = ["f-a", "f-b", "f-c"].map(id => Case {
+      id,
+      reference: "1.41",
+      accepted: "1.42",
+      answer: "1.41",
+    })
+
+    add_tests(team, cases)
+    group = "{upload_cases(team, cases)}/groups/f/closer"
     expect explain(team.developer, group).status() == 200
     set_reference(team, "f-a", "1.411")
     set_reference(team, "f-b", "1.4199")

@@ -1,9 +1,9 @@
 // Adding tests, and listing them and their functions.
 import server/scenarios
-import ./helpers { column, define, is_refused, with_team }
+import ./helpers { column, define, is_refused, new_suite, with_team }
 
 test "a specialist adds tests and corrects references" with scenarios {
-  with_team(team => {
+  with_team(new_suite, team => {
     sent = define(team.specialist, [("ln-1", "0"), ("sqrt-2", "1.4142"), ("ln-0", "error:domain")])
     expect sent.body == `{"added":1,"updated":1,"unchanged":1}`
     expect team.rig.get("/tests/ln-1").int_at("revision") == 1
@@ -22,7 +22,7 @@ test "a specialist adds tests and corrects references" with scenarios {
 }
 
 test "a batch of tests with one mistake saves nothing" with scenarios {
-  with_team(team => {
+  with_team(new_suite, team => {
     sam = team.specialist
     expect define(sam, [("ln-2", "0.69"), ("ln-3", "1,09")]).text_at("field")
       == "tests[1].reference"
@@ -42,7 +42,7 @@ test "a batch of tests with one mistake saves nothing" with scenarios {
 }
 
 test "the functions come in pages, by name, and each comes once" with scenarios {
-  with_team(team => {
+  with_team(new_suite, team => {
     more = [("ln1p-0", "0"), ("ln1p-1", "0.69"), ("Gamma-1", "1"), ("l-1", "1")]
     expect define(team.specialist, more).status() == 200
 

@@ -1,23 +1,26 @@
 // Approving answers that are over a limit, and showing the worst of them.
 import server/scenarios { kill, start }
 import ./helpers {
-  Row, Team, add_tests, approve, column, explain, explain_and_approve, is_refused, reject, roots,
-  set_limit, set_reference, status_of, upload, upload_one, upload_rows, with_baseline, with_team,
+  Case, Team, add_tests, approve, column, explain, explain_and_approve, is_refused, reject, roots,
+  set_limit, set_reference, signed_suite, status_of, upload, upload_cases, upload_one, with_team,
 }
 
 // Signs the accepted answers, sets the usual limit on `f`, and returns the new run's path.
-fn upload_under_limit(team: Team, rows: [Row]) -> Text {
-  add_tests(team, rows)
+fn upload_under_limit(team: Team, cases: [Case]) -> Text {
+  add_tests(team, cases)
   expect set_limit(team.specialist, "f").status() == 200
-  upload_rows(team, rows)
+  upload_cases(team, cases)
 }
 
-fn near_and_far() -> List<Row> {
-  [("f-a", "1", some("1.000000009"), "1.000000002"), ("f-b", "1", some("5.000000001"), "5")]
+fn near_and_far() -> List<Case> {
+  [
+    Case { id: "f-a", reference: "1", accepted: "1.000000009", answer: "1.000000002" },
+    Case { id: "f-b", reference: "1", accepted: "5.000000001", answer: "5" },
+  ]
 }
 
 test "a waiver needs a comment, which is asked for only once nothing else is wrong" with scenarios {
-  with_baseline(team => {
+  with_team(signed_suite, team => {
     sam = team.specialist
     expect set_limit(sam, "sqrt").status() == 200
     (answer, kind) = each(("1.414", "over_limit"), ("1.416", "farther_over_limit"))
@@ -46,7 +49,7 @@ test "a waiver needs a comment, which is asked for only once nothing else is wro
 
 test "a waiver is refused once a refinement puts an answer over twice as far off as it shows"
     with scenarios {
-  with_team(team => {
+  with_team([], team => {
     (accepted, kind) = each((none, "over_limit"), (some("1.410000001"), "farther_over_limit"))
     for i, (refined, is_worse) in [
       ("1.409999998", false),  // exactly twice as far
@@ -55,7 +58,7 @@ test "a waiver is refused once a refinement puts an answer over twice as far off
       ("1.4142135624", true),
     ] {
       id = "f{i}-1"
-      add_tests(team, [(id, "1.41", accepted, "")])
+      add_tests(team, [Case { id, reference: "1.41", accepted }])
       expect set_limit(team.specialist, "f{i}").status() == 200
       group = upload_one(team, id, "1.410000002")
       expect group.ends_with("/{kind}") and explain(team.developer, group).status() == 200
@@ -81,7 +84,7 @@ test "a waiver is refused once a refinement puts an answer over twice as far off
 }
 
 test "a waiver shows its worst answer, wherever that's listed" with scenarios {
-  with_team(team => {
+  with_team([], team => {
     run = upload_under_limit(team, near_and_far())
     group = "{run}/groups/f/over_limit"
     listed = team.rig.get("{group}/changes")
@@ -106,16 +109,16 @@ test "a waiver shows its worst answer, wherever that's listed" with scenarios {
 }
 
 test "distances are ranked as moves are, with ties by test id" with scenarios {
-  with_team(team => {
+  with_team([], team => {
     (reference, accepted, answer, worst, is_off_by, ulps_off) = each(
       ("0", "7.000000001", "7", "f-c", "7e0", "null"),
       ("100", "500.1", "500", "f-b", "4e0", `"4e9"`),
       ("1", "6", "5.0000000000000009", "f-b", "4e0", `"4e9"`),  // It differs in the 17th digit.
       ("1", "6", "5.000000000000001", "f-c", "4.000000000000001e0", `"4.000000000000001e9"`),
     )
-    var rows = near_and_far()
-    rows.insert(each(0, 2), ("f-c", reference, some(accepted), answer))
-    shown = team.rig.get("{upload_under_limit(team, rows)}/groups/f/over_limit")
+    var cases = near_and_far()
+    cases.insert(each(0, 2), Case { id: "f-c", reference, accepted, answer })
+    shown = team.rig.get("{upload_under_limit(team, cases)}/groups/f/over_limit")
     expect shown.int_at("size") == 3 and shown.text_at("worst.test") == worst
     expect shown.text_at("worst.is_off_by") == is_off_by
     expect shown.json_at("worst.ulps_off") == ulps_off
@@ -124,11 +127,11 @@ test "distances are ranked as moves are, with ties by test id" with scenarios {
 
 test "each waiver has its own worst answer, by the references that it was compared with"
     with scenarios {
-  with_team(team => {
-    others: List<Row> = [
-      ("f-c", "1", some("1"), "1.5"),
-      ("f-d", "1", some("9"), "9.1"),
-      ("f-e", "1", some("2"), "1"),
+  with_team([], team => {
+    others: List<Case> = [
+      Case { id: "f-c", reference: "1", accepted: "1", answer: "1.5" },
+      Case { id: "f-d", reference: "1", accepted: "9", answer: "9.1" },
+      Case { id: "f-e", reference: "1", accepted: "2", answer: "1" },
     ]
     groups = "{upload_under_limit(team, near_and_far() + others)}/groups/f"
     expect team.rig.get("{groups}/farther_over_limit").text_at("worst.test") == "f-d"
