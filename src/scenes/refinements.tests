@@ -2,9 +2,38 @@
 import server/scenarios { kill, power_loss, start }
 import ./helpers {
   Case, add_tests, approve, at_once, baseline_changed, column, define, expect_stale, explain,
-  explain_and_approve, groups_of, is_refused, refinement_shows_worse, roots, send_run, set_limit,
-  set_reference, sqrt_over_limit, status_of, upload_cases, upload_one, with_team,
+  explain_and_approve, groups_of, is_refused, new_suite, refinement_shows_worse, roots, send_run,
+  set_limit, set_reference, sqrt_over_limit, status_of, upload_cases, upload_one, with_team,
 }
+
+const short_test = Case { id: "f-1", reference: "1.41", accepted: "1.42" }
+
+const release: List<Case> = [
+  Case {
+    id: "sqrt-2",
+    reference: "1.41421356237309504880",
+    accepted: "1.414213561",
+    answer: "1.414213562",
+  },
+  Case {
+    id: "sqrt-3",
+    reference: "1.73205080756887729353",
+    accepted: "1.732050808",
+    answer: "1.732050807",
+  },
+  Case {
+    id: "sqrt-5",
+    reference: "2.23606797749978969641",
+    accepted: "2.236067977",
+    answer: "2.236067987",
+  },
+]
+
+const longer_references: [(Str, Str)] = [
+  ("sqrt-2", "1.4142135623730950488016887"),
+  ("sqrt-3", "1.7320508075688772935274463"),
+  ("sqrt-5", "2.2360679774997896964091737"),
+]
 
 test "a refinement leaves a group as it was, and any other reference makes it stale"
     with scenarios {
@@ -82,8 +111,7 @@ test "a refinement stops an approval only if it shows an answer to be worse than
 
 test "a group that one refinement made stale carries on if the next puts that right"
     with scenarios {
-  with_team([], team => {
-    add_tests(team, [Case { id: "f-1", reference: "1.41", accepted: "1.42" }])
+  with_team([short_test], team => {
     group = upload_one(team, "f-1", "1.41")
     set_reference(team, "f-1", "1.415")
     expect explain(team.developer, group).status() == 200
@@ -95,8 +123,7 @@ test "a group that one refinement made stale carries on if the next puts that ri
 
 test "a refinement that's sent during an approval is kept, and stops it only if it belies it"
     with scenarios {
-  with_team([], team => {
-    add_tests(team, [Case { id: "f-1", reference: "1.41", accepted: "1.42" }])
+  with_team([short_test], team => {
     group = upload_one(team, "f-1", "1.41")
     expect explain(team.developer, group).status() == 200
 
@@ -118,8 +145,7 @@ test "a refinement that's sent during an approval is kept, and stops it only if 
 }
 
 test "a run that's uploaded during a refinement can be signed" with scenarios {
-  with_team([], team => {
-    add_tests(team, [Case { id: "f-1", reference: "1.41", accepted: "1.42" }])
+  with_team([short_test], team => {
     (uploaded, defined) = at_once(
       () => send_run(team.rig, [("f-1", "1.41")]),
       () => define(team.specialist, [("f-1", "1.414")]),
@@ -132,8 +158,8 @@ test "a run that's uploaded during a refinement can be signed" with scenarios {
 }
 
 test "whatever fails, a refinement is never saved as a correction" with scenarios {
-  with_team([], team => {
-    add_tests(team, [Case { id: "f-1", reference: "1.41", accepted: "1.42" }])
+  with_team(new_suite, team => {
+    add_tests(team, [short_test])
     group = upload_one(team, "f-1", "1.41")
     reply = simulate(() => define(team.specialist, [("f-1", "1.414")]))
     power_loss()
@@ -144,33 +170,6 @@ test "whatever fails, a refinement is never saved as a correction" with scenario
     expect explain_and_approve(team, group).status() == 200
   })
 }
-
-const release: List<Case> = [
-  Case {
-    id: "sqrt-2",
-    reference: "1.41421356237309504880",
-    accepted: "1.414213561",
-    answer: "1.414213562",
-  },
-  Case {
-    id: "sqrt-3",
-    reference: "1.73205080756887729353",
-    accepted: "1.732050808",
-    answer: "1.732050807",
-  },
-  Case {
-    id: "sqrt-5",
-    reference: "2.23606797749978969641",
-    accepted: "2.236067977",
-    answer: "2.236067987",
-  },
-]
-
-const longer_references: [(Str, Str)] = [
-  ("sqrt-2", "1.4142135623730950488016887"),
-  ("sqrt-3", "1.7320508075688772935274463"),
-  ("sqrt-5", "2.2360679774997896964091737"),
-]
 
 test "a release's references gain digits, and its reviews carry on" with scenarios {
   with_team(release, team => {

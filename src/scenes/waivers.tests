@@ -12,12 +12,10 @@ fn upload_under_limit(team: Team, cases: [Case]) -> Text {
   upload_cases(team, cases)
 }
 
-fn near_and_far() -> List<Case> {
-  [
-    Case { id: "f-a", reference: "1", accepted: "1.000000009", answer: "1.000000002" },
-    Case { id: "f-b", reference: "1", accepted: "5.000000001", answer: "5" },
-  ]
-}
+const near_and_far: List<Case> = [
+  Case { id: "f-a", reference: "1", accepted: "1.000000009", answer: "1.000000002" },
+  Case { id: "f-b", reference: "1", accepted: "5.000000001", answer: "5" },
+]
 
 test "a waiver needs a comment, which is asked for only once nothing else is wrong" with scenarios {
   with_team(signed_suite, team => {
@@ -85,7 +83,7 @@ test "a waiver is refused once a refinement puts an answer over twice as far off
 
 test "a waiver shows its worst answer, wherever that's listed" with scenarios {
   with_team([], team => {
-    run = upload_under_limit(team, near_and_far())
+    run = upload_under_limit(team, near_and_far)
     group = "{run}/groups/f/over_limit"
     listed = team.rig.get("{group}/changes")
     worst = listed.json_at("changes.1")
@@ -116,7 +114,7 @@ test "distances are ranked as moves are, with ties by test id" with scenarios {
       ("1", "6", "5.0000000000000009", "f-b", "4e0", `"4e9"`),  // It differs in the 17th digit.
       ("1", "6", "5.000000000000001", "f-c", "4.000000000000001e0", `"4.000000000000001e9"`),
     )
-    var cases = near_and_far()
+    var cases = copy near_and_far
     cases.insert(each(0, 2), Case { id: "f-c", reference, accepted, answer })
     shown = team.rig.get("{upload_under_limit(team, cases)}/groups/f/over_limit")
     expect shown.int_at("size") == 3 and shown.text_at("worst.test") == worst
@@ -133,7 +131,7 @@ test "each waiver has its own worst answer, by the references that it was compar
       Case { id: "f-d", reference: "1", accepted: "9", answer: "9.1" },
       Case { id: "f-e", reference: "1", accepted: "2", answer: "1" },
     ]
-    groups = "{upload_under_limit(team, near_and_far() + others)}/groups/f"
+    groups = "{upload_under_limit(team, near_and_far + others)}/groups/f"
     expect team.rig.get("{groups}/farther_over_limit").text_at("worst.test") == "f-d"
     expect team.rig.get("{groups}/closer").json_at("worst") == "null"
 
