@@ -76,13 +76,14 @@ pub fn id_of(team: Team, name: Str) -> Text {
   panic("no member has that name")
 }
 
-// Each test is an id, which is its function and its input, and a reference.
+// Each test is an id and a reference. The id "ln-2" has the function `ln` and the input 2, and one
+// with no dash is in `f`.
 pub fn define(client: TestClient, tests: [(Str, Str)]) -> Reply {
   objects = tests.map(((id, reference)) => {
     (function, input) = id.cut('-')
     json.object()
       .put("id", id)
-      .put("function", function)
+      .put("function", if input is none { "f" } else { function })
       .put("input", input else "")
       .put("reference", reference)
       .finish()
@@ -104,10 +105,10 @@ pub fn set_limit(
 }
 
 // Each result is a test's id and its answer.
-pub fn send_run(client: TestClient, results: [(Str, Str)]) -> Reply {
+pub fn send_run(client: TestClient, results: [(Str, Str)], firmware: Str = "2.1") -> Reply {
   objects =
     results.map(((id, answer)) => json.object().put("test", id).put("answer", answer).finish())
-  client.post("/runs", "\{\"firmware\":\"2.1\",\"results\":[{objects.join(",")}]}")
+  client.post("/runs", "\{\"firmware\":{json.quote(firmware)},\"results\":[{objects.join(",")}]}")
 }
 
 // Returns the new run's path.
@@ -147,8 +148,8 @@ pub fn approve(client: TestClient, group: Str, version: Int = 1, comment: Str? =
   client.post("{group}/approve", approval.finish())
 }
 
-pub fn reject(client: TestClient, group: Str) -> Reply {
-  client.post("{group}/reject", `{"comment":"Fix the guard digit."}`)
+pub fn reject(client: TestClient, group: Str, comment: Str = "Fix the guard digit.") -> Reply {
+  client.post("{group}/reject", json.object().put("comment", comment).finish())
 }
 
 pub fn explain_and_approve(team: Team, group: Str) -> Reply {

@@ -3,8 +3,8 @@ import runtime
 import tasks
 import server/scenarios { power_loss, start, stored_rows }
 import ./helpers {
-  approve, at_once, define, explain, groups_of, is_refused, new_suite, reject, roots, send_run,
-  signed_suite, status_of, upload, with_team,
+  Case, approve, at_once, column, define, explain, groups_of, is_refused, new_suite, reject, roots,
+  send_run, signed_suite, status_of, upload, upload_cases, with_team,
 }
 
 test "a run's differences are grouped by function and kind, with regressions first" with scenarios {
@@ -21,6 +21,40 @@ test "a run's differences are grouped by function and kind, with regressions fir
     later = upload(team, [("ln-1", "0")])
     expect "/runs/{team.rig.get("/runs").text_at("runs.0.id")}" == later
     expect team.rig.get("/runs/nothing").status() == 404
+  })
+}
+
+test "errors and ids that differ only in case or by an empty name are different" with scenarios {
+  cases = [
+    Case { id: "a", reference: "error:domain", accepted: "error:domain", answer: "error:Domain" },
+    Case { id: "A", reference: "error", accepted: "error", answer: "error:" },
+  ]
+  with_team(cases, team => {
+    run = upload_cases(team, cases)
+    expect groups_of(team, run) == "f/different_error 2"
+
+    listed = team.rig.get("{run}/groups/f/different_error/changes")
+    expect column(listed, "changes", "test") == ["A", "a"]
+    for i in 0..2 {
+      expect listed.json_at("changes.{i}.moved_at_digit") == "null"
+    }
+  })
+}
+
+test "a run that changes nothing has no groups, and deleting it leaves the baseline"
+    with scenarios {
+  cases = [Case { id: "a", reference: "1", accepted: "1" }, Case { id: "b", reference: "1" }]
+  with_team(cases, team => {
+    sent = send_run(team.rig, [("a", "1")])
+    expect sent.status() == 201 and sent.int_at("changed") == 0
+    expect sent.int_at("unchanged") == 1 and sent.int_at("untested") == 1
+
+    run = "/runs/{sent.text_at("id")}"
+    expect team.rig.get(run).json_at("groups") == "[]"
+    expect team.admin.delete(run).status() == 204
+
+    shown = team.rig.get("/tests/a")
+    expect shown.text_at("accepted") == "1" and shown.int_at("revision") == 2
   })
 }
 
@@ -91,6 +125,18 @@ test "an admin can delete a run until one of its groups is decided" with scenari
     expect team.admin.delete(spare).status() == 404
     expect approve(team.specialist, "{spare}/groups/sqrt/closer").status() == 404
     expect groups_of(team, kept) == "sqrt/farther 1, sqrt/closer 1"
+  })
+}
+
+test "a repeat of a deleted run gets the first reply, and doesn't bring it back" with scenarios {
+  with_team(new_suite, team => {
+    rig = team.rig.with_header("idempotency-key", "build-7")
+    first = send_run(rig, [("ln-1", "0")])
+    expect team.admin.delete("/runs/{first.text_at("id")}").status() == 204
+
+    repeat = send_run(rig, [("ln-1", "0")])
+    expect repeat.status() == 201 and repeat.body == first.body
+    expect team.rig.get("/runs").int_at("runs.size") == 0
   })
 }
 

@@ -1,7 +1,7 @@
 // Groups whose baseline has changed, and the reason that a stale group's refusal gives.
 import server/scenarios
 import ./helpers {
-  Case, add_tests, approve, at_once, baseline_changed, define, expect_stale, explain,
+  Case, add_tests, approve, at_once, baseline_changed, column, define, expect_stale, explain,
   explain_and_approve, is_refused, refinement_shows_worse, roots, send_run, set_limit,
   set_reference, signed_suite, upload, upload_cases, upload_one, with_team,
 }
@@ -108,6 +108,24 @@ test "a refusal names the test whose refined reference shows its answer to be wo
     expect_stale(team, group, refinement_shows_worse(id))
     set_reference(team, id, "1.5")
     expect_stale(team, group, baseline_changed)
+  })
+}
+
+test "a refusal names the first test at fault in the group's list" with scenarios {
+  cases = [
+    Case { id: "a", reference: "1.41", accepted: "1.42", answer: "1.41" },
+    Case { id: "b", reference: "1.41", accepted: "1.425", answer: "1.41" },
+    Case { id: "c", reference: "1.41", accepted: "1.5", answer: "1.41" },
+  ]
+  with_team(cases, team => {
+    group = "{upload_cases(team, cases)}/groups/f/closer"
+    expect explain(team.developer, group).status() == 200
+    for case in cases { set_reference(team, case.id, "1.4199") }
+
+    listed = team.rig.get("{group}/changes")
+    expect column(listed, "changes", "test") == ["c", "b", "a"]
+    expect [0, 1, 2].map(i => listed.json_at("changes.{i}.stale")) == ["false", "true", "true"]
+    expect_stale(team, group, refinement_shows_worse("b"))
   })
 }
 

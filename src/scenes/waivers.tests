@@ -45,6 +45,19 @@ test "a waiver needs a comment, which is asked for only once nothing else is wro
   })
 }
 
+test "a null comment doesn't waive a limit" with scenarios {
+  with_team([], team => {
+    run = upload_under_limit(team, [Case { id: "a", reference: "1", answer: "2" }])
+    group = "{run}/groups/f/over_limit"
+    expect explain(team.developer, group).status() == 200
+
+    refused = team.specialist.post("{group}/approve", `{"explanation_version":1,"comment":null}`)
+    expect is_refused(refused, 422, "comment_required")
+    expect status_of(team, group) == "explained"
+    expect team.rig.get("/tests/a").json_at("accepted") == "null"
+  })
+}
+
 test "a waiver is refused once a refinement puts an answer over twice as far off as it shows"
     with scenarios {
   with_team([], team => {
