@@ -155,18 +155,3 @@ pub fn Change.is_belied_by(self, reference: Answer, limit: Limit?) -> Bool {
   is_over = limit is some(set) and set.tolerance.is_exceeded_by(@answer, reference)
   @kind.hides(if is_over { kinds.when_over_limit(kind) } else { kind })
 }
-
-// Whether the test's baseline has changed since the comparison. The revisions alone would show
-// that. Comparing the function and the texts too means that the kind hides nothing about this test,
-// however the change came to be saved.
-pub fn Change.has_new_baseline(self, test: Test) -> Bool {
-  test.function != @function
-    or not test.baseline_revision() <= @revision <= test.revision
-    or test.accepted?.answer != @accepted
-    or (test.revision == @revision and test.reference != @reference)
-}
-
-// `limit` is its group's.
-pub fn Change.is_stale(self, test: Test, limit: Limit?) -> Bool {
-  @has_new_baseline(test) or @is_belied_by(test.reference, limit)
-}

@@ -13,6 +13,7 @@ import ./paging { Paging }
 import ./promises
 import ./review { Approval, Decision, Explanation, Group, Prose, Status }
 import ./runs { GroupKey }
+import ./staleness
 import ./state { database, State }
 import ./workflow
 
@@ -94,7 +95,7 @@ fn group_view(state: State, key: GroupKey) -> GroupView {
     size: group.size,
     limit: function_routes.limit_view(group.limit),
     worst: group.worst.map(id => change_view(state, key, group, id, state.change_of(key.0, id))),
-    status: state.status_of(key, group),
+    status: group.status(is_stale: staleness.of_group(state, key, group) is not none),
     explanation: group.explanation.map(explanation => explanation_view(explanation)),
     decision: group.decision.map(decision => decision_view(decision)),
   }
@@ -233,8 +234,7 @@ fn change_view(state: State, key: GroupKey, group: Group, id: Str, change: Chang
     was_off_by: distance(change.accepted, change.reference),
     is_off_by: distance(change.answer, change.reference),
     ulps_off: group.limit?.tolerance.ulps_off(change.answer, change.reference),
-    stale: group.decision is none
-      and (state.has_newer_limit(key, group) or change.is_stale(test, group.limit)),
+    stale: staleness.of_change(state, key, group, id, test, change) is not none,
   }
 }
 

@@ -2,6 +2,7 @@
 // that must always hold, and `State.rules` in state.stet holds every saved change to them.
 
 import cores
+import error
 import settings
 import system
 import server/auth
@@ -15,6 +16,7 @@ import ./function_routes
 import ./group_routes
 import ./room
 import ./run_routes
+import ./staleness
 import ./state { database }
 import ./suite_routes
 
@@ -29,6 +31,16 @@ fn add_routes(edit router: http.Router<Text>) {
 
 fn sign_in(request: http.SignInRequest) -> auth.SignIn<Text> {
   members.identify_caller(request, database.members())
+}
+
+// Makes the reply to every failure. An upload that's turned away would otherwise get 503, and not
+// the 507 of any other that doesn't fit.
+fn errors(request: http.Request, failure: error.Error) -> http.Response {
+  if room.is_upload_turned_away(request, failure) {
+    return http.coded_errors(request, room.refusal())
+  }
+
+  staleness.reply_naming_test(failure) else http.coded_errors(request, failure)
 }
 
 fn main() {
@@ -46,15 +58,7 @@ fn main() {
   with saved_state.Store = database.open(), room.Turns = room.new_turns() {
     members.add_admin_from_env("ADMIN_NAME", "ADMIN_PASSWORD", database, Role.admin.number)
     cores.each(config.core_count(port), _ => {
-      http.serve(
-        host,
-        port,
-        http_config,
-        sign_in,
-        room.errors,
-        add_routes,
-        store: database.upkeep(),
-      )
+      http.serve(host, port, http_config, sign_in, errors, add_routes, store: database.upkeep())
     })
   }
 }

@@ -25,8 +25,7 @@ pub data Group {
 
 pub fn Group.is_approved(self) -> Bool { @decision?.verdict == :approved }
 
-// A `stale` group can't be approved. Its function's limit or the baseline of one of its tests has
-// changed, or a refined reference shows one of its answers to be worse than it says.
+// A `stale` group can't be approved, for one of the reasons in staleness.stet.
 pub type Status = unexplained | explained | stale | approved | rejected
 pub Status is Json
 

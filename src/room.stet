@@ -10,7 +10,6 @@ import tasks
 import server/config
 import server/http { Request, Response, SignedIn }
 import ./access { Action }
-import ./refusals
 import ./state { database }
 
 // Approving the largest group takes about this much while it runs, and deleting a run takes less.
@@ -75,12 +74,8 @@ fn refuse_unless_repeated(caller: SignedIn<Text>, request: Request) -> Response 
   }
 }
 
-// With memory full, the server itself turns a large body away, and would answer 503.
-pub fn errors(request: Request, failure: error.Error) -> Response {
+// Whether the server itself turned an upload's large body away, as it does with memory full.
+pub fn is_upload_turned_away(request: Request, failure: error.Error) -> Bool {
   is_upload = request.method == "POST" and (request.path == "/runs" or request.path == "/tests")
-  if is_upload and failure.cause is :no_memory and failure.had_no_effect() {
-    return http.coded_errors(request, refusal())
-  }
-
-  refusals.respond(request, failure)
+  is_upload and failure.cause is :no_memory and failure.had_no_effect()
 }

@@ -12,6 +12,7 @@ import ./paging { Paging }
 import ./review { Group, Status }
 import ./room
 import ./runs { Firmware, GroupKey, Run }
+import ./staleness
 import ./state { database, State }
 import ./uploads { TestResult }
 import ./workflow
@@ -178,7 +179,7 @@ fn summarize_groups(state: State, run: Str) -> List<GroupSummary> {
       size: group.size,
       moved_at_digit: largest.move?.digit,
       limit: function_routes.limit_view(group.limit),
-      status: state.status_of(key, group),
+      status: group.status(is_stale: staleness.of_group(state, key, group) is not none),
     }
 
     ranked.push(((Int(kind), largest.rank()), summary))

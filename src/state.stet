@@ -6,7 +6,7 @@ import ./accuracy { Limit }
 import ./answers
 import ./changes { Change }
 import ./promises
-import ./review { Explanation, Group, Status }
+import ./review { Explanation, Group }
 import ./runs { GroupKey, Run }
 import ./suite { Accepted, Test }
 
@@ -69,43 +69,6 @@ pub fn State.changes_in(self, group: GroupKey) -> List<(ChangeKey, Change)> {
   }
 
   @changes.all_by(it => it.ranked).under(group).to_list()
-}
-
-pub fn State.has_stale_change(self, group: GroupKey, limit: Limit?) -> Bool {
-  claim if not result {
-    every id: Text {
-      if @changes.row((group.0, id)) is some(change) and runs.group_of(group.0, change) == group {
-        @tests.row(id) is some(test) and not change.is_stale(test, limit)
-      }
-    }
-  }
-
-  @changes_in(group).any((((_, id), change)) => change.is_stale(@test_of(id), limit))
-}
-
-// Whether the function's limit has been set or changed since the group was judged. A limit that has
-// changed back has another version.
-pub fn State.has_newer_limit(self, key: GroupKey, group: Group) -> Bool {
-  @limits.get(key.1) != group.limit
-}
-
-// The first test whose refined reference belies its change, unless the group is stale anyway.
-pub fn State.belied_test(self, key: GroupKey, group: Group) -> Text? {
-  if @has_newer_limit(key, group) { return none }
-
-  found = @changes_in(key)
-  if found.any((((_, id), change)) => change.has_new_baseline(@test_of(id))) { return none }
-
-  ((_, belied), _) = try found.first_where(
-    (((_, id), change)) => change.is_belied_by(@test_of(id).reference, group.limit)
-  )
-  belied
-}
-
-pub fn State.status_of(self, key: GroupKey, group: Group) -> Status {
-  is_stale =
-    group.decision is none and (@has_newer_limit(key, group) or @has_stale_change(key, group.limit))
-  group.status(is_stale)
 }
 
 pub fn State.largest_change(self, group: GroupKey) -> Change {

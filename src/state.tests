@@ -4,6 +4,7 @@ import ./accuracy { Tolerance }
 import ./answers { Answer }
 import ./review { Decision, Prose }
 import ./runs { Stamp }
+import ./staleness
 
 const closer: GroupKey = ("run", "f", "closer")
 
@@ -139,7 +140,7 @@ test "a group isn't approved if its texts aren't its tests', even at the same re
     }
   })
 
-  expect before.has_stale_change(closer, none)
+  expect staleness.of_group(before, closer, Group { size: 2 }) == :new_baseline
   expect not is_allowed(:specialist, state => approve(edit state), before)
 }
 
@@ -389,7 +390,7 @@ test "a limit isn't waived for an answer that's over twice as far off as its cha
 test "a group isn't approved if its function isn't its tests'" {
   var before = under_review()
   expect before.tests.update("b", test => test.function = "g")
-  expect before.has_stale_change(closer, none)
+  expect staleness.of_group(before, closer, Group { size: 2 }) == :new_baseline
   expect not is_allowed(:specialist, state => approve(edit state), before)
 }
 

@@ -9,9 +9,9 @@ import ./answers { Answer }
 import ./kinds { Kind }
 import ./number
 import ./promises
-import ./refusals
 import ./review { Approval, Prose }
 import ./runs { GroupKey }
+import ./staleness
 import ./state { ChangeKey, State }
 import ./suite { Input, Name, Test }
 
@@ -133,21 +133,6 @@ pub fn explain(edit state: State, tx: Tx, key: GroupKey, text: Prose) {
   state.groups.put(key, group)
 }
 
-// Each of the group's tests is just as it was when the run was compared, or has only had
-// refinements, which don't show its answer to be worse than the group says.
-spec fn has_same_baseline(state: State, key: GroupKey, limit: Limit?) -> Bool {
-  every id: Text {
-    if state.changes.row((key.0, id)) is some(change) and runs.group_of(key.0, change) == key {
-      state.tests.row(id) is some(test)
-        and test.function == change.function
-        and 0 <= test.revision - change.revision <= test.refinements
-        and test.accepted?.answer == change.accepted
-        and (test.reference == change.reference
-          or (test.revision > change.revision and not change.is_worse_by(test.reference, limit)))
-    }
-  }
-}
-
 // Signs a group, and makes all of its answers the baseline.
 pub fn approve(edit state: State, tx: Tx, key: GroupKey, approval: Approval) {
   // A fair approval goes through, and no other does.
@@ -156,8 +141,7 @@ pub fn approve(edit state: State, tx: Tx, key: GroupKey, approval: Approval) {
       and (old state).groups.row(key) is some(group)
       and group.decision is none
       and group.explanation?.version == approval.explanation_version
-      and group.limit == (old state).limits.row(key.1)
-      and has_same_baseline(old state, key, group.limit)
+      and staleness.is_fresh(old state, key, group)
       and (approval.comment is not none
         or (key.2 != "over_limit" and key.2 != "farther_over_limit")))
 
@@ -179,13 +163,10 @@ pub fn approve(edit state: State, tx: Tx, key: GroupKey, approval: Approval) {
 
   access.permit(tx.role, :decide)
 
-  var group = error.found(state.groups.get(key))
-  group.approve(approval, runs.stamp(tx))
-  state.groups.put(key, group)
-
-  if state.has_newer_limit(key, group) or state.has_stale_change(key, group.limit) {
-    fail refusals.stale(state.belied_test(key, group))
-  }
+  unsigned = error.found(state.groups.get(key))
+  var signed = unsigned
+  signed.approve(approval, runs.stamp(tx))
+  staleness.check_fresh(state, key, unsigned)
 
   // This comes last, so that nobody writes a comment for an approval that would fail anyway.
   if approval.comment is none and Kind.from_name(key.2)?.needs_waiver() == true {
@@ -193,6 +174,7 @@ pub fn approve(edit state: State, tx: Tx, key: GroupKey, approval: Approval) {
     fail error.with_field(unsaid, "comment")
   }
 
+  state.groups.put(key, signed)
   accept_answers(edit state, key)
 }
 
