@@ -1,5 +1,5 @@
 // A service that sorts changed calculator answers into groups for review. NOTES.md lists the rules
-// that must always hold, and `State.rules` in state.stet holds every saved change to them.
+// that must always hold, and `State.rules` in rules.stet holds every saved change to them.
 
 import cores
 import error
