@@ -88,13 +88,14 @@ fn group_view(state: State, key: GroupKey) -> GroupView {
 
   group = error.found(state.groups.get(key))
   kind = runs.kind_of(key)
+  worst = state.worst_change(key, group)
   GroupView {
     function: key.1,
     kind,
     trend: kind.trend,
     size: group.size,
     limit: function_routes.limit_view(group.limit),
-    worst: group.worst.map(id => change_view(state, key, group, id, state.change_of(key.0, id))),
+    worst: worst.map(((id, change)) => change_view(state, key, group, id, change)),
     status: group.status(is_stale: staleness.of_group(state, key, group) is not none),
     explanation: group.explanation.map(explanation => explanation_view(explanation)),
     decision: group.decision.map(decision => decision_view(decision)),
