@@ -86,6 +86,11 @@ pub fn Tolerance.is_exceeded_by(self, answer: Answer, reference: Answer) -> Bool
   claim if number.value_of(answer) == number.value_of(reference) { not result }
 
   (:number(now), :number(exact)) = (answers.read(answer), answers.read(reference)) else return false
+  @is_too_far(now, exact)
+}
+
+// The same, for numbers that have been read already.
+pub fn Tolerance.is_too_far(self, now: Number, exact: Number) -> Bool {
   if @unit(exact) is some(unit) and now.compare_distance(exact, read(@ulps), unit) <= 0 {
     return false
   }

@@ -74,15 +74,13 @@ pub fn compare(test: Test, answer: Answer, limit: Limit?) -> Change? {
     else => none
   }
 
-  kind = kinds.classify(was, now, reference)
-  is_over = limit is some(set) and set.tolerance.is_exceeded_by(answer, test.reference)
   Change {
     function: test.function,
     revision: test.revision,
     accepted,
     answer,
     reference: test.reference,
-    kind: if is_over { kinds.when_over_limit(kind) } else { kind },
+    kind: kinds.classify_under(limit, was, now, reference),
     move,
   }
 }
@@ -151,7 +149,5 @@ pub fn Change.is_belied_by(self, reference: Answer, limit: Limit?) -> Bool {
     return true
   }
 
-  kind = kinds.classify(was, now, newest)
-  is_over = limit is some(set) and set.tolerance.is_exceeded_by(@answer, reference)
-  @kind.hides(if is_over { kinds.when_over_limit(kind) } else { kind })
+  @kind.hides(kinds.classify_under(limit, was, now, newest))
 }

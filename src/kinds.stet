@@ -91,8 +91,22 @@ pub spec fn is_better(accepted: Reading?, answer: Reading, reference: Reading) -
 }
 
 // The kind of change from the accepted answer, if the test has one, to an answer with another text.
-// It knows nothing of limits, so `when_over_limit` comes after it.
-pub fn classify(accepted: Reading?, answer: Reading, reference: Reading) -> Kind {
+pub fn classify_under(
+  limit: Limit?,
+  accepted: Reading?,
+  answer: Reading,
+  reference: Reading,
+) -> Kind {
+  kind = classify(accepted, answer, reference)
+  is_over = limit is some(set)
+    and answer is :number(now)
+    and reference is :number(exact)
+    and set.tolerance.is_too_far(now, exact)
+  if is_over { when_over_limit(kind) } else { kind }
+}
+
+// The same, with no limit.
+fn classify(accepted: Reading?, answer: Reading, reference: Reading) -> Kind {
   // Between numbers, the kind says just what happened to the distance from the reference.
   claim if (accepted, answer, reference) is (some(:number(was)), :number(now), :number(exact)) {
     (result == :display_only) == (now.value() == was.value())
@@ -135,7 +149,7 @@ fn classify_number(accepted: Reading?, now: Number, reference: Reading) -> Kind 
 }
 
 // The kind that a change has instead, if its answer is over the function's limit.
-pub fn when_over_limit(kind: Kind) -> Kind {
+fn when_over_limit(kind: Kind) -> Kind {
   match kind {
     :farther | :farther_over_limit => :farther_over_limit
     :closer | :equally_far | :first_answer | :no_longer_error | :over_limit => :over_limit
