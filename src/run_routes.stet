@@ -6,6 +6,7 @@ import server/http { Created, Reply, Request, Response, SignedIn }
 import server/verbs { Verbs }
 import ./access
 import ./batches
+import ./changes { Rank }
 import ./function_routes { LimitView }
 import ./kinds { Kind, Trend }
 import ./paging { Paging }
@@ -161,7 +162,7 @@ fn summarize_groups(state: State, run: Str) -> List<GroupSummary> {
     }
   }
 
-  var ranked = List<((Int, (Int, Int)), GroupSummary)>()
+  var ranked = List<((Int, Rank), GroupSummary)>()
   keys = state.groups.keys_in(:under(run))
   for done, key in keys {
     invariant ranked.size == done

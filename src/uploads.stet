@@ -16,19 +16,31 @@ import ./suite { Name }
 
 pub data TestResult is Json { test: Name, answer: Answer }
 
-// For each group that needs a waiver, by its function and its kind's name: the rank of the largest
-// distance from a reference, and the id of the test that has it.
-type WorstTests = Map<(Text, Text), (Rank, Text)>
+// Tells a group from the others in its run, which has no id until it's saved.
+data GroupName { function: Text, kind: Text }
+
+fn group_name(change: Change) -> GroupName {
+  GroupName { function: change.function, kind: change.kind.name }
+}
+
+// How far one test's answer is from its reference. The largest sorts first, with ties by test id.
+data Distance { rank: Rank, test: Text }
+Distance is Ordered
+
+// What the comparison found for one group. Only a group that needs a waiver has a `worst`.
+data Tally { size: Size = 0, worst: Distance? = none }
+type Tallies = Map<GroupName, Tally>
 
 // `changes` are by test id, and the `limits` that they were judged by are by function.
 pub type Comparison {
   changes: List<(Text, Change)>,
   limits: Map<Text, Limit>,
-  worst: WorstTests,
+  tallies: Tallies,
   unchanged: Size,
   untested: Size,
 }
   claim every (_, change) in @changes { change.has_true_kind(@limits.get(change.function)) }
+  claim have_true_sizes(@tallies, @changes)
 
 // No more of its groups than this will be saved with a copy of a limit.
 pub fn Comparison.most_limit_copies(self) -> Size {
@@ -65,7 +77,7 @@ pub fn compare_results(state: State, results: [TestResult]) -> Comparison {
     }
   }
 
-  claim if succeeds { are_worst(result.worst, result.changes) }
+  claim if succeeds { have_true_worsts(result.tallies, result.changes) }
 
   // A batch is refused only for a test that's unknown or comes twice.
   claim succeeds
@@ -101,41 +113,51 @@ pub fn compare_results(state: State, results: [TestResult]) -> Comparison {
   proof each_result_covers_one_test(state, results)
   unchanged = results.size - found.size
   untested = state.tests.size() - results.size
-  worst = worst_tests(found)
-  Comparison { changes: found, limits, worst, unchanged, untested }
+  Comparison { changes: found, limits, tallies: tally_groups(found), unchanged, untested }
+}
+
+// There's a tally for each group that has changes, and it counts them.
+spec fn have_true_sizes(tallies: Tallies, found: [(Text, Change)]) -> Bool {
+  every name: GroupName {
+    (tallies.get(name)?.size else 0) == found.count(((_, change)) => group_name(change) == name)
+      and tallies.get(name)?.size != 0
+  }
 }
 
 // Each group that needs a waiver has a worst test, and no other does. It's one of the group's own,
 // and no answer there ranks before it.
-spec fn are_worst(worst: WorstTests, found: [(Text, Change)]) -> Bool {
+spec fn have_true_worsts(tallies: Tallies, found: [(Text, Change)]) -> Bool {
   (every (id, change) in found {
     if change.kind is :over_limit | :farther_over_limit {
-      worst.get((change.function, change.kind.name)) is some(first)
-        and first <= (change.distance_rank(), id)
+      tallies.get(group_name(change))?.worst is some(worst)
+        and (worst.rank, worst.test) <= (change.distance_rank(), id)
     }
   })
-    and every group, first in worst {
-      any (id, change) in found {
+    and every name, tally in tallies {
+      tally.worst is not some(worst) or any (id, change) in found {
         change.kind is :over_limit | :farther_over_limit
-          and group == (change.function, change.kind.name)
-          and first == (change.distance_rank(), id)
+          and name == group_name(change)
+          and worst.rank == change.distance_rank()
+          and worst.test == id
       }
     }
 }
 
-fn worst_tests(found: [(Text, Change)]) -> WorstTests {
-  claim are_worst(result, found)
+fn tally_groups(found: [(Text, Change)]) -> Tallies {
+  claim have_true_sizes(result, found)
+  claim have_true_worsts(result, found)
 
-  var worst: WorstTests = Map()
+  var tallies: Tallies = Map()
   for (id, change) in found {
-    if not change.kind.needs_waiver() { continue }
-
-    group: (Text, Text) = (change.function, change.kind.name)
-    candidate = (change.distance_rank(), id)
-    if worst.get(group) is not some(so_far) or candidate < so_far { worst[group] = candidate }
+    edit tally = tallies.get_or_insert(group_name(change), Tally {})
+    tally.size += 1
+    if change.kind.needs_waiver() {
+      distance = Distance { rank: change.distance_rank(), test: id }
+      if tally.worst is not some(so_far) or distance < so_far { tally.worst = distance }
+    }
   }
 
-  worst
+  tallies
 }
 
 proof fn each_result_covers_one_test(state: State, results: [TestResult]) {
@@ -174,7 +196,7 @@ pub fn save_run(
     every (_, change) in comparison.changes {
       state.groups.row(runs.group_of(result.0, change)) is some(group)
         and group.limit == comparison.limits.get(change.function)
-        and group.worst == comparison.worst.get((change.function, change.kind.name))?.1
+        and group.worst == comparison.tallies.get(group_name(change))?.worst?.test
     }
   }
 
@@ -194,11 +216,11 @@ pub fn save_run(
   access.permit(tx.role, :upload_run)
 
   id = tx.new_id()
-  Comparison { changes: found, limits, worst, unchanged, untested } = comparison
+  Comparison { changes: found, unchanged, untested, .. } = comparison
   run = Run { firmware, uploaded: runs.stamp(tx), unchanged, changed: found.size, untested }
   state.runs.insert(id, run)
 
-  save_groups(edit state, id, found, limits, worst)
+  save_groups(edit state, id, comparison)
   save_changes(edit state, id, found)
   (id, run)
 }
@@ -208,34 +230,51 @@ spec fn count_for(group: GroupKey, run: Str, found: [(Text, Change)]) -> Int {
   found.count(((_, change)) => runs.group_of(run, change) == group)
 }
 
-fn save_groups(
-  edit state: State,
-  run: Str,
-  found: [(Text, Change)],
-  limits: Map<Text, Limit>,
-  worst: WorstTests,
-) {
+spec fn Comparison.tally_of(self, run: Str, key: GroupKey) -> Tally? {
+  (its_run, function, kind) = key
+  if its_run == run { @tallies.get(GroupName { function, kind }) } else { none }
+}
+
+fn save_groups(edit state: State, run: Str, comparison: Comparison) {
   claim every key: GroupKey {
-    if count_for(key, run, found) == 0 {
+    size = count_for(key, run, comparison.changes)
+    if size == 0 {
       identical(state.groups.row(key), (old state).groups.row(key))
     } else {
       key.0 == run
         and (old state).groups.row(key) is none
         and state.groups.row(key) is some(group)
-        and group.size == count_for(key, run, found)
-        and group.limit == limits.get(key.1)
-        and group.worst == worst.get((key.1, key.2))?.1
+        and group.size == size
+        and group.limit == comparison.limits.get(key.1)
+        and group.worst == comparison.tally_of(run, key)?.worst?.test
         and group.explanation is none
         and group.decision is none
     }
   }
 
-  sizes = group_sizes(run, found)
-  for key, size in sizes {
-    state.groups.insert(key, Group {
-      size,
-      limit: limits.get(key.1),
-      worst: worst.get((key.1, key.2))?.1,
+  prove every key: GroupKey {
+    count_for(key, run, comparison.changes) == (comparison.tally_of(run, key)?.size else 0)
+  }
+
+  for name, tally in comparison.tallies {
+    invariant every key: GroupKey {
+      if comparison.tally_of(run, key) is some(done)
+          and not _rest.has(GroupName { function: key.1, kind: key.2 }) {
+        (old state).groups.row(key) is none
+          and state.groups.row(key) == Group {
+            size: done.size,
+            limit: comparison.limits.get(key.1),
+            worst: done.worst?.test,
+          }
+      } else {
+        identical(state.groups.row(key), (old state).groups.row(key))
+      }
+    }
+
+    state.groups.insert((run, name.function, name.kind), Group {
+      size: tally.size,
+      limit: comparison.limits.get(name.function),
+      worst: tally.worst?.test,
     })
   }
 }
@@ -272,14 +311,4 @@ fn save_changes(edit state: State, run: Str, found: [(Text, Change)]) {
 
     state.changes.insert((run, test), change)
   }
-}
-
-fn group_sizes(run: Str, found: [(Text, Change)]) -> Map<GroupKey, Int> {
-  claim every (_, change) in found { result.has(runs.group_of(run, change)) }
-  claim every key, size in result { key.0 == run and size > 0 }
-  claim every key: GroupKey { (result.get(key) else 0) == count_for(key, run, found) }
-
-  var sizes = Map<GroupKey, Int>()
-  for (_, change) in found { sizes.increment(runs.group_of(run, change)) }
-  sizes
 }
