@@ -1,4 +1,5 @@
-// Decimal numbers with exact differences. Nothing here rounds.
+// Decimal numbers with exact differences. Only `rough_distance` isn't exact, and it's just for
+// ranking.
 import big { Integer, Nat }
 import ./sums { Term }
 
@@ -69,7 +70,9 @@ fn Number.term(self, factor: Int, zeros: Size = 0) -> Term {
 pub fn Number.compare(self, other: Number) -> Int {
   claim result == (@value() - other.value()).sign()
 
-  sums.sign_of(@term(1), other.term(-1), other.term(0))
+  // `sign_of` takes three terms. A zero in `other`'s own place gives it no further gap to cross.
+  zero = other.term(0)
+  sums.sign_of(@term(1), other.term(-1), zero)
 }
 
 pub fn Number.is_negative(self) -> Bool {
@@ -114,8 +117,8 @@ pub fn Number.distance(self, other: Number) -> Number {
   Number { coefficient: @in_units(unit).sub(other.in_units(unit)).abs(), exponent: unit }
 }
 
-// A number whose first `count` digits are the distance's, in the same places. It takes no longer
-// for the zeros that lie between two far-apart numbers.
+// A number whose first `count` digits are the distance's, in the same places. Its later digits may
+// be wrong. It takes no longer for the zeros that lie between two far-apart numbers.
 pub fn Number.rough_distance(self, other: Number, count: Size) -> Number {
   (high, low) = if @exponent < other.exponent { (other, self) } else { (self, other) }
   if high.coefficient.is_zero() { return low.abs() }

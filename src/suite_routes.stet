@@ -87,13 +87,17 @@ fn save_tests(caller: SignedIn<Text>, request: Request, new: NewTests) -> Respon
   save_distinct_tests(caller, request, new)
 }
 
-// A batch that adds no test is part of reviewing, so it's still saved once the others have stopped.
+// This is apart from `save_tests` for the proofs, which need each test to be edited only once.
+// Inside the write's closure they know what this function requires, but not what it has tested.
 fn save_distinct_tests(caller: SignedIn<Text>, request: Request, new: NewTests) -> Response {
   proved require new.tests.all_distinct(sent => sent.id)
 
   fits = room.fits(new.tests.size)
   database.write(request, caller, (state, tx) => {
     defined = workflow.define_tests(edit state, tx, new.tests)
+
+    // A batch that adds no test is part of reviewing, so it's still saved once the others have
+    // stopped.
     if defined.added > 0 and not fits { fail room.refusal() }
 
     http.json_of(200, defined)
