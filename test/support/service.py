@@ -5,6 +5,8 @@ import subprocess
 import urllib.error
 import urllib.request
 
+from support.batches import run_of
+
 PASSWORD = "a long password"
 OPENER = urllib.request.build_opener(urllib.request.ProxyHandler({}))
 
@@ -87,8 +89,7 @@ class Service:
 
     def upload(self, answers):
         """Takes the answers by test id, and returns the new run's path."""
-        results = [{"test": test, "answer": answer} for test, answer in answers.items()]
-        run = self.call("rig", "POST", "/runs", {"firmware": "2.1", "results": results}, status=201)
+        run = self.call("rig", "POST", "/runs", run_of(answers), status=201)
         return f"/runs/{run['id']}"
 
     def explain_and_approve(self, group, status=200, comment=None):
