@@ -14,6 +14,14 @@ rng = random.Random(2027)
 ERRORS = ["error", "error:domain", "error:overflow"]
 NO_SIZE = (float("inf"), 0)
 
+# The random runs have to bring up every one of these.
+KINDS = {
+    "newly_error", "missing_error", "different_error", "farther_over_limit", "over_limit", "farther",
+    "no_longer_error", "first_answer", "equally_far", "display_only", "expected_error", "closer",
+}
+OUTCOMES = {"approved", "approved once refined", "refused for an edit", "refused for a refinement"}
+EDGES = {"right on a limit", "same limit", "over twice as far"}
+
 
 def value(text):
     return None if text is None or text in ERRORS else Fraction(Decimal(text))
@@ -232,7 +240,7 @@ def sign(group, answers, edits_then, references_then):
     assert {change["test"] for change in listed if change["stale"]} == stale
 
     if stale:
-        seen["refused" if edited else "belied"] += 1
+        seen["refused for an edit" if edited else "refused for a refinement"] += 1
         assert service.get(group)["status"] == "stale"
         refusal = service.explain_and_approve(group, status=409)
         assert refusal["error"] == "baseline_changed"
@@ -332,5 +340,6 @@ with Service() as service:
     listed = service.get_all("/functions", "functions")
     assert listed == [{"function": name, "limit": limits.get(name)} for name in sorted(FUNCTIONS)]
 
-assert len(seen) == 19, f"some kind or outcome never came up: {seen}"
+wanted = KINDS | OUTCOMES | EDGES
+assert set(seen) == wanted, f"these never came up, or aren't listed: {set(seen) ^ wanted}"
 print(dict(seen))
