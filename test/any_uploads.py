@@ -11,28 +11,15 @@ import sys
 from concurrent.futures import ThreadPoolExecutor
 
 sys.dont_write_bytecode = True
-from support.service import Service
+from support.batches import BATCH, LONGEST_PROSE, longest_name, longest_names, longest_number, run_of, tests_of
+from support.service import Service, fill
 
-BATCH = 20_000
-LONG = "1." + "7" * 197
+REFERENCE, ANSWER = longest_number("3"), longest_number("1")
+FUNCTION = longest_name("f")
+
+# The tests in ONE are all in FUNCTION, and those in MANY have a function each.
+ONE, MANY = longest_names("one"), longest_names("many")
 serial = itertools.count()
-
-
-def name(text):
-    return text.ljust(64, "x")
-
-
-def tests_of(prefix, size, reference, input="", function=lambda _: "f"):
-    tests = [
-        {"id": name(f"{prefix}-{n}-"), "function": name(function(n)), "input": input, "reference": reference}
-        for n in range(size)
-    ]
-    return "specialist", "/tests", {"tests": tests}
-
-
-def run_of(prefix, size, answer):
-    results = [{"test": name(f"{prefix}-{n}-"), "answer": answer} for n in range(size)]
-    return "rig", "/runs", {"firmware": "2.1", "results": results}
 
 
 class Uploads:
@@ -42,54 +29,57 @@ class Uploads:
         self.is_crowd = senders > 1
         self.runs, self.references, self.short_suites = set(), {}, []
 
+    def define_suite(self):
+        assert self.send("/tests", {"tests": tests_of(ONE, REFERENCE, FUNCTION)})
+        assert self.send("/tests", {"tests": tests_of(MANY, REFERENCE)})
+
     def short_run(self, size):
-        return run_of("one", size, "2")
+        return "/runs", run_of(dict.fromkeys(ONE[:size], "2"))
 
     def long_run(self, size):
-        return run_of("one", size, LONG + "1")
+        return "/runs", run_of(dict.fromkeys(ONE[:size], ANSWER))
 
     def many_groups(self, size):
-        return run_of("many", size, LONG + "1")
+        return "/runs", run_of(dict.fromkeys(MANY[:size], ANSWER))
 
     def short_tests(self, size):
-        return tests_of(f"new{next(serial)}", size, "1", "9" * 200)
+        ids = longest_names(f"new{next(serial)}", size)
+        return "/tests", {"tests": tests_of(ids, "1", FUNCTION, "9" * 200)}
 
     def escaped_tests(self, size):
         """A full batch of these is just under 32 MiB."""
-        return tests_of(f"new{next(serial)}", size, LONG, "×" * 190 + "9" * 120)
+        ids = longest_names(f"new{next(serial)}", size)
+        return "/tests", {"tests": tests_of(ids, REFERENCE, FUNCTION, "×" * 190 + "9" * 120)}
 
     def corrections(self, size):
         """Makes short references long, which takes room but adds no test."""
-        prefix, added = self.short_suites.pop() if self.short_suites else ("one", 0)
-        return tests_of(prefix, added, LONG, "9" * 200) if added else tests_of(prefix, size, LONG + "3")
+        ids, input = (self.short_suites.pop(), "9" * 200) if self.short_suites else (ONE[:size], "")
+        return "/tests", {"tests": tests_of(ids, REFERENCE, FUNCTION, input)}
 
-    def send(self, member, path, body, key=None):
-        """Returns whether it was saved."""
-        status, reply = service.send(member, "POST", path, body, key)
-        while self.is_crowd and status in (500, 503):
-            status, reply = service.send(member, "POST", path, body, key)
-        is_saved = status == (201 if path == "/runs" else 200)
-        assert is_saved or (status, reply["error"]) == (507, "memory"), (path, status, reply)
-
-        if path == "/runs" and is_saved:
+    def send(self, path, body, key=None):
+        """Returns the reply, or None if it wasn't saved."""
+        reply = service.offer(path, body, key, self.is_crowd)
+        if path == "/runs" and reply:
             self.runs.add(reply["id"])
         elif path == "/tests":
             for test in [body["tests"][0], body["tests"][-1]]:
                 self.references.setdefault(test["id"], None)
-                if is_saved:
+                if reply:
                     self.references[test["id"]] = test["reference"]
-            if is_saved and test["reference"] == "1":
-                self.short_suites.append((test["id"].split("-")[0], len(body["tests"])))
-        return is_saved
+            if reply and test["reference"] == "1":
+                self.short_suites.append([each["id"] for each in body["tests"]])
+        return reply
 
     def fill(self, kinds, rng):
         """Sends smaller and smaller uploads, until even small ones are refused."""
-        for most in [BATCH, 2_000, 200]:
-            while self.send(
+
+        def offer(most):
+            return self.send(
                 *rng.choice(kinds)(self, rng.choice([most, rng.randint(most // 2, most)])),
                 key=f"key-{next(serial)}" if self.is_crowd or rng.random() < 0.5 else None,
-            ):
-                pass
+            )
+
+        fill([BATCH, 2_000, 200], offer)
 
     def check_saved(self):
         assert {run["id"] for run in service.get_all("/runs", "runs")} == self.runs
@@ -107,16 +97,16 @@ def review(largest, widespread):
     assert group["size"] == BATCH
     path = f"{largest}/groups/{group['function']}/{group['kind']}"
     assert len(service.get(f"{path}/changes")["changes"]) == 50
-    service.call("developer", "PUT", f"{path}/explanation", {"text": "x" * 10_000})
+    service.call("developer", "PUT", f"{path}/explanation", {"text": LONGEST_PROSE})
     service.call("admin", "DELETE", widespread, status=204)
     uploads.runs.remove(widespread.split("/")[-1])
     return path
 
 
-def upload(prefix, answer):
-    run = service.call("rig", "POST", "/runs", run_of(prefix, BATCH, answer)[2], 201)["id"]
-    uploads.runs.add(run)
-    return f"/runs/{run}"
+def upload(ids, answer):
+    run = service.upload(dict.fromkeys(ids, answer))
+    uploads.runs.add(run.split("/")[-1])
+    return run
 
 
 RUNS = [Uploads.short_run, Uploads.long_run, Uploads.many_groups]
@@ -132,10 +122,9 @@ MIXES = [
 for number, (senders, rounds) in enumerate(MIXES):
     with Service(STET_MEMORY="512M", DATA=f"data{number}") as service:
         uploads = Uploads(senders)
-        assert uploads.send(*tests_of("one", BATCH, LONG + "3"))
-        assert uploads.send(*tests_of("many", BATCH, LONG + "3", function=lambda n: f"f{n}-"))
-        largest = [upload("one", LONG + "1") for _ in range(2)]
-        widespread = [upload("many", LONG + "1") for _ in range(2)]
+        uploads.define_suite()
+        largest = [upload(ONE, ANSWER) for _ in range(2)]
+        widespread = [upload(MANY, ANSWER) for _ in range(2)]
 
         for kinds in rounds:
             with ThreadPoolExecutor(senders) as pool:
@@ -150,23 +139,22 @@ for number, (senders, rounds) in enumerate(MIXES):
         uploads.fill(rounds[-1], random.Random(2027))
         uploads.check_saved()
         assert service.get(group) == signed
-        assert service.get(f"/tests/{name('one-7-')}")["accepted"] == LONG + "1"
+        assert service.get(f"/tests/{ONE[7]}")["accepted"] == ANSWER
         service.call("specialist", "POST", f"{review(largest[1], widespread[1])}/reject", {"comment": "Stale."})
         print(f"mix {number}: {len(uploads.runs)} runs", flush=True)
 
 # Reviews may use up the rest of the memory. Uploads are refused in the same way all the while.
 with Service(STET_MEMORY="512M") as service:
     uploads = Uploads()
-    assert uploads.send(*tests_of("one", BATCH, LONG + "3"))
-    assert uploads.send(*tests_of("many", BATCH, LONG + "3", function=lambda n: f"f{n}-"))
-    widespread = upload("many", "2")
+    uploads.define_suite()
+    widespread = upload(MANY, "2")
     repeated = uploads.short_run(100)
     assert uploads.send(*repeated, key="first")
     uploads.fill([Uploads.long_run], random.Random(0))
 
     def explain(n):
-        path = f"{widespread}/groups/{name(f'f{n}-')}/first_answer/explanation"
-        return service.send("developer", "PUT", path, {"text": "x" * 10_000})[0]
+        path = f"{widespread}/groups/{MANY[n]}/first_answer/explanation"
+        return service.send("developer", "PUT", path, {"text": LONGEST_PROSE})[0]
 
     for first in range(0, BATCH, 4_000):
         with ThreadPoolExecutor(4) as pool:

@@ -3,9 +3,9 @@
 import sys
 
 sys.dont_write_bytecode = True
-from support.service import Service
+from support.batches import BATCH, run_of
+from support.service import Service, fill
 
-BATCH = 20_000
 FUNCTIONS = [f"f{n}" for n in range(12)]
 
 
@@ -20,20 +20,8 @@ def suite(prefix):
     ]
 
 
-def run_of(size, threes=16):
-    results = [{"test": f"t{n}", "answer": digits(n, threes)} for n in range(size)]
-    return {"firmware": "2.1", "results": results}
-
-
-def upload_until_refused(size):
-    run, saved = run_of(size), []
-    while True:
-        status, reply = service.send("rig", "POST", "/runs", run)
-        if status != 201:
-            assert (status, reply["error"]) == (507, "memory"), (size, status, reply)
-            print(f"{len(saved)} runs of {size} fit", flush=True)
-            return saved
-        saved.append(f"/runs/{reply['id']}")
+def usual_run(size, threes=16):
+    return run_of({f"t{n}": digits(n, threes) for n in range(size)})
 
 
 def listed_runs():
@@ -42,10 +30,11 @@ def listed_runs():
 
 with Service(STET_MEMORY="512M") as service:
     service.define(suite("t"))
-    first = service.send("rig", "POST", "/runs", run_of(BATCH), key="first")
-    runs = [f"/runs/{first[1]['id']}"]
-    runs += [run for size in [BATCH, 2_000, 200, 20] for run in upload_until_refused(size)]
-    assert service.send("rig", "POST", "/runs", run_of(BATCH), key="first") == first
+    first = service.send("rig", "POST", "/runs", usual_run(BATCH), key="first")
+    later = fill([BATCH, 2_000, 200, 20], lambda size: service.offer("/runs", usual_run(size)))
+    runs = [f"/runs/{run['id']}" for run in [first[1], *later]]
+    print(f"{sum(run['changed'] == BATCH for run in later) + 1} full runs fit", flush=True)
+    assert service.send("rig", "POST", "/runs", usual_run(BATCH), key="first") == first
     assert listed_runs() == runs
     assert service.call("specialist", "POST", "/tests", {"tests": suite("new")}, 507)["error"] == "memory"
     assert {test["id"] for test in service.get_all("/tests", "tests")} == {f"t{n}" for n in range(BATCH)}
@@ -80,7 +69,7 @@ with Service(STET_MEMORY="512M") as service:
         service.call("admin", "DELETE", run, status=204)
     assert listed_runs() == runs[:2]
 
-    closer = service.call("rig", "POST", "/runs", run_of(BATCH, threes=17), 201)
+    closer = service.call("rig", "POST", "/runs", usual_run(BATCH, threes=17), 201)
     shown = service.get(f"/runs/{closer['id']}")["groups"]
     assert closer["changed"] == BATCH == sum(group["size"] for group in shown if group["kind"] == "closer")
     assert [service.get(group) for group in groups] == signed

@@ -92,9 +92,32 @@ class Service:
         run = self.call("rig", "POST", "/runs", run_of(answers), status=201)
         return f"/runs/{run['id']}"
 
+    def offer(self, path, body, key=None, is_in_crowd=False):
+        """Sends an upload that may not fit. Returns its reply, or None if it's refused with 507.
+
+        Only one that's sent along with others may get 500 or 503, and it's then repeated under its key.
+        """
+        member, saved = ("rig", 201) if path == "/runs" else ("specialist", 200)
+        status, reply = self.send(member, "POST", path, body, key)
+        while is_in_crowd and status in (500, 503):
+            status, reply = self.send(member, "POST", path, body, key)
+        if status == saved:
+            return reply
+        assert (status, reply["error"]) == (507, "memory"), (path, status, reply)
+        return None
+
     def explain_and_approve(self, group, status=200, comment=None):
         explained = self.call("developer", "PUT", f"{group}/explanation", {"text": "The rounding changed."})
         approval = {"explanation_version": explained["explanation"]["version"]}
         if comment:
             approval["comment"] = comment
         return self.call("specialist", "POST", f"{group}/approve", approval, status)
+
+
+def fill(sizes, offer):
+    """Calls `offer` with each size in turn, until it's refused. Returns the replies to the uploads that fit."""
+    replies = []
+    for size in sizes:
+        while reply := offer(size):
+            replies.append(reply)
+    return replies
