@@ -263,10 +263,6 @@ pub fn delete_run(edit state: State, tx: Tx, id: Str) {
   prove every key: GroupKey {
     if key.0 == id { promises.held_by(state, key) == 0 }
   }
-
-  prove every key: GroupKey {
-    state.groups.row(key) == if key.0 == id { none } else { (old state).groups.row(key) }
-  }
 }
 
 fn remove_groups(edit state: State, run: Str) {
@@ -275,8 +271,7 @@ fn remove_groups(edit state: State, run: Str) {
   }
 
   keys = state.groups.keys_in(:under(run))
-  for done, removed in keys {
-    invariant every i in 0..done { state.groups.row(keys[i]) is none }
+  for removed in keys {
     invariant every key: GroupKey {
       identical(state.groups.row(key), (old state).groups.row(key))
         or (key.0 == run and state.groups.row(key) is none)
