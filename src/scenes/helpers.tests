@@ -55,16 +55,29 @@ pub fn add_tests(team: Team, cases: [Case]) {
   defined = define(team.specialist, cases.map(case => (case.id[..], case.reference[..])))
   expect defined.int_at("added") == cases.size
 
-  var results = List<(Str, Str)>()
+  var results = List<(Str, Str)>(), groups = Set<Text>()
   for case in cases {
-    if case.accepted is some(accepted) { results.push((case.id, accepted)) }
+    if case.accepted is some(accepted) {
+      results.push((case.id, accepted))
+      groups.add("{function_of(case.id)}/{first_kind(accepted, case.reference)}")
+    }
   }
 
   if results.is_empty() { return }
 
-  for group in group_paths(team, upload(team, results)) {
-    expect explain_and_approve(team, group).status() == 200
+  run = upload(team, results)
+  for group in groups {
+    expect explain_and_approve(team, "{run}/groups/{group}").status() == 200
   }
+}
+
+// The kind of a test's first answer, where there's no limit.
+fn first_kind(answer: Str, reference: Str) -> Text {
+  if answer.starts_with("error") {
+    return if answer == reference { "expected_error" } else { "newly_error" }
+  }
+
+  if reference.starts_with("error") { "missing_error" } else { "first_answer" }
 }
 
 pub fn id_of(team: Team, name: Str) -> Text {
@@ -76,14 +89,18 @@ pub fn id_of(team: Team, name: Str) -> Text {
   panic("no member has that name")
 }
 
-// Each test is an id and a reference. The id "ln-2" has the function `ln` and the input 2, and one
-// with no dash is in `f`.
+// The id "ln-2" has the function `ln` and the input 2. One with no dash is in `f`.
+fn function_of(id: Str) -> Text {
+  if id.cut('-') is (function, some(_)) { function } else { "f" }
+}
+
+// Each test is an id and a reference.
 pub fn define(client: TestClient, tests: [(Str, Str)]) -> Reply {
   objects = tests.map(((id, reference)) => {
-    (function, input) = id.cut('-')
+    (_, input) = id.cut('-')
     json.object()
       .put("id", id)
-      .put("function", if input is none { "f" } else { function })
+      .put("function", function_of(id))
       .put("input", input else "")
       .put("reference", reference)
       .finish()
@@ -129,13 +146,8 @@ pub fn upload_cases(team: Team, cases: [Case]) -> Text {
 
 // Uploads one changed answer, and returns its group's path.
 pub fn upload_one(team: Team, id: Str, answer: Str) -> Text {
-  group_paths(team, upload(team, [(id, answer)]))[0]
-}
-
-fn group_paths(team: Team, run: Str) -> List<Text> {
-  shown = team.rig.get(run)
-  (functions, kinds) = (column(shown, "groups", "function"), column(shown, "groups", "kind"))
-  List.filled_by(kinds.size, i => "{run}/groups/{functions[i]}/{kinds[i]}")
+  run = upload(team, [(id, answer)])
+  "{run}/groups/{function_of(id)}/{team.rig.get(run).text_at("groups.0.kind")}"
 }
 
 pub fn explain(client: TestClient, group: Str, text: Str = "The rounding changed.") -> Reply {

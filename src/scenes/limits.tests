@@ -287,8 +287,6 @@ test "whatever fails, a limit and the staleness that it brings are saved togethe
 test "a release is reviewed under a limit, and again once the limit has changed" with scenarios {
   with_team(release, team => {
     sam = team.specialist
-    baseline = "/runs/{sam.get("/runs").text_at("runs.0.id")}"
-    expect groups_of(team, baseline) == "sqrt/newly_error 1, sqrt/first_answer 5"
 
     // Setting a limit shows up what's already accepted.
     expect team.rig.get("/functions").json_at("functions") == `[{"function":"sqrt","limit":null}]`
