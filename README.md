@@ -1,19 +1,31 @@
 # Calculator Answer Change Review
 
-An HTTP service that sorts changed calculator test answers by how far they moved, so that reviewers
-can approve whole groups without hiding a regression.
+A small change to a calculator's firmware can alter the last digit of thousands of answers. This HTTP
+service sorts the changed answers by how far they moved, so that reviewers can approve whole groups
+of them without hiding a regression.
 
-The rig uploads a *run* of answers as decimal text. Each is compared with its test's accepted answer
-and reference, and those that changed are grouped by function and kind. A developer explains a
-group, a specialist signs it, and its answers become the baseline.
+Each *test* is a question for the calculator, such as the square root of 2. Its *reference* is the
+right answer, which a numerical specialist gives to many more digits than the calculator shows. Its
+*accepted answer* is the last answer that was approved for it, and together those are the *baseline*.
 
-## Running it
+The test rig uploads a *run*, which is one firmware's answers as decimal text. The service takes the
+answers that differ from the baseline, and groups them by function and by *kind*, such as closer to
+the reference or farther from it. A developer explains each group, a specialist signs it, and its
+answers enter the baseline. A group whose comparison is out of date is *stale*, and can't be signed.
+
+A specialist can also give a function an accuracy *limit*, which is counted in ulps. An *ulp* is a
+unit in the last place, so on a calculator of 10 digits it's 1 in the reference's tenth digit. A
+*waiver* is a signature that accepts answers which are over the limit, with a comment that says why.
+
+## Running a review
+
+Build the server and start it:
 
     stet build
     ADMIN_NAME=root ADMIN_PASSWORD='a long password' tmp/main
 
 It listens on `HOST` and `PORT` (127.0.0.1:8080), and saves in the folder `DATA` (data/). The two
-`ADMIN_` settings add the first admin. Here is one review, from another shell:
+`ADMIN_` settings add the first admin. Then run this in another bash shell, with curl and Python:
 
 ```sh
 api=http://127.0.0.1:8080
@@ -21,6 +33,7 @@ field() { python3 -c "import json, sys; print(json.load(sys.stdin)['$1'])"; }
 token() { curl -s $api/login --json '{"name": "'$1'", "password": "a long password"}' | field token; }
 as() { curl -s -w '\n' -H "Authorization: Bearer $(token $1)" "$api$2" "${@:3}"; }
 
+# The admin adds a member in each role, and the specialist adds a test.
 for role in rig developer specialist; do
   as root /members --json '{"name": "'$role'", "password": "a long password", "role": "'$role'"}'
 done
@@ -34,6 +47,7 @@ group=/runs/$run/groups/sqrt/first_answer
 as developer $group/explanation -X PUT --json '{"text": "The released firmware."}'
 as specialist $group/approve --json '{"explanation_version": 1}'
 
+# The next firmware changes the last digit.
 run=$(as rig /runs --json '{"firmware": "2.1", "results": [{"test": "sqrt-2", "answer": "1.414213563"}]}' | field id)
 as developer /runs/$run/groups/sqrt/farther/changes
 ```
@@ -45,6 +59,9 @@ The last reply lists this change:
  "reference":"1.41421356237309504880","moved":"1e-9","moved_at_digit":10,
  "was_off_by":"3.730950488e-10","is_off_by":"6.269049512e-10","ulps_off":null,"stale":false}
 ```
+
+The answer moved in its tenth digit, and is farther from the reference than it was. So it's in the
+group `farther`, which the specialist can reject, or sign once a developer has explained it.
 
 **A run is compared only once,** as it's uploaded. An answer that was `unchanged` then may be worse
 than one that has been accepted since. So if other runs have been approved in the meantime, upload
@@ -74,11 +91,10 @@ A run lists its groups in that order, and those of one kind by their largest mov
 largest moves first. Moves are ranked by `moved_at_digit`, where a smaller one is a larger move, and
 then by the difference's first 16 digits.
 
-`moved_at_digit` counts from the *reference's* first significant digit, as a limit's unit does. It's
+`moved_at_digit` counts from the *reference's* first significant digit, as an ulp does. It's
 1 if the difference begins in that place, 2 in the next one down, and 0 or less above it. So against
 the reference `1`, a move of 0.03 has the digit 3, and one of 999 has -1. Where the reference is an
-error, it counts from the accepted answer. A zero counts as if it were 1. A run keeps the figures and
-the order that it was saved with, and earlier versions counted from the larger of a move's two numbers.
+error, it counts from the accepted answer. A zero counts as if it were 1.
 
 **A reference is exact as it's written,** and none is marked as rounded. A short one can so pass a
 regression as an improvement: against the reference `0.333` for 1/3, going from `0.3333333333` to
@@ -112,7 +128,7 @@ A specialist can hold a function to a limit, such as `{"digits": 10, "ulps": "1"
 `digits` is from 1 to 100. The others are numbers that are written as answers are, and aren't below
 zero. `absolute` is `"0"` if it's left out.
 
-A test's *unit* is 1 in its reference's significant digit number `digits`. With 10 digits, that's
+A test's *unit*, or ulp, is 1 in its reference's significant digit number `digits`. With 10 digits, that's
 1e-9 for 1.5, and 1e-10 for 0.99. A number is *over the limit* if its distance from the reference is
 more than `ulps` units, and also more than `absolute`. A reference of zero has no unit, so only
 `absolute` counts there. Nothing is over the limit where the answer or the reference is an error.
@@ -124,7 +140,7 @@ more than `ulps` units, and also more than `absolute`. A reference of zero has n
 - Those two kinds are listed by their moves too, so the answer that's farthest off may be on the last
   page. The group's own reply shows it as `worst`: the change that's farthest from the reference that
   it was compared with, just as the list shows it. Distances are ranked as moves are, with ties by
-  test id. `worst` is null in other kinds, and in groups that an earlier version saved.
+  test id. `worst` is null in other kinds.
 - A limit shows its values as they were sent, a `version`, and `by`, `by_id` and `at`. It can be
   replaced, but not removed. Sending the values that it has, however they're written, changes nothing.
 - A group shows the `limit` that it was judged by, or null, and keeps it for good. Setting or changing
@@ -173,7 +189,7 @@ Log in for a token, and send it as `Authorization: Bearer TOKEN`. Each member ha
   lacks only its comment gets 422 with `comment_required`. If only refinements make a group stale,
   the message of `baseline_changed` says so, and names one test whose answer they show to be worse.
 
-## Memory
+## Memory, disk and time
 
 All of the data is kept in memory, and `STET_MEMORY` is the limit (by default, the machine's). Give
 it at least 512 MB. Uploads stop first: when memory runs short, a new run or a batch that adds tests
@@ -201,113 +217,81 @@ As that room is used, these stop in turn:
 **When uploads get 507,** have an admin delete runs that have no decision. Uploads work again with
 no restart, once about ten full runs have gone. Decided runs are kept for good, so when none is left
 to delete, restart with a larger `STET_MEMORY`. Add at least 256 MB. Do that too if a deletion is
-refused, as it may be on data that filled the memory before uploads had this limit. Data from
-before accuracy limits takes 20 to 30 bytes more for each test than it did, for an index.
+refused.
 
 Dozens of large uploads at once can still use up the memory while they're being sent. Some requests
 may then get 500 or 503, so send an `idempotency-key`, and retry.
 
-## What's proved, and what's tested
-
-Proved about numbers and kinds, starting from the text:
-- A number is read as its exact value. Every number that's written within the limits is read, and no
-  other text is taken for one. src/notation.stet says what a text means.
-- Differences are exact, and `moved`, `was_off_by` and `is_off_by` are printed with every digit.
-- A new change's `moved_at_digit` is worked out by the rule above.
-- Whether a number is over a limit is judged exactly, by the rule above, and a change's `ulps_off` is
-  printed with every digit.
-- Each change gets the one kind that the table above gives it, errors and limits included. So with no
-  limit, it never gets one of the two kinds for being over.
-- A new reference counts as a refinement if it meets the rule above, and never otherwise.
-
-Proved for every route, and checked again on every save:
-- An accepted answer changes only as a specialist approves an explained group, and it becomes the
-  answer that the group holds.
-- A group is approved whole, and only if its function's limit and its tests' accepted answers haven't
-  changed since the run was compared, and none of its references has been corrected.
-- A group isn't approved while a refined reference shows one of its answers to be worse, in one of
-  the four ways under "Lengthening a reference". Only the newest reference counts. So no waiver is
-  signed while one of its answers is more than twice as far off as its change shows. In other kinds
-  of group it may be, and so may any answer whose reference is refined after the signing.
-- A correction or a newly accepted answer begins a new baseline, and no refinement brings back an
-  earlier one.
-- A group of either kind for being over a limit is approved only with a comment.
-- Only a developer explains, only a specialist decides or sets a reference or a limit, only a rig or
-  a developer uploads, and only an admin deletes a run.
-- A limit is never removed, and each change to it raises its version.
-- A run, its changes, its groups' limits and which of their answers is `worst` are never altered, and
-  a decided group is never altered or deleted.
-
-Proved for every route, if this version of the program saved all of the data (src/promises.stet).
-Nothing checks these as the server runs, so they take data from an earlier version on trust:
-- When only improvements are signed, each answer that enters the baseline is strictly closer to its
-  test's newest reference than the one that it replaces, or is the reference's own error.
-- A number that's farther from its reference than the accepted one enters the baseline only as a
-  group that's named `farther` or `farther_over_limit` is signed. A new reference can still move an
-  accepted answer away.
-- A new value that's over its function's limit, as that stands at the signing, enters the baseline
-  only as `over_limit` or `farther_over_limit` is signed with a comment. A new limit or reference can
-  still put an accepted answer over.
-- A group's `size` and a run's `changed` are the numbers of changes that they hold.
-
-Proved of one route each, so a new route would need claims of its own. For a route that writes, these
-are about the step that changes the data. That a request gets as far as that step is only tested:
-- An upload saves a change for each answer that was sent and differs from the baseline, and no
-  others. Each is judged by its function's limit, which its group holds. `unchanged` and `untested`
-  are true counts. All of that is as the baseline and the limits stood when the run was compared,
-  just before it was saved, so an `unchanged` answer may be worse than one that's accepted later.
-- An upload gives each group that needs a waiver a `worst`, and gives none to the others. It's one of
-  the group's own tests, none ranks before it, and it's the test that the group's reply shows. Working
-  out each distance's rank is only tested.
-- Setting a limit saves the values that were sent, at the next version, unless the limit already has
-  them. It changes nothing else, and is refused only for the wrong role or a function that isn't
-  found. Finding the function is only tested.
-- A batch of tests that's saved gives each test the reference that was sent, and touches no others.
-  A test with a new reference gets the next revision. A refinement keeps its baseline, and a
-  correction begins a new one. No accepted answer, explanation or signature is altered.
-- An approval signs only the group in its path, and only if its explanation is at the version that
-  was named. It isn't refused if the caller is a specialist, the version is right, the group is
-  undecided and not stale, and a waiver has its comment.
-- Explaining or rejecting saves the words that were sent on the group in the path, and edits no
-  other. It's refused only for the wrong role, or a group that's missing or decided.
-- Deleting removes the run in the path, and no other. It's refused only for the wrong role, or a run
-  that's missing or has a decision.
-- A run's list leaves out none of its groups, and gives each its own kind, size and limit. A group
-  shows its size, its limit, its explanation's text with that text's version, and the ids that were
-  saved with its explanation and its decision.
-- A run is saved only after the check for room has passed.
-
-Checked on every save, but not proved:
-- A new change is filed under its own test's function, and was compared with that test as it is or
-  at an earlier revision. A new group holds its function's limit, or one with an earlier version, or
-  none. The proofs about the baseline don't rely on these.
-- A group's `worst` is one of its own changes.
-
-The proofs rely on Stet's store, sign-in and big integers. They say nothing of a request that panics
-or reaches a limit, and they stop at the record that a reply is made from. These are only tested:
-- The order of groups and changes, a group's `moved_at_digit`, paging, statuses and `stale`, the
-  names, times and comments that are shown beside signatures and limits, and the JSON that's read
-  and sent. A script checks the built server's changes, their order, each group's `worst` and the
-  `over_limit` lists against Python's exact fractions.
-- That every kind of regression is shown with the `trend` `regression`.
-- What `GET /tests` shows of a test, and the counts in the reply to `POST /tests`.
-- That a group's pages list all of its changes, and no others, and work out `ulps_off` by that
-  group's limit.
-- That every function is listed, and that an `over_limit` list goes through all of its function's
-  tests, with today's limit. The judging of each one is proved.
-- Which refusal a request gets, when it has several faults, and the reason that its message gives.
-- That data from earlier versions opens with its figures, its order and its statuses as they were,
-  except that an undecided waiver is stale if a refinement has put it over twice as far off.
-- The values of the limits on sizes, and that requests as large as they allow go through.
-- That a route which writes reports its outcome, and that a fair request of any kind goes through
-  from start to finish.
-- Who may manage members.
-- That uploads stop with room left to review and delete, and how much room. Scripts fill a 512 MB
-  server to try it. The figures for larger ones were measured by hand.
-- Requests at the same time, crashes and disk faults.
+**Allow about six times `STET_MEMORY` for the data folder,** so 3 GB at 512M. A full run takes only
+4 MB there, and a server that had filled its 512M had 270 MB on disk. But the room that deleted runs
+took is given back only now and then. When servers were filled and emptied four to eight times over,
+the folder peaked at 2.0 GB for 512M, and at 4.3 GB for 1G.
 
 A full batch takes about half a second to upload or approve. If every difference in it has the
 20,000 digits that the limits allow, the upload takes 7 to 20 s. Once a full group's references have
 been refined, its answers are judged again whenever its status is shown, which takes 0.1 to 0.3 s,
 and approving it takes up to 1.3 s. A page of `over_limit` may have to judge all of a function's
 tests, which takes about 0.2 s for 20,000.
+
+## Data from earlier versions
+
+**Back up before you upgrade,** by stopping the server and copying its data folder. This version
+opens the data of every earlier one, but an earlier one may refuse what this one has saved.
+
+- A run keeps the figures and the order that it was saved with. Earlier versions counted
+  `moved_at_digit` from the larger of a move's two numbers.
+- A group that was saved before groups had a `worst` shows null there.
+- Groups keep their statuses, except that an undecided waiver is stale if a refinement has put one
+  of its answers over twice as far off.
+- A reference that was lengthened before there were refinements counts as corrected.
+- Data from before accuracy limits takes 20 to 30 bytes more memory for each test, for an index.
+- If the data filled the memory before uploads had a limit, even deleting a run may be refused until
+  you raise `STET_MEMORY`.
+- The proofs take the kinds and the counts that an earlier version saved on trust.
+
+## What's proved, and what's only tested
+
+The three promises in SPEC.md are proved, for every input:
+
+1. **Differences are exact.** A number is read as its exact value, and `moved`, `was_off_by`,
+   `is_off_by` and `ulps_off` are worked out and printed with every digit.
+2. **An answer that moved farther from its reference never passes in a group of improvements.** When
+   only improvements are signed, each new accepted answer is strictly closer to the newest reference
+   than the one before, or is the reference's own error. A number that's farther enters the baseline
+   only as `farther` or `farther_over_limit` is signed. This relies on the saved kinds, which are
+   proved right if this version saved all of the data.
+3. **Approval is refused if the baseline has changed.** A group is approved whole, and only if its
+   tests have had no newly accepted answer and no correction since the run was compared, and its
+   function no new limit. This is also checked again on every save.
+
+These are proved too:
+- Each change gets the kind that the table gives it. A new one's `moved_at_digit`, whether it's over a limit
+  and whether a reference is a refinement all follow the rules above.
+- No route changes an accepted answer, except as a specialist signs an explained group that holds it.
+  None signs a group that a refinement shows to be worse, in the four ways above.
+- No route accepts a new value that's over its limit without a waiver, which relies on the saved
+  kinds too. A later limit or reference can still put an accepted answer over, or farther off.
+- No route lets the wrong role change tests, limits, runs or reviews. None alters a run's changes or
+  a group's limit, alters or deletes a decided group, or removes a limit.
+- An upload saves just the answers that differed from the baseline as it was compared, with true
+  counts, and a run's list leaves out none of its groups. No answer in a group ranks before its `worst`.
+- An approval signs only the group and the version of the explanation that were named, and is refused
+  only for a reason that's given above. Explaining or rejecting edits no other group, deleting removes
+  no other run, and references and limits are saved with the values that were sent.
+
+The last two items are about the step in today's routes that reads or changes the data. All of the
+proofs rely on Stet's store, sign-in and big integers, and say nothing of a request that panics or
+runs out of time or memory.
+
+One rule is checked on every save, but isn't proved: a new run's changes and groups match their own
+tests and limits, as those are or were. The three promises don't rely on it.
+
+The rest is only tested:
+- That a request reaches the proved step, and the JSON that's read and sent. That includes statuses,
+  `stale`, `trend`, names, times, and which refusal a request gets.
+- Paging, that pages leave nothing out, the order of groups and changes, and the rank of a distance.
+  A script checks the built server's changes and lists against Python's exact fractions.
+- Who may manage members.
+- The limits on sizes, and that uploads stop with room left for reviews at 512 MB. The figures for
+  larger servers, for disk and for time were measured by hand.
+- Requests at the same time, crashes, disk faults, and opening data from earlier versions.
