@@ -22,6 +22,9 @@
     and one that's refused saves nothing.
 11. A signature is never lost or altered, and no lack of memory loses or alters an accepted answer.
 12. Uploads alone never leave the service unable to review or delete a run.
+13. Only a specialist sets a limit, each change raises its version, and it's never removed.
+14. In a new run's group, of two moves against the same numeric reference, the larger is never listed
+    second, unless their first 16 digits agree.
 
 ## Other rules
 
@@ -71,6 +74,7 @@
 - A batch that adds no test is taken for longer than other uploads, but stops before reviews do,
   since longer references take room too. From then on batches are refused unread, so one that has a
   mistake gets 507 as well.
+- No run expires, and no rig has a quota.
 - Four uploads are worked on at once, and others wait their turn.
 
 ### Members
